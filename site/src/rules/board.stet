@@ -1,0 +1,121 @@
+// The grid as the player has it, the moves that change it, and what it means to have solved it.
+import ./column { Cell, Column, Letter }
+
+pub type Book = red | blue
+
+pub fn Book.other(self) -> Book {
+  if self == :red { :blue } else { :red }
+}
+
+pub data Spot { row: Size, column: Size }
+
+pub type Move =
+  | file(row: Size, book: Book)
+  | unfile(row: Size)
+  | write(spot: Spot, letter: Letter)
+  | erase(spot: Spot)
+
+// `books` says which book each row has been filed in, if any.
+pub type Board { pub readonly columns: List<Column>, pub readonly books: List<Book?> }
+  claim every column in @columns { column.cells.size == @books.size }
+
+// Reads headings such as "BAlDeR", in which the small letters are the smudged ones. Returns none
+// unless they're all letters, and all of one length.
+pub fn Board.parse(headings: [Text]) -> Board? {
+  width = (try headings.first()).size
+  if headings.any(heading => heading.size != width) { return none }
+
+  var columns = List<Column>()
+  for at in 0..width {
+    var letters = List<(Letter, Bool)>()
+    for heading in headings {
+      letters.push((try Letter.of(heading[at].upper_ascii()), heading[at] is 'a'..='z'))
+    }
+
+    columns.push(Column(letters))
+  }
+
+  Board { columns, books: List.filled(headings.size, none) }
+}
+
+pub fn Board.height(self) -> Size { @books.size }
+
+pub fn Board.width(self) -> Size { @columns.size }
+
+pub fn Board.contains(self, spot: Spot) -> Bool { spot.row < @height() and spot.column < @width() }
+
+pub fn Board.cell(self, spot: Spot) -> Cell {
+  require @contains(spot)
+
+  @columns[spot.column].cells[spot.row]
+}
+
+// A row's letters, with a question mark for each smudge.
+pub fn Board.heading(self, row: Size) -> List<u8> {
+  require row < @height()
+
+  @columns.map(column => column.cells[row].letter() else '?')
+}
+
+// The rows that are filed in a book, from the top down.
+pub fn Board.rows_of(self, book: Book) -> List<Size> {
+  var rows = List<Size>()
+  for row, filed in @books {
+    if filed == book { rows.push(row) }
+  }
+
+  rows
+}
+
+// Returns false for a move that can't be made.
+pub fn Board.play(edit self, move: Move) -> ignorable Bool {
+  claim if not result { identical(self, old self) }
+
+  // No move changes the puzzle itself.
+  claim @is_same_puzzle_as(old self)
+
+  match move {
+    :file(row, book) if row < @height() => @books[row] = book
+    :unfile(row) if row < @height() => @books[row] = none
+    :write(spot, letter) if @contains(spot) => return @columns[spot.column].write(spot.row, letter)
+    :erase(spot) if @contains(spot) => return @columns[spot.column].erase(spot.row)
+    else => return false
+  }
+
+  true
+}
+
+// Whether two boards have the same printed letters, and the same letters listed below them.
+pub spec fn Board.is_same_puzzle_as(self, other: Board) -> Bool {
+  @height() == other.height() and @width() == other.width() and every at, column in @columns {
+    column.listed == other.columns[at].listed and every row, cell in column.cells {
+      theirs = other.columns[at].cells[row]
+      cell == theirs or (cell is not :printed(_) and theirs is not :printed(_))
+    }
+  }
+}
+
+// Every row is in a book, every column uses exactly its listed letters, and within a book each
+// heading comes strictly after all of those above it.
+pub spec fn Board.keeps_the_rules(self) -> Bool {
+  (every book in @books { book is not none })
+    and (every column in @columns { column.is_restored() })
+    and every lower in 0..@height() {
+      every upper in 0..lower {
+        @books[upper] != @books[lower] or @heading(upper) < @heading(lower)
+      }
+    }
+}
+
+pub fn Board.is_solved(self) -> Bool {
+  claim result == @keeps_the_rules()
+
+  if @books.has(none) or not @columns.all(column => column.is_restored()) { return false }
+  for lower in 0..@height() {
+    for upper in 0..lower {
+      if @books[upper] == @books[lower] and @heading(upper) >= @heading(lower) { return false }
+    }
+  }
+
+  true
+}
