@@ -58,6 +58,8 @@ pub data Neighbor { row: Size, spelling: List<u8> }
 // The two headings that a row has to come between. Either may be missing, at the ends of a book.
 pub data Gap { above: Neighbor?, below: Neighbor? }
 
+pub fn Gap.is_closed(self) -> Bool { @above is not none and @below is not none }
+
 pub spec fn Gap.surrounds(self, heading: [u8]) -> Bool {
   (if @above is some(above) { above.spelling < heading })
     and (if @below is some(below) { heading < below.spelling })

@@ -1,0 +1,118 @@
+// The steps of reasoning that solve a puzzle. The hints explain these, and the setter keeps only
+// puzzles that they can finish.
+import ./answers { answers, shows, smudge_takes_a_spare }
+import ./board { Board, Book, Move, Spot }
+import ./column { Letter }
+import ./squeeze { Fit, gap_for, span_of }
+
+pub type Deduction =
+  // The row can't be in this book however it's spelled, so it's in the other.
+  | out_of_order(row: Size, book: Book)
+  // In this book none of the spare letters would fit the smudge, so its row is in the other.
+  | no_room(spot: Spot, book: Book)
+  // The row is in this book, and its neighbors leave room for only one of the spare letters.
+  | squeezed(spot: Spot, book: Book, letter: Letter)
+  // The column has no other letter left.
+  | last_letter(spot: Spot, letter: Letter)
+
+pub fn Deduction.move(self) -> Move {
+  match self {
+    :out_of_order(row, book) => :file(row, book.other())
+    :no_room(spot, book) => :file(spot.row, book.other())
+    :squeezed(spot, _, letter) | :last_letter(spot, letter) => :write(spot, letter)
+  }
+}
+
+// Whether every answer to the board makes this move.
+pub spec fn is_forced(board: Board, move: Move) -> Bool {
+  every answer: Board {
+    if answers(answer, board) { shows(answer, move) }
+  }
+}
+
+// The spare letters that could go in a smudge, if its row were in this book.
+pub fn letters_that_fit(board: Board, spot: Spot, book: Book) -> List<Letter> {
+  require board.contains(spot), board.cell(spot) == :smudged
+  claim every answer: Board {
+    if answers(answer, board) and answer.books[spot.row] == book {
+      answer.cell(spot) is :written(letter) and result.has(letter)
+    }
+  }
+
+  gap = gap_for(board, spot.row, book)
+  span = span_of(board, spot.row)
+  spare = board.columns[spot.column].spare
+  spare.filter(letter => gap.fit(span.with_letter(spot.column, letter)) == :fits)
+}
+
+// The letter that a list has, if it has just one, however many times.
+fn only_letter(letters: [Letter]) -> Letter? {
+  claim if result is some(only) {
+    every letter in letters { letter == only }
+  }
+
+  first = try letters.first()
+  if letters.all(letter => letter == first) { first } else { none }
+}
+
+pub fn deduce_letter(board: Board, spot: Spot) -> Deduction? {
+  require board.contains(spot)
+  claim if result is some(deduction) { is_forced(board, deduction.move()) }
+
+  if board.cell(spot) != :smudged { return none }
+  if only_letter(board.columns[spot.column].spare) is some(letter) {
+    return :last_letter(spot, letter)
+  }
+
+  book = try board.books[spot.row]
+  :squeezed(spot, book, try only_letter(letters_that_fit(board, spot, book)))
+}
+
+// A reason why a row can't be in this book.
+fn rule_out(board: Board, row: Size, book: Book) -> Deduction? {
+  require row < board.height()
+  claim if result is some(deduction) { is_forced(board, deduction.move()) }
+
+  if gap_for(board, row, book).fit(span_of(board, row)) != :fits { return :out_of_order(row, book) }
+  for column in 0..board.width() {
+    spot = Spot { row, column }
+    if board.cell(spot) == :smudged and letters_that_fit(board, spot, book).is_empty() {
+      return :no_room(spot, book)
+    }
+  }
+
+  none
+}
+
+// Everything that follows from the board in one step.
+pub fn deductions(board: Board) -> List<Deduction> {
+  claim every deduction in result { is_forced(board, deduction.move()) }
+
+  var found = List<Deduction>()
+  for row in 0..board.height() {
+    for book in Book.all {
+      if board.books[row] is none and rule_out(board, row, book) is some(deduction) {
+        found.push(deduction)
+      }
+    }
+
+    for column in 0..board.width() {
+      if deduce_letter(board, Spot { row, column }) is some(deduction) { found.push(deduction) }
+    }
+  }
+
+  found
+}
+
+// The step to take next. A squeeze between two headings is the heart of the game, so it comes
+// first, and the hardest kind of step is kept for when there's nothing else.
+pub fn next_deduction(board: Board) -> Deduction? {
+  claim if result is some(deduction) { is_forced(board, deduction.move()) }
+
+  deductions(board).min_by(deduction => match deduction {
+    :squeezed(spot, book, _) => if gap_for(board, spot.row, book).is_closed() { 0 } else { 3 }
+    :out_of_order(_, _) => 1
+    :last_letter(_, _) => 2
+    :no_room(_, _) => 4
+  })
+}
