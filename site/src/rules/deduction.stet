@@ -1,6 +1,6 @@
 // The steps of reasoning that solve a puzzle. The hints explain these, and the setter keeps only
 // puzzles that they can finish.
-import ./answers { answers, shows, smudge_takes_a_spare }
+import ./answers { answers, is_open, shows, smudge_takes_a_spare }
 import ./board { Board, Book, Move, Spot }
 import ./column { Letter }
 import ./squeeze { Fit, gap_for, span_of }
@@ -23,9 +23,9 @@ pub fn Deduction.move(self) -> Move {
   }
 }
 
-// Whether every answer to the board makes this move.
+// Whether this move has yet to be made, and every answer to the board makes it.
 pub spec fn is_forced(board: Board, move: Move) -> Bool {
-  every answer: Board {
+  is_open(board, move) and every answer: Board {
     if answers(answer, board) { shows(answer, move) }
   }
 }
@@ -70,7 +70,7 @@ pub fn deduce_letter(board: Board, spot: Spot) -> Deduction? {
 
 // A reason why a row can't be in this book.
 fn rule_out(board: Board, row: Size, book: Book) -> Deduction? {
-  require row < board.height()
+  require row < board.height(), board.books[row] is none
   claim if result is some(deduction) { is_forced(board, deduction.move()) }
 
   if gap_for(board, row, book).fit(span_of(board, row)) != :fits { return :out_of_order(row, book) }
