@@ -1,0 +1,34 @@
+.racks {
+  display: flex;
+  align-items: start;
+  justify-content: center;
+  margin-top: 0.2em;
+}
+
+.rack {
+  display: grid;
+  justify-items: center;
+  gap: 0.07em;
+  width: calc(var(--cell) - 2px);
+  margin-inline: 1px;
+  padding-bottom: 0.09em;
+  border-radius: 0.16em;
+  background: #0003;
+}
+
+.rack-number {
+  color: var(--faint-chalk);
+  font: italic max(0.27em, 11px) / 1.4 var(--font-heading);
+}
+
+.tile {
+  display: grid;
+  place-items: center;
+  width: calc(var(--cell) * 0.82);
+  height: calc(var(--cell) * 0.79);
+  border-radius: 0.22em;
+  background: var(--paper);
+  box-shadow: inset 0 -0.1em 0 #c9b88c, 0 0.06em 0.1em #0008;
+  color: var(--pen);
+  font: 700 calc(var(--cell) * 0.5) / 1 var(--font-heading);
+}

@@ -1,0 +1,69 @@
+.stage {
+  container-type: inline-size;
+}
+
+/* Everything on the board is measured in cells, which are as large as the window allows. */
+.tangle {
+  --tallest: calc((100dvh - 8.5rem) / (var(--rows) + 0.86 * var(--deepest) + 2.5));
+  --cell: min(100cqw / (var(--columns) + 3.7), max(var(--tallest), 34px), 60px);
+  --spine: calc(var(--cell) * 0.3);
+  --side: min(var(--cell) * 3.2, (100cqw - var(--columns) * var(--cell)) / 2);
+  --half: calc(var(--columns) * var(--cell) / 2 + var(--side));
+  --head: calc(var(--cell) * 1.4);
+  font-size: var(--cell);
+  user-select: none;
+}
+
+.books {
+  position: relative;
+  height: calc(var(--head) + (var(--rows) + 0.3) * var(--cell));
+}
+
+ol {
+  margin: 0;
+  padding: 0;
+  list-style: none;
+}
+
+.cover {
+  position: absolute;
+  top: 0;
+  width: var(--half);
+  height: 100%;
+  background:
+    linear-gradient(var(--inward), #0005, #fff2 calc(var(--spine) * 0.45), #0006 var(--spine), transparent calc(var(--spine) + 3px) 85%, #0003),
+    repeating-linear-gradient(0deg, #0000000f 0 1px, transparent 1px 3px),
+    repeating-linear-gradient(90deg, #ffffff0a 0 1px, transparent 1px 3px),
+    var(--cloth);
+  box-shadow: 0 0.08em 0 var(--dark-cloth), 0 0.3em 0.6em #0008;
+}
+
+.cover.red {
+  --inward: to right;
+  left: calc(50% - var(--half));
+  border-radius: 0.24em 0.05em 0.05em 0.24em;
+}
+
+.cover.blue {
+  --inward: to left;
+  left: 50%;
+  border-radius: 0.05em 0.24em 0.24em 0.05em;
+}
+
+h2 {
+  display: grid;
+  place-content: center;
+  height: var(--head);
+  margin: 0;
+  color: #fbe3a1;
+  font: 700 calc(var(--cell) * 0.42) / 1.15 var(--font-heading);
+  text-align: center;
+  text-shadow: 0 1px 0 #0007;
+}
+
+h2 small {
+  color: inherit;
+  font: 600 max(0.5em, 10px) / 1.4 var(--font-print);
+  letter-spacing: 0.18em;
+  text-transform: uppercase;
+}

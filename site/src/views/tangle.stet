@@ -1,0 +1,28 @@
+// The two covers, the pile of pages between them, and the spare letters below.
+import ../game
+import ../rules/board { Book }
+import ../towns { town }
+import ./leaf { Leaf }
+import ./racks { Racks }
+
+pub view Tangle() {
+  level = game.id.level
+
+  <div class="stage">
+    <div class="tangle" style.--rows={level.height} style.--columns={level.width} style.--deepest={level.deepest_list}>
+      <div class="books">
+        for book in Book.all { <Cover book={book}/> }
+        <ol aria-label="Pages">
+          for row in 0..game.board.height() { <Leaf row={row}/> }
+        </ol>
+      </div>
+      <Racks/>
+    </div>
+  </div>
+}
+
+view Cover(book: Book) {
+  <div class="cover {book.name}">
+    <h2>{town(game.id, book)} <small>"The {book.name} book"</small></h2>
+  </div>
+}
