@@ -1,4 +1,5 @@
 import test_tabs { css, open_tab }
+import ./player { file, headings, pages_in, smudge, spare_letters, write }
 
 with test_tabs
 
@@ -6,4 +7,51 @@ test "the first puzzle shows its printed letters, and each column's spare ones" 
   tab = open_tab("/")
   expect tab.texts(css(".letters")) == ["W I I", "E N", "L E", "W E", "L E", "L N"]
   expect tab.texts(css(".rack")) == ["1 L W", "2 E I U", "3 L N V", "4 I O U"]
+}
+
+test "a page is filed, moved to the other book, and taken out again" {
+  tab = open_tab("/")
+  file(tab, 1, "red")
+  file(tab, 4, "red")
+  expect pages_in(tab, "red") == "1 4" and pages_in(tab, "blue") == ""
+  file(tab, 4, "blue")
+  expect pages_in(tab, "red") == "1" and pages_in(tab, "blue") == "4"
+  file(tab, 4, "blue")
+  expect pages_in(tab, "blue") == ""
+}
+
+test "a letter is written by picking the smudge and the tile, in either order" {
+  tab = open_tab("/")
+  write(tab, 1, 3, "L")
+  tab.click("Spare U for column 2")
+  tab.click(smudge(5, 2))
+  expect headings(tab) == "WILI EN LE WE ULE LN"
+  expect spare_letters(tab) == "LWEINVIOU"
+}
+
+test "a tile doesn't go in another column" {
+  tab = open_tab("/")
+  tab.click("Spare U for column 2")
+  tab.click(smudge(6, 4))
+  tab.click("Spare L for column 3")
+  expect headings(tab) == "WII EN LE WE LE LN"
+}
+
+test "another tile replaces the letter, which is spare again" {
+  tab = open_tab("/")
+  write(tab, 1, 3, "L")
+  tab.click("Spare V for column 3")
+  expect headings(tab) == "WIVI EN LE WE LE LN"
+  expect spare_letters(tab) == "LWEIULNIOU"
+}
+
+test "a letter is rubbed out by pressing it again, or by pressing its empty place" {
+  tab = open_tab("/")
+  write(tab, 1, 3, "L")
+  write(tab, 2, 4, "I")
+  tab.click(smudge(2, 4))
+  expect headings(tab) == "WILI EN LE WE LE LN"
+  tab.click("Take L back from page 1, letter 3")
+  expect headings(tab) == "WII EN LE WE LE LN"
+  expect spare_letters(tab) == "LWEIULNVIOU"
 }

@@ -1,6 +1,14 @@
 // The puzzle that's open, and the marks that the player has made on it.
 import ./puzzles/catalog { first_puzzle }
+import ./rules/board { Book, Move }
 
 pub var id = first_puzzle
 pub live puzzle = @id.load()
-pub live board = @puzzle.start
+pub var board = copy @puzzle.start
+
+pub fn play(move: Move) { @board.play(move) }
+
+// Files a page in a book, or takes it out again if it's already there.
+pub fn toggle_book(row: Size, book: Book) {
+  play(if @board.books[row] == book { :unfile(row) } else { :file(row, book) })
+}

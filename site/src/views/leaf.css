@@ -18,6 +18,71 @@
   border-radius: 0.04em;
   background: var(--leaf, var(--paper));
   box-shadow: 0 0.04em 0.07em #0007;
+  transition: inset 0.28s cubic-bezier(0.3, 0.8, 0.3, 1), background-color 0.28s;
+}
+
+.leaf.red::before {
+  left: 0;
+  border-radius: 0 0.16em 0.16em 0;
+  background-image: linear-gradient(to right, #0005, transparent 0.5em);
+}
+
+.leaf.blue::before {
+  right: 0;
+  border-radius: 0.16em 0 0 0.16em;
+  background-image: linear-gradient(to left, #0005, transparent 0.5em);
+}
+
+.binding {
+  position: absolute;
+  display: flex;
+  align-items: center;
+  width: var(--loose);
+  height: 100%;
+  min-height: 0;
+  padding: 0 0.5em;
+  border-radius: 0.2em;
+  color: #fff9;
+  font-size: 0.45em;
+  cursor: pointer;
+}
+
+.binding :global(svg) {
+  flex: none;
+  width: 1em;
+  height: 1em;
+}
+
+.to-red {
+  left: 0;
+  justify-content: end;
+}
+
+.to-blue {
+  right: 0;
+  justify-content: start;
+}
+
+/* A filed page is stitched to its spine, and has no more need of the arrow. */
+.binding[aria-pressed="true"] {
+  --stitches: repeating-linear-gradient(transparent 0 8%, var(--cloth) 0 25%, transparent 0 33.3%);
+  background: var(--stitches) left 0.6em center / 2px 86% no-repeat;
+  color: transparent;
+}
+
+.to-blue[aria-pressed="true"] {
+  background-position: right 0.6em center;
+}
+
+:is(.red, .blue) > .binding[aria-pressed="false"] {
+  color: #fff4;
+}
+
+@media (hover: hover) {
+  .leaf > .binding[aria-pressed="false"]:hover {
+    background: #fff2;
+    color: #fff;
+  }
 }
 
 .folio {
@@ -42,4 +107,48 @@
   width: var(--cell);
   height: var(--cell);
   font: 700 calc(var(--cell) * 0.6) / 1 var(--font-heading);
+}
+
+button.cell {
+  min-height: 0;
+  padding: 0;
+  border-radius: 0.3em;
+  color: var(--pen);
+  cursor: pointer;
+}
+
+button.cell:hover {
+  background: #0000000f;
+}
+
+button.cell:focus-visible {
+  outline: 2px solid var(--ink);
+  outline-offset: -2px;
+}
+
+button.cell[aria-pressed="true"] {
+  background: #f7d678;
+  box-shadow: inset 0 0 0 2px #8a5b00;
+}
+
+.cell.inviting {
+  outline: 2px dashed #8a5b00;
+  outline-offset: -4px;
+}
+
+.written {
+  --smudge-strength: 0.16;
+}
+
+.pen {
+  position: relative;
+  rotate: -5deg;
+  animation: land 0.22s ease-out;
+}
+
+@keyframes land {
+  from {
+    scale: 1.7;
+    opacity: 0;
+  }
 }

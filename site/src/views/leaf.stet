@@ -1,20 +1,54 @@
 // One page of the pile, which is one row of the grid.
+import icons { Icon }
 import ../game
-import ../rules/board { Spot }
+import ../hand
+import ../rules/board { Book, Spot }
 import ./smudge { Smudge }
 
 pub view Leaf(row: Size) {
-  <li class="leaf" style.--row={row}>
+  live book = game.board.books[row]
+
+  <li class="leaf" class.red={@book == :red} class.blue={@book == :blue} style.--row={row}>
+    <BookButton row={row} book={:red}/>
     <span class="folio">{row + 1}</span>
     <span class="letters">
       for column in 0..game.board.width() { <GridCell spot={Spot { row, column }}/> }
     </span>
+    <BookButton row={row} book={:blue}/>
   </li>
+}
+
+view BookButton(row: Size, book: Book) {
+  <button
+    class="plain binding to-{book.name}"
+    aria-label="Page {row + 1} in the {book.name} book"
+    aria-pressed={game.board.books[row] == book}
+    on.click={game.toggle_book(row, book)}
+  >
+    <Icon name={if book == :red { icons.chevrons_left } else { icons.chevrons_right }}/>
+  </button>
 }
 
 view GridCell(spot: Spot) {
   match game.board.cell(spot) {
     :printed(letter) => <span class="cell">{Char(letter)}</span>
-    else => <span class="cell"><Smudge seed={spot.row * 7 + spot.column + 100 * game.id.number}/></span>
+    else => <SmudgeButton spot={spot}/>
   }
+}
+
+view SmudgeButton(spot: Spot) {
+  live written = game.board.cell(spot).letter().map(letter => "{Char(letter)}")
+
+  <button
+    id="smudge-{spot.row}-{spot.column}"
+    class="plain cell"
+    class.written={@written is not none}
+    class.inviting={hand.tile?.column == spot.column}
+    aria-label="Page {spot.row + 1}, letter {spot.column + 1}: {@written else "smudged"}"
+    aria-pressed={hand.spot == spot}
+    on.click={hand.press_smudge(spot)}
+  >
+    <Smudge seed={spot.row * 7 + spot.column + 100 * game.id.number}/>
+    if @written is some(letter) { <span class="pen" key={letter}>{letter}</span> }
+  </button>
 }

@@ -14,6 +14,11 @@
   padding-bottom: 0.09em;
   border-radius: 0.16em;
   background: #0003;
+  transition: background-color 0.2s;
+}
+
+.rack.inviting {
+  background: #efc56155;
 }
 
 .rack-number {
@@ -26,9 +31,29 @@
   place-items: center;
   width: calc(var(--cell) * 0.82);
   height: calc(var(--cell) * 0.79);
+  min-height: 0;
+  padding: 0;
   border-radius: 0.22em;
   background: var(--paper);
   box-shadow: inset 0 -0.1em 0 #c9b88c, 0 0.06em 0.1em #0008;
   color: var(--pen);
   font: 700 calc(var(--cell) * 0.5) / 1 var(--font-heading);
+  cursor: pointer;
+  transition: translate 0.12s, background-color 0.12s;
+}
+
+.tile:hover {
+  translate: 0 -0.05em;
+}
+
+.tile[aria-pressed="true"] {
+  background: #f7d678;
+  translate: 0 -0.12em;
+}
+
+.tile.used {
+  background: none;
+  box-shadow: inset 0 0 0 1px #fff2;
+  color: #fff5;
+  translate: none;
 }

@@ -1,0 +1,43 @@
+// What the player has picked. A letter is written by picking a smudge and a tile, in either order.
+import ./game
+import ./rules/board { Spot }
+import ./rules/column { Letter }
+
+// A tile is one place in a column's list of letters.
+pub data Tile { column: Size, place: Size }
+
+type Pick = nothing | smudge(Spot) | tile(Tile)
+
+var pick = Pick.nothing
+
+pub live spot: Spot? = if @pick is :smudge(picked) { picked } else { none }
+pub live tile: Tile? = if @pick is :tile(picked) { picked } else { none }
+
+pub fn letter_on(picked: Tile) -> Letter { game.board.columns[picked.column].listed[picked.place] }
+
+pub fn pick_smudge(picked: Spot) { @pick = :smudge(picked) }
+
+pub fn let_go() { @pick = :nothing }
+
+pub fn press_smudge(pressed: Spot) {
+  if @tile is some(held) and held.column == pressed.column {
+    game.play(:write(pressed, letter_on(held)))
+    let_go()
+  } else if @spot != pressed {
+    pick_smudge(pressed)
+  } else if game.board.cell(pressed) == :smudged {
+    let_go()
+  } else {
+    game.play(:erase(pressed))
+  }
+}
+
+pub fn press_tile(pressed: Tile) {
+  if game.board.columns[pressed.column].row_using(pressed.place) is some(row) {
+    game.play(:erase(Spot { row, column: pressed.column }))
+  } else if @spot is some(picked) and picked.column == pressed.column {
+    game.play(:write(picked, letter_on(pressed)))
+  } else {
+    @pick = if @tile == pressed { :nothing } else { :tile(pressed) }
+  }
+}
