@@ -37,6 +37,39 @@ body {
   --leaf: #d6e7f7;
 }
 
+/* An index card. It's also `light`, so that the look's buttons suit it. */
+.index-card {
+  display: grid;
+  gap: 0.75rem;
+  padding: 1.1rem 1.25rem 1.25rem;
+  border-radius: 0.4rem;
+  background: var(--paper);
+  box-shadow: 0 0.5rem 1.2rem #0006;
+  color: var(--ink);
+  font-size: 0.95rem;
+  line-height: 1.45;
+}
+
+.index-card h2 {
+  padding-bottom: 0.45rem;
+  border-bottom: 3px double #c9655a;
+  font: 700 1.2rem / 1.25 var(--font-heading);
+}
+
+.index-card :is(h2, p, ol, ul, dl) {
+  margin: 0;
+}
+
+.index-card button:not(.primary, .ghost) {
+  background: #27221c18;
+}
+
+.index-card footer {
+  display: flex;
+  flex-wrap: wrap;
+  gap: 0.5rem;
+}
+
 @media (prefers-reduced-motion: reduce) {
   *, ::before, ::after {
     animation: none !important;

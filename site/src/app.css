@@ -20,3 +20,26 @@ h1 {
 h1 em {
   color: var(--gold);
 }
+
+main {
+  display: grid;
+  grid-template-columns: minmax(0, 1fr) 22rem;
+  align-items: start;
+  gap: 1rem 2rem;
+}
+
+aside {
+  display: grid;
+  gap: 0.75rem;
+}
+
+@media (width < 56rem) {
+  .desk {
+    max-width: 40rem;
+    padding-inline: 0.5rem;
+  }
+
+  main {
+    grid-template-columns: minmax(0, 1fr);
+  }
+}

@@ -1,4 +1,5 @@
 import ./game
+import ./views/cards { RulesCard, SolvedCard }
 import ./views/tangle { Tangle }
 
 view Page() {
@@ -8,6 +9,9 @@ view Page() {
     </header>
     <main>
       <Tangle key={game.id.slug()}/>
+      <aside>
+        if game.is_solved { <SolvedCard/> } else { <RulesCard/> }
+      </aside>
     </main>
   </div>
 }

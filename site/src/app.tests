@@ -1,5 +1,5 @@
 import test_tabs { css, open_tab }
-import ./player { file, headings, pages_in, smudge, spare_letters, write }
+import ./player { file, headings, nearly_solve, pages_in, smudge, solve, spare_letters, write }
 
 with test_tabs
 
@@ -54,4 +54,40 @@ test "a letter is rubbed out by pressing it again, or by pressing its empty plac
   tab.click("Take L back from page 1, letter 3")
   expect headings(tab) == "WII EN LE WE LE LN"
   expect spare_letters(tab) == "LWEIULNVIOU"
+}
+
+test "the last letter parts the books, which then list their names in order" {
+  tab = open_tab("/")
+  nearly_solve(tab)
+  expect tab.count(css(".tangle.apart")) == 0
+  write(tab, 6, 4, "U")
+  expect tab.count(css(".tangle.apart")) == 1
+  expect tab.texts(css(".directories dt")) == ["Upper Quill", "Nether Nib"]
+  expect tab.texts(css(".directories dd")) == ["Wili, Wive, Wule", "Leni, Leno, Lenu"]
+}
+
+test "either book may have the top page" {
+  tab = open_tab("/")
+  nearly_solve(tab, top: "blue", other: "red")
+  write(tab, 6, 4, "U")
+  expect tab.texts(css(".directories dd")) == ["Leni, Leno, Lenu", "Wili, Wive, Wule"]
+}
+
+test "the books end up side by side, each with its pages closed up" {
+  tab = open_tab("/")
+  tab.set_reduced_motion(true)
+  solve(tab)
+  reds = tab.bounding_boxes(css(".leaf.red"))
+  blues = tab.bounding_boxes(css(".leaf.blue"))
+  expect reds.size == 3 and reds.map(box => box.y) == blues.map(box => box.y)
+  expect reds[0].y < reds[1].y < reds[2].y
+  expect reds.all(red => blues.all(blue => red.x + red.width < blue.x))
+}
+
+test "a solved puzzle can be played again" {
+  tab = open_tab("/")
+  solve(tab)
+  tab.click("Play it again")
+  expect headings(tab) == "WII EN LE WE LE LN" and pages_in(tab, "red") == ""
+  expect tab.count(css("[aria-pressed=true]")) == 0
 }

@@ -6,7 +6,13 @@ pub var id = first_puzzle
 pub live puzzle = @id.load()
 pub var board = copy @puzzle.start
 
-pub fn play(move: Move) { @board.play(move) }
+pub live is_solved = @board.is_solved()
+
+pub fn play(move: Move) {
+  if not @is_solved { @board.play(move) }
+}
+
+pub fn start_over() { @board = copy @puzzle.start }
 
 // Files a page in a book, or takes it out again if it's already there.
 pub fn toggle_book(row: Size, book: Book) {

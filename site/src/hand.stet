@@ -10,7 +10,7 @@ type Pick = nothing | smudge(Spot) | tile(Tile)
 
 var pick = Pick.nothing
 
-pub live spot: Spot? = if @pick is :smudge(picked) { picked } else { none }
+pub live spot: Spot? = if @pick is :smudge(picked) and not game.is_solved { picked } else { none }
 pub live tile: Tile? = if @pick is :tile(picked) { picked } else { none }
 
 pub fn letter_on(picked: Tile) -> Letter { game.board.columns[picked.column].listed[picked.place] }

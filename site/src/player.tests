@@ -23,3 +23,20 @@ pub fn headings(tab: BrowserTab) -> Text {
 pub fn pages_in(tab: BrowserTab, book: Str) -> Text { tab.texts(css(".leaf.{book} .folio")).join(" ") }
 
 pub fn spare_letters(tab: BrowserTab) -> Text { tab.texts(css(".tile:not(.used)")).join("") }
+
+// Makes every mark of Hamlet 1 but one, which is the U of page 6.
+pub fn nearly_solve(tab: BrowserTab, top: Str = "red", other: Str = "blue") {
+  for page in [1, 4, 5] { file(tab, page, top) }
+  for page in [2, 3, 6] { file(tab, page, other) }
+  for (page, column, letter) in [
+    (1, 3, "L"), (2, 1, "L"), (2, 4, "I"), (3, 3, "N"), (3, 4, "O"),
+    (4, 2, "I"), (4, 3, "V"), (5, 1, "W"), (5, 2, "U"), (6, 2, "E"),
+  ] {
+    write(tab, page, column, letter)
+  }
+}
+
+pub fn solve(tab: BrowserTab) {
+  nearly_solve(tab)
+  write(tab, 6, 4, "U")
+}

@@ -94,9 +94,13 @@
   text-align: center;
 }
 
-.letters {
+.entry {
   position: absolute;
-  left: var(--reach);
+  inset-inline: var(--reach);
+  display: flex;
+}
+
+.letters {
   display: flex;
 }
 
@@ -104,7 +108,7 @@
   position: relative;
   display: grid;
   place-items: center;
-  width: var(--cell);
+  min-width: var(--cell);
   height: var(--cell);
   font: 700 calc(var(--cell) * 0.6) / 1 var(--font-heading);
 }
@@ -129,6 +133,7 @@ button.cell:focus-visible {
 button.cell[aria-pressed="true"] {
   background: #f7d678;
   box-shadow: inset 0 0 0 2px #8a5b00;
+  scale: 0.9;
 }
 
 .cell.inviting {
@@ -151,4 +156,72 @@ button.cell[aria-pressed="true"] {
     scale: 1.7;
     opacity: 0;
   }
+}
+
+/* Once the books are apart, a page is an entry in a directory. The timings are in tangle.css. */
+.leaf.apart {
+  --margin: calc(var(--book) * 0.055);
+  --letter: min(var(--cell) * 0.56, var(--book) / 12.5);
+  top: calc(var(--head) + var(--place) * var(--cell));
+  width: calc(var(--book) - var(--spine) - var(--cell) * 0.2);
+  transition: left var(--slide), width var(--slide), top var(--close-up);
+}
+
+.apart.red {
+  left: calc(50% - var(--parting) - var(--book) + var(--spine));
+}
+
+.apart.blue {
+  left: calc(50% + var(--parting) + var(--cell) * 0.2);
+}
+
+.leaf.apart::before {
+  inset-inline: 0;
+  transition: inset var(--slide);
+}
+
+.apart :is(.binding, .folio) {
+  opacity: 0;
+  transition: opacity 0.4s;
+}
+
+.apart .entry {
+  inset-inline: var(--margin);
+  transition: inset var(--slide);
+}
+
+.apart .cell {
+  --smudge-strength: 0;
+  min-width: 0;
+  color: var(--ink);
+  font-size: var(--letter);
+  transition: min-width var(--slide), font-size var(--slide), color 0.6s;
+}
+
+.apart .pen {
+  rotate: 0deg;
+  transition: rotate 0.6s;
+}
+
+.phone {
+  display: flex;
+  flex: 1;
+  min-width: 0;
+  align-items: center;
+  gap: 0.3em;
+  font: calc(var(--letter) * 0.7) / 1 var(--font-print);
+  white-space: nowrap;
+  animation: appear var(--close-up) backwards;
+}
+
+.phone::before {
+  content: "";
+  flex: 1;
+  height: 0.7em;
+  margin-left: 0.3em;
+  border-bottom: 2px dotted #0005;
+}
+
+@keyframes appear {
+  from { opacity: 0; }
 }

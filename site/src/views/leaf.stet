@@ -3,16 +3,21 @@ import icons { Icon }
 import ../game
 import ../hand
 import ../rules/board { Book, Spot }
+import ../towns { phone_number }
 import ./smudge { Smudge }
 
 pub view Leaf(row: Size) {
   live book = game.board.books[row]
+  live place_in_book = game.board.books[..row].count(other => other == @book)
 
-  <li class="leaf" class.red={@book == :red} class.blue={@book == :blue} style.--row={row}>
+  <li class="leaf" class.red={@book == :red} class.blue={@book == :blue} class.apart={game.is_solved} style.--row={row} style.--place={@place_in_book}>
     <BookButton row={row} book={:red}/>
     <span class="folio">{row + 1}</span>
-    <span class="letters">
-      for column in 0..game.board.width() { <GridCell spot={Spot { row, column }}/> }
+    <span class="entry">
+      <span class="letters">
+        for column in 0..game.board.width() { <GridCell spot={Spot { row, column }}/> }
+      </span>
+      if game.is_solved { <span class="phone">{phone_number(game.id, row)}</span> }
     </span>
     <BookButton row={row} book={:blue}/>
   </li>

@@ -2,7 +2,7 @@
   display: flex;
   align-items: start;
   justify-content: center;
-  margin-top: 0.2em;
+  padding-top: 0.2em;
 }
 
 .rack {

@@ -67,3 +67,46 @@ h2 small {
   letter-spacing: 0.18em;
   text-transform: uppercase;
 }
+
+/* A solved puzzle strains, slides apart, and then each book closes up the gaps in its pages. */
+.tangle.apart {
+  --parting: max(7cqw - 1.3rem, 0.3rem);
+  --book: min(50cqw - var(--parting), var(--cell) * 8);
+  --slide: 1.2s cubic-bezier(0.6, 0, 0.2, 1) 0.6s;
+  --close-up: 0.7s cubic-bezier(0.5, 0, 0.2, 1) 1.7s;
+}
+
+.apart .books {
+  height: calc(var(--head) + (var(--rows) / 2 + 0.3) * var(--cell));
+  transition: height var(--close-up);
+  animation: strain 0.6s;
+}
+
+.apart .cover {
+  width: var(--book);
+  transition: left var(--slide), width var(--slide);
+}
+
+.apart .cover.red {
+  left: calc(50% - var(--parting) - var(--book));
+}
+
+.apart .cover.blue {
+  left: calc(50% + var(--parting));
+}
+
+.below {
+  height: calc((0.86 * var(--deepest) + 0.8) * var(--cell));
+}
+
+.apart .below {
+  height: 0;
+  opacity: 0;
+  visibility: hidden;
+  transition: opacity 0.5s, visibility 0.5s, height var(--close-up);
+}
+
+@keyframes strain {
+  20%, 60% { scale: 1.012 1; rotate: 0.3deg; }
+  40%, 80% { scale: 1.022 1; rotate: -0.3deg; }
+}

@@ -4,19 +4,21 @@ import ../rules/board { Book }
 import ../towns { town }
 import ./leaf { Leaf }
 import ./racks { Racks }
+import ./telephone { Telephone }
 
 pub view Tangle() {
   level = game.id.level
 
   <div class="stage">
-    <div class="tangle" style.--rows={level.height} style.--columns={level.width} style.--deepest={level.deepest_list}>
+    <div class="tangle" class.apart={game.is_solved} style.--rows={level.height} style.--columns={level.width} style.--deepest={level.deepest_list}>
       <div class="books">
         for book in Book.all { <Cover book={book}/> }
-        <ol aria-label="Pages">
+        <ol aria-label="Pages" inert={game.is_solved}>
           for row in 0..game.board.height() { <Leaf row={row}/> }
         </ol>
       </div>
-      <Racks/>
+      <div class="below" inert={game.is_solved}><Racks/></div>
+      if game.is_solved { <Telephone/> }
     </div>
   </div>
 }

@@ -1,0 +1,19 @@
+ol {
+  display: grid;
+  gap: 0.4rem;
+  padding-left: 1.3rem;
+}
+
+.aside {
+  color: var(--faint-ink);
+}
+
+dt {
+  color: var(--cloth);
+  font-family: var(--font-heading);
+  font-weight: 700;
+}
+
+dd {
+  margin: 0 0 0.4rem;
+}
