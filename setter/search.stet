@@ -29,7 +29,7 @@ fn score_rows(rows: [Row], level: Level) -> Int? {
 fn shuffled_books(edit rng: Rng, level: Level) -> List<Row> {
   family = List.filled_by(3, _ => invent(edit rng, level.width))
   var books = List.filled_by(2, _ => {
-    names = List.filled_by(level.height / 2, at => {
+    names = List.filled_by(level.height / 2, _ => {
       concat([family[rng.below(3)][..1], invent(edit rng, level.width)[1..]])
     })
 

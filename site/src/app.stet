@@ -1,5 +1,6 @@
 import ./game
 import ./views/cards { RulesCard, SolvedCard }
+import ./views/status { Status }
 import ./views/tangle { Tangle }
 
 view Page() {
@@ -10,6 +11,7 @@ view Page() {
     <main>
       <Tangle key={game.id.slug()}/>
       <aside>
+        <Status/>
         if game.is_solved { <SolvedCard/> } else { <RulesCard/> }
       </aside>
     </main>

@@ -1,5 +1,7 @@
 import test_tabs { css, open_tab }
-import ./player { file, headings, nearly_solve, pages_in, smudge, solve, spare_letters, write }
+import ./player {
+  file, headings, nearly_solve, pages_in, smudge, solve, spare_letters, status, write,
+}
 
 with test_tabs
 
@@ -90,4 +92,34 @@ test "a solved puzzle can be played again" {
   tab.click("Play it again")
   expect headings(tab) == "WII EN LE WE LE LN" and pages_in(tab, "red") == ""
   expect tab.count(css("[aria-pressed=true]")) == 0
+}
+
+test "the status line counts what's left" {
+  tab = open_tab("/")
+  expect status(tab) == "6 pages to file, 11 smudges to restore"
+  file(tab, 2, "red")
+  write(tab, 1, 3, "V")
+  write(tab, 2, 1, "L")
+  expect status(tab) == "5 pages to file, 9 smudges to restore"
+}
+
+test "pages that are out of order are circled where they first differ, until that's mended" {
+  tab = open_tab("/")
+  file(tab, 1, "red")
+  file(tab, 3, "red")
+  expect status(tab) == "Pages 1 and 3 are out of order at letter 1."
+  expect tab.texts(css(".cell.clashing")) == ["W", "L"]
+  file(tab, 3, "blue")
+  expect tab.count(css(".cell.clashing")) == 0
+}
+
+test "a full board that's out of order stays tangled, and says why" {
+  tab = open_tab("/")
+  nearly_solve(tab)
+  expect status(tab) == "1 smudge to restore"
+  write(tab, 2, 4, "U")
+  write(tab, 6, 4, "I")
+  expect tab.count(css(".tangle.apart")) == 0
+  expect status(tab) == "Pages 2 and 3 are out of order at letter 4."
+  expect tab.texts(css(".cell.clashing")) == ["U", "O", "I"]
 }

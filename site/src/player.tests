@@ -40,3 +40,5 @@ pub fn solve(tab: BrowserTab) {
   nearly_solve(tab)
   write(tab, 6, 4, "U")
 }
+
+pub fn status(tab: BrowserTab) -> Text { tab.texts(css("aside [role=status]")).join("") }

@@ -113,30 +113,51 @@
   font: 700 calc(var(--cell) * 0.6) / 1 var(--font-heading);
 }
 
-button.cell {
+.cell.clashing {
+  --pen: var(--alarm);
+  color: var(--alarm);
+}
+
+.cell.clashing::after {
+  content: "";
+  position: absolute;
+  inset: 0.14em 0.08em;
+  border: 2px solid;
+  border-radius: 55% 45% 50% 48%;
+  rotate: -8deg;
+  pointer-events: none;
+}
+
+.blank {
+  position: relative;
+  display: grid;
+  place-items: center;
+  width: 100%;
+  height: 100%;
   min-height: 0;
+  font: inherit;
   padding: 0;
   border-radius: 0.3em;
   color: var(--pen);
   cursor: pointer;
 }
 
-button.cell:hover {
+.blank:hover {
   background: #0000000f;
 }
 
-button.cell:focus-visible {
+.blank:focus-visible {
   outline: 2px solid var(--ink);
   outline-offset: -2px;
 }
 
-button.cell[aria-pressed="true"] {
+.blank[aria-pressed="true"] {
   background: #f7d678;
   box-shadow: inset 0 0 0 2px #8a5b00;
   scale: 0.9;
 }
 
-.cell.inviting {
+.blank.inviting {
   outline: 2px dashed #8a5b00;
   outline-offset: -4px;
 }
@@ -191,11 +212,15 @@ button.cell[aria-pressed="true"] {
 }
 
 .apart .cell {
-  --smudge-strength: 0;
   min-width: 0;
-  color: var(--ink);
   font-size: var(--letter);
-  transition: min-width var(--slide), font-size var(--slide), color 0.6s;
+  transition: min-width var(--slide), font-size var(--slide);
+}
+
+.apart .blank {
+  --smudge-strength: 0;
+  color: var(--ink);
+  transition: color 0.6s;
 }
 
 .apart .pen {

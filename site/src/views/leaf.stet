@@ -35,10 +35,9 @@ view BookButton(row: Size, book: Book) {
 }
 
 view GridCell(spot: Spot) {
-  match game.board.cell(spot) {
-    :printed(letter) => <span class="cell">{Char(letter)}</span>
-    else => <SmudgeButton spot={spot}/>
-  }
+  <span class="cell" class.clashing={game.clashes.any(clash => clash.involves(spot))}>
+    if game.board.cell(spot) is :printed(letter) { {Char(letter)} } else { <SmudgeButton spot={spot}/> }
+  </span>
 }
 
 view SmudgeButton(spot: Spot) {
@@ -46,7 +45,7 @@ view SmudgeButton(spot: Spot) {
 
   <button
     id="smudge-{spot.row}-{spot.column}"
-    class="plain cell"
+    class="plain blank"
     class.written={@written is not none}
     class.inviting={hand.tile?.column == spot.column}
     aria-label="Page {spot.row + 1}, letter {spot.column + 1}: {@written else "smudged"}"
