@@ -1,0 +1,151 @@
+// Puts a hint into words. The clue says where to look, and the verdict says what follows.
+import ../rules/board { Board, Book, Move, Spot }
+import ../rules/hint { Hint }
+import ../rules/squeeze { Fit }
+import ./lineup { Lineup, Ruling, misfit_lineup, rulings, squeeze_lineup }
+
+pub data Explanation {
+  title: Text,
+  clue: Text,
+  verdict: Text,
+  lineup: Lineup? = none,
+  rulings: List<Ruling> = [],
+}
+
+pub fn explain(board: Board, hint: Hint) -> Explanation {
+  match hint {
+    :wrong_book(row) => mistake(row, "It’s in the wrong book.")
+    :wrong_letter(spot) => mistake(spot.row, "Letter {spot.column + 1} is wrong.")
+    :top_page(book) => top_page(board, book)
+    :step(:out_of_order(row, book)) => out_of_order(board, row, book)
+    :step(:no_room(spot, book)) => no_room(board, spot, book)
+    :step(:squeezed(spot, book, letter)) => squeezed(board, spot, book, letter)
+    :step(:last_letter(spot, letter)) => last_letter(spot, letter)
+  }
+}
+
+// The words on the button that makes a hint's move.
+pub fn offer(move: Move) -> Text {
+  match move {
+    :file(_, book) => "File it in {book.name}"
+    :unfile(_) => "Take it out"
+    :write(_, letter) => "Write {Char(letter)}"
+    :erase(_) => "Rub it out"
+  }
+}
+
+fn mistake(row: Size, verdict: Str) -> Explanation {
+  Explanation {
+    title: "Something’s snagged",
+    clue: "There’s a mistake on page {row + 1}.",
+    verdict,
+  }
+}
+
+fn top_page(board: Board, book: Book) -> Explanation {
+  verdict = if board.books.all(it => it is none) {
+    "Only their color tells the books apart, so either will do. Say that it’s {book.name}."
+  } else {
+    "To match the pages that you’ve filed, it goes in the {book.name} book."
+  }
+
+  Explanation {
+    title: "Start at the top",
+    clue: "Everything else follows once page 1 has a book.",
+    verdict,
+  }
+}
+
+fn out_of_order(board: Board, row: Size, book: Book) -> Explanation {
+  lineup = misfit_lineup(board, row, book)
+  (upper, lower) = (lineup.lines[0].row, lineup.lines[1].row)
+  filed = if upper == row { lower } else { upper }
+  (place, fault) = match lineup.position {
+    some(at) => ("They first differ at letter {at + 1}.", "They’re out of order")
+    none => ("At best they don’t differ at all.", "A book can’t repeat a heading")
+  }
+
+  Explanation {
+    title: "Which book has page {row + 1}?",
+    clue: "Compare pages {upper + 1} and {lower + 1}. {place}",
+    verdict: "{fault}, so they can’t share a book. Page {filed + 1} is {book.name}, which makes page {row + 1} {book.other().name}.",
+    lineup,
+  }
+}
+
+fn no_room(board: Board, spot: Spot, book: Book) -> Explanation {
+  lineup = squeeze_lineup(board, spot, book)
+  all = rulings(board, spot, book)
+  Explanation {
+    title: "Which book has page {spot.row + 1}?",
+    clue: "If it were {book.name}, it would have to come {hemmed_in(lineup, all, spot)}",
+    verdict: "{room_left(all, spot)} {turned_away(all)}, so page {spot.row + 1} is {book.other().name}.",
+    lineup,
+    rulings: all,
+  }
+}
+
+fn squeezed(board: Board, spot: Spot, book: Book, letter: u8) -> Explanation {
+  lineup = squeeze_lineup(board, spot, book)
+  all = rulings(board, spot, book)
+  Explanation {
+    title: "A squeeze on page {spot.row + 1}",
+    clue: "In the {book.name} book, it has to come {hemmed_in(lineup, all, spot)}",
+    verdict: "{room_left(all, spot)} {turned_away(all)}, which leaves {Char(letter)}.",
+    lineup,
+    rulings: all,
+  }
+}
+
+fn last_letter(spot: Spot, letter: u8) -> Explanation {
+  Explanation {
+    title: "Nothing else left",
+    clue: "Look at what’s still spare below column {spot.column + 1}.",
+    verdict: "There’s only {Char(letter)}, so that goes on page {spot.row + 1}.",
+  }
+}
+
+fn hemmed_in(lineup: Lineup, all: [Ruling], spot: Spot) -> Text {
+  neighbors = lineup.lines.filter(line => line.row != spot.row)
+  bounds = neighbors
+    .map(line => "{if line.row < spot.row { "after" } else { "before" }} page {line.row + 1}")
+    .join(" and ")
+  at = lineup.position else panic("a book without mistakes has no heading twice")
+  if neighbors.size == 1 {
+    return "{bounds}. The two can first differ at letter {at + 1}."
+  }
+
+  clue = "{bounds}. Those two first differ at letter {at + 1}"
+  if at >= spot.column { return "{clue}." }
+
+  // Past that letter only one neighbor can still be pressing, and it's the one that begins alike.
+  nearer = neighbors[if all.any(it => it.is_spare and it.fit == :too_early) { 0 } else { 1 }]
+  "{clue}, but page {spot.row + 1} has to begin like page {nearer.row + 1}."
+}
+
+fn room_left(all: [Ruling], spot: Spot) -> Text {
+  fitting = all.filter(ruling => ruling.fit == :fits).map(ruling => Char(ruling.letter))
+  room = match fitting {
+    [] => return "That leaves no room at letter {spot.column + 1}."
+    [only] => "{only}"
+    ['A', .., last] => "{last} or earlier"
+    [first, .., 'Z'] => "{first} or later"
+    [first, .., last] => "from {first} to {last}"
+  }
+
+  "So letter {spot.column + 1} must be {room}."
+}
+
+fn turned_away(all: [Ruling]) -> Text {
+  var clauses = List<Text>()
+  for (fit, fault) in [(Fit.too_early, "too early"), (Fit.too_late, "too late")] {
+    letters = all.filter(it => it.is_spare and it.fit == fit).map(it => "{Char(it.letter)}")
+    match letters {
+      [] => continue
+      [only] => clauses.push("{only} is {fault}")
+      [.., last] => clauses.push("{letters[..letters.size - 1].join(", ")} and {last} are {fault}")
+    }
+  }
+
+  clauses.join(" and ")
+}

@@ -1,0 +1,64 @@
+import ../puzzles/catalog { puzzles_of }
+import ../rules/deduction { deductions, next_deduction }
+import ../rules/helpers { board_of }
+import ../rules/level { Level }
+
+fn said(board: Board) -> (Text, Text) {
+  explanation = explain(board, :step(next_deduction(board) else panic("nothing follows")))
+  (explanation.clue, explanation.verdict)
+}
+
+test "a squeeze names its two headings, where they differ, and the letters that it turns away" {
+  (clue, verdict) = said(board_of("BEN BiN BOG CaT CuP DeN", books: "RRR..."))
+  expect clue
+    == "In the red book, it has to come after page 1 and before page 3. Those two first differ at letter 2."
+  expect verdict
+    == "So letter 2 must be from F to N. A and E are too early and U is too late, which leaves I."
+}
+
+test "a squeeze past the first difference names the neighbor that begins alike" {
+  (clue, _) = said(board_of("BED BiN FOG GaT", books: "RRR."))
+  expect clue.ends_with("first differ at letter 1, but page 2 has to begin like page 1.")
+  (other_clue, _) = said(board_of("BED FiN FOG GuT", books: "RRR."))
+  expect other_clue.ends_with("but page 2 has to begin like page 3.")
+}
+
+test "a squeeze at the front of a book has one neighbor" {
+  (clue, verdict) = said(board_of("BaD BET CoG", books: "BB."))
+  expect clue
+    == "In the blue book, it has to come before page 2. The two can first differ at letter 2."
+  expect verdict == "So letter 2 must be E or earlier. O is too late, which leaves A."
+}
+
+test "a page that's out of order is sent to the other book" {
+  (clue, verdict) = said(board_of("BOG BAT", books: ".B"))
+  expect clue == "Compare pages 1 and 2. They first differ at letter 2."
+  expect verdict
+    == "They’re out of order, so they can’t share a book. Page 2 is blue, which makes page 1 red."
+}
+
+test "a page with no room is sent to the other book" {
+  (clue, verdict) = said(board_of("BED BaN BIG CuP", books: "R.R."))
+  expect clue.starts_with("If it were red, it would have to come after page 1 and before page 3.")
+  expect verdict
+    == "So letter 2 must be from E to H. A is too early and U is too late, so page 2 is blue."
+}
+
+test "every deduction on the way through every puzzle can be explained" {
+  for id in puzzles_of(each(:hamlet, :village, :town, Level.city)) {
+    var board = copy id.load().start
+    board.play(:file(0, :red))
+    while next_deduction(board) is some(next) {
+      for deduction in deductions(board) {
+        explanation = explain(board, :step(deduction))
+        if deduction is :squeezed(_, _, letter) {
+          expect explanation.lineup?.position is not none
+          fitting = explanation.rulings.filter(it => it.is_spare and it.fit == :fits)
+          expect fitting.map(it => it.letter) == [letter]
+        }
+      }
+
+      board.play(next.move())
+    }
+  }
+}
