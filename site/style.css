@@ -15,6 +15,7 @@
   --faint-ink: #6a6051;
   --pen: #14603f;
   --gold: #efc561;
+  --highlighter: #ffe14dcc;
   --alarm: #c81e1e;
 }
 

@@ -1,7 +1,10 @@
+import ./advice
 import ./game
 import ./views/cards { RulesCard, SolvedCard }
+import ./views/hint_card { HintCard }
 import ./views/status { Status }
 import ./views/tangle { Tangle }
+import ./views/toolbar { Toolbar }
 
 view Page() {
   <div class="desk">
@@ -12,7 +15,14 @@ view Page() {
       <Tangle key={game.id.slug()}/>
       <aside>
         <Status/>
-        if game.is_solved { <SolvedCard/> } else { <RulesCard/> }
+        <Toolbar/>
+        if game.is_solved {
+          <SolvedCard/>
+        } else if advice.hint is some(hint) and advice.explanation is some(explanation) {
+          <HintCard explanation={explanation} move={hint.move()}/>
+        } else {
+          <RulesCard/>
+        }
       </aside>
     </main>
   </div>

@@ -7,14 +7,20 @@ pub var id = first_puzzle
 pub live puzzle = @id.load()
 pub var board = copy @puzzle.start
 
+// This goes up whenever the board changes.
+pub var revision = 0
+
 pub live is_solved = @board.is_solved()
 pub live clashes = clash.clashes(@board)
 
 pub fn play(move: Move) {
-  if not @is_solved { @board.play(move) }
+  if not @is_solved and @board.play(move) { @revision += 1 }
 }
 
-pub fn start_over() { @board = copy @puzzle.start }
+pub fn start_over() {
+  @board = copy @puzzle.start
+  @revision += 1
+}
 
 // Files a page in a book, or takes it out again if it's already there.
 pub fn toggle_book(row: Size, book: Book) {

@@ -61,8 +61,9 @@ fn out_of_order(board: Board, row: Size, book: Book) -> Explanation {
   (upper, lower) = (lineup.lines[0].row, lineup.lines[1].row)
   filed = if upper == row { lower } else { upper }
   (place, fault) = match lineup.position {
-    some(at) => ("They first differ at letter {at + 1}.", "They’re out of order")
-    none => ("At best they don’t differ at all.", "A book can’t repeat a heading")
+    some(at) =>
+      ("{hedged(lineup, "They")} first differ at letter {at + 1}.", "They’re out of order")
+    none => ("At best, they don’t differ at all.", "A book can’t repeat a heading")
   }
 
   Explanation {
@@ -105,6 +106,11 @@ fn last_letter(spot: Spot, letter: u8) -> Explanation {
   }
 }
 
+// Where letters have been supposed, the real headings may differ sooner than the lineup shows.
+fn hedged(lineup: Lineup, subject: Str) -> Text {
+  if lineup.supposes_letters() { "At best, {subject.lower_ascii()}" } else { subject }
+}
+
 fn hemmed_in(lineup: Lineup, all: [Ruling], spot: Spot) -> Text {
   neighbors = lineup.lines.filter(line => line.row != spot.row)
   bounds = neighbors
@@ -115,7 +121,7 @@ fn hemmed_in(lineup: Lineup, all: [Ruling], spot: Spot) -> Text {
     return "{bounds}. The two can first differ at letter {at + 1}."
   }
 
-  clue = "{bounds}. Those two first differ at letter {at + 1}"
+  clue = "{bounds}. {hedged(lineup, "Those two")} first differ at letter {at + 1}"
   if at >= spot.column { return "{clue}." }
 
   // Past that letter only one neighbor can still be pressing, and it's the one that begins alike.
@@ -147,5 +153,5 @@ fn turned_away(all: [Ruling]) -> Text {
     }
   }
 
-  clauses.join(" and ")
+  "Of the spares, {clauses.join(" and ")}"
 }

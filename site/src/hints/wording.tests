@@ -13,7 +13,7 @@ test "a squeeze names its two headings, where they differ, and the letters that 
   expect clue
     == "In the red book, it has to come after page 1 and before page 3. Those two first differ at letter 2."
   expect verdict
-    == "So letter 2 must be from F to N. A and E are too early and U is too late, which leaves I."
+    == "So letter 2 must be from F to N. Of the spares, A and E are too early and U is too late, which leaves I."
 }
 
 test "a squeeze past the first difference names the neighbor that begins alike" {
@@ -27,7 +27,8 @@ test "a squeeze at the front of a book has one neighbor" {
   (clue, verdict) = said(board_of("BaD BET CoG", books: "BB."))
   expect clue
     == "In the blue book, it has to come before page 2. The two can first differ at letter 2."
-  expect verdict == "So letter 2 must be E or earlier. O is too late, which leaves A."
+  expect verdict
+    == "So letter 2 must be E or earlier. Of the spares, O is too late, which leaves A."
 }
 
 test "a page that's out of order is sent to the other book" {
@@ -41,7 +42,7 @@ test "a page with no room is sent to the other book" {
   (clue, verdict) = said(board_of("BED BaN BIG CuP", books: "R.R."))
   expect clue.starts_with("If it were red, it would have to come after page 1 and before page 3.")
   expect verdict
-    == "So letter 2 must be from E to H. A is too early and U is too late, so page 2 is blue."
+    == "So letter 2 must be from E to H. Of the spares, A is too early and U is too late, so page 2 is blue."
 }
 
 test "every deduction on the way through every puzzle can be explained" {

@@ -15,6 +15,13 @@ pub type Move =
   | write(spot: Spot, letter: Letter)
   | erase(spot: Spot)
 
+pub fn Move.row(self) -> Size {
+  match self {
+    :file(row, _) | :unfile(row) => row
+    :write(spot, _) | :erase(spot) => spot.row
+  }
+}
+
 // `books` says which book each row has been filed in, if any.
 pub type Board { pub readonly columns: List<Column>, pub readonly books: List<Book?> }
   claim every column in @columns { column.cells.size == @books.size }

@@ -1,7 +1,8 @@
 // Chooses the hint to give, whatever state the player has got the board into.
 import ./answers { keeps_marks }
 import ./board { Board, Book, Move, Spot }
-import ./deduction { Deduction, deduce_letter, is_forced, next_deduction }
+import ./clash { clashes }
+import ./deduction { Deduction, deduce_letter, deductions, is_forced, next_deduction }
 import ./puzzle { Puzzle }
 
 pub type Hint =
@@ -64,6 +65,22 @@ pub fn mistakes(puzzle: Puzzle, board: Board) -> List<Hint> {
   differences(board, nearer_answer(puzzle, board))
 }
 
+// Whether this rules out a book by letters that are all in plain sight.
+fn is_obvious(board: Board, deduction: Deduction) -> Bool {
+  :out_of_order(row, book) = deduction else return false
+  var tried = copy board
+  tried.play(:file(row, book))
+  not clashes(tried).is_empty()
+}
+
+fn easiest_deduction(board: Board) -> Deduction? {
+  claim if result is some(deduction) { is_forced(board, deduction.move()) }
+
+  next = try next_deduction(board)
+  if next is not :out_of_order(_, _) { return next }
+  deductions(board).first_where(it => is_obvious(board, it)) else next
+}
+
 // Nothing can be deduced from a mistake, so one comes first. Next is the smudge that the player has
 // picked, if its letter can be worked out. Returns none for a solved board.
 pub fn hint_for(puzzle: Puzzle, board: Board, picked: Spot?) -> Hint? {
@@ -77,7 +94,7 @@ pub fn hint_for(puzzle: Puzzle, board: Board, picked: Spot?) -> Hint? {
     return :step(deduction)
   }
 
-  if next_deduction(board) is some(deduction) { return :step(deduction) }
+  if easiest_deduction(board) is some(deduction) { return :step(deduction) }
   if board.books[0] is not none { return none }
   :top_page(try nearer_answer(puzzle, board).books[0])
 }

@@ -17,6 +17,10 @@ test "the top page is given the book that suits the pages already filed" {
   expect hint_on(board_of(line, books: "....R.")) == :top_page(:red)
 }
 
+test "a page that's plainly out of order comes before one that takes thought" {
+  expect hint_on(board_of(line, books: "R.....")) == :step(:out_of_order(2, :red))
+}
+
 test "the odd page out is the mistake, even if it's the top one" {
   expect hint_on(board_of(line, books: "RRRB..")) == :wrong_book(0)
   expect hint_on(board_of(line, books: "BRBB..")) == :wrong_book(2)

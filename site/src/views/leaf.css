@@ -8,6 +8,11 @@
   width: calc(2 * (var(--half) - var(--spine)));
   height: var(--cell);
   color: var(--ink);
+  transition: opacity 0.25s;
+}
+
+.leaf.faded {
+  opacity: 0.42;
 }
 
 /* This is the paper. It slides into a spine while the letters stay in their columns. */
@@ -111,6 +116,10 @@
   min-width: var(--cell);
   height: var(--cell);
   font: 700 calc(var(--cell) * 0.6) / 1 var(--font-heading);
+}
+
+.cell.decisive {
+  background: linear-gradient(var(--highlighter) 0 0) center / 88% 93% no-repeat;
 }
 
 .cell.clashing {

@@ -1,5 +1,6 @@
 // One page of the pile, which is one row of the grid.
 import icons { Icon }
+import ../advice
 import ../game
 import ../hand
 import ../rules/board { Book, Spot }
@@ -10,7 +11,15 @@ pub view Leaf(row: Size) {
   live book = game.board.books[row]
   live place_in_book = game.board.books[..row].count(other => other == @book)
 
-  <li class="leaf" class.red={@book == :red} class.blue={@book == :blue} class.apart={game.is_solved} style.--row={row} style.--place={@place_in_book}>
+  <li
+    class="leaf"
+    class.red={@book == :red}
+    class.blue={@book == :blue}
+    class.apart={game.is_solved}
+    class.faded={advice.looks_past(row)}
+    style.--row={row}
+    style.--place={@place_in_book}
+  >
     <BookButton row={row} book={:red}/>
     <span class="folio">{row + 1}</span>
     <span class="entry">
@@ -35,7 +44,7 @@ view BookButton(row: Size, book: Book) {
 }
 
 view GridCell(spot: Spot) {
-  <span class="cell" class.clashing={game.clashes.any(clash => clash.involves(spot))}>
+  <span class="cell" class.decisive={advice.points_at(spot.row, spot.column)} class.clashing={game.clashes.any(clash => clash.involves(spot))}>
     if game.board.cell(spot) is :printed(letter) { {Char(letter)} } else { <SmudgeButton spot={spot}/> }
   </span>
 }

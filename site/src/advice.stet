@@ -1,0 +1,44 @@
+// The hint that's showing. It gives a clue first, and the answer only when that's asked for too.
+import ./game
+import ./hand
+import ./hints/wording { explain }
+import ./rules/hint { Hint, hint_for }
+
+// `revision` says which board the hint was for, so that any change to the board puts it away.
+data Asked { hint: Hint, revision: Int, is_revealed: Bool = false }
+
+var asked: Asked? = none
+
+live current = if @asked?.revision == game.revision { @asked } else { none }
+pub live hint = @current?.hint
+pub live is_revealed = @current?.is_revealed == true
+pub live explanation = @hint.map(it => explain(game.board, it))
+
+// Gives a clue, or goes on to its answer.
+pub fn ask() {
+  if @current is some(showing) {
+    @asked = Asked { ..showing, is_revealed: true }
+    return
+  }
+
+  fresh = hint_for(game.puzzle, game.board, hand.spot) else return
+  @asked = Asked { hint: fresh, revision: game.revision }
+  if fresh.move() is :write(spot, _) { hand.pick_smudge(spot) } else { hand.let_go() }
+}
+
+pub fn accept() {
+  if @hint is some(showing) { game.play(showing.move()) }
+}
+
+pub fn dismiss() { @asked = none }
+
+// Whether the hint is about other pages, so that this one should fade.
+pub fn looks_past(row: Size) -> Bool {
+  showing = @hint else return false
+  row != showing.move().row() and not (@explanation?.lineup is some(lineup) and lineup.has_row(row))
+}
+
+// Whether this cell is where the hint's two headings first differ.
+pub fn points_at(row: Size, column: Size) -> Bool {
+  @explanation?.lineup is some(lineup) and lineup.position == column and lineup.has_row(row)
+}

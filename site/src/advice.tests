@@ -1,0 +1,80 @@
+import test_tabs { BrowserTab, css, open_tab }
+import ./player { file, headings, pages_in, smudge, status, write }
+
+with test_tabs
+
+fn text_of(tab: BrowserTab, selector: Str) -> Text { tab.texts(css(selector)).join(" | ") }
+
+// Files the blue book, and writes enough of it that page 3 is squeezed at its third letter.
+fn set_up_squeeze(tab: BrowserTab) {
+  for page in [2, 3, 6] { file(tab, page, "blue") }
+  write(tab, 2, 1, "L")
+  write(tab, 6, 2, "E")
+  write(tab, 3, 3, "N")
+  tab.click(smudge(3, 4))
+}
+
+test "a hint shows the two headings that squeeze a letter, and where they first differ" {
+  tab = open_tab("/")
+  set_up_squeeze(tab)
+  tab.click("Hint")
+  expect text_of(tab, ".hint .line") == "page 2 L E N I | page 3 L E N ? | page 6 L E N U"
+  expect text_of(tab, ".hint .decisive") == "I | ? | U"
+  expect text_of(tab, ".hint i") == "I | U"
+  expect text_of(tab, ".pointer") == "letter 4"
+  expect text_of(tab, ".clue")
+    == "In the blue book, it has to come after page 2 and before page 6. At best, those two first differ at letter 4."
+  expect text_of(tab, ".leaf:not(.faded) .folio") == "2 | 3 | 6"
+  expect tab.count(css(".cell.decisive:nth-child(4)")) == 3
+    and tab.count(css(".cell.decisive")) == 3
+}
+
+test "a hint keeps its answer back until it's asked for, and then can write it" {
+  tab = open_tab("/")
+  set_up_squeeze(tab)
+  tab.click("Hint")
+  expect tab.count(css(".verdict")) == 0
+  tab.click("Tell me more")
+  expect text_of(tab, ".verdict")
+    == "So letter 4 must be from J to T. Of the spares, I is too early and U is too late, which leaves O."
+  expect tab.texts(css(".fits .mark")).join("") == "JKLMNOPQRST"
+  expect text_of(tab, ".spare") == "I | O | U" and text_of(tab, ".fits .spare") == "O"
+  tab.click("Write O")
+  expect headings(tab) == "WII LEN LENO WE LE LEN"
+  expect tab.count(css(".hint")) == 0
+}
+
+test "a hint goes away when the board changes, or when it's closed" {
+  tab = open_tab("/")
+  tab.click("Hint")
+  expect tab.is_visible("Start at the top")
+  file(tab, 1, "blue")
+  expect tab.count(css(".hint, .faded")) == 0
+  tab.click("Hint")
+  expect text_of(tab, ".hint .line") == "page 1 W I I | page 3 L E"
+  tab.click("Close the hint")
+  expect tab.count(css(".hint, .faded")) == 0
+}
+
+test "a hint points out a mistake, and offers to rub it out" {
+  tab = open_tab("/")
+  write(tab, 4, 2, "U")
+  tab.click("Hint")
+  expect text_of(tab, ".clue") == "There’s a mistake on page 4."
+  tab.click("Hint")
+  expect text_of(tab, ".verdict") == "Letter 2 is wrong."
+  tab.click("Rub it out")
+  expect headings(tab) == "WII EN LE WE LE LN"
+}
+
+test "hints alone solve the puzzle" {
+  tab = open_tab("/")
+  for _ in 0..17 {
+    tab.click("Hint")
+    tab.click("Tell me more")
+    tab.click(css(".hint .primary"))
+  }
+
+  expect status(tab) == "Both books are in order."
+  expect pages_in(tab, "red") == "1 4 5" and tab.is_disabled("Hint")
+}

@@ -1,0 +1,108 @@
+.hint {
+  position: relative;
+  animation: deal 0.25s ease-out;
+}
+
+.hint h2 {
+  padding-right: 1.75rem;
+}
+
+.close {
+  position: absolute;
+  top: 0.7rem;
+  right: 0.6rem;
+}
+
+figure {
+  --glyph: 2rem;
+  --label: 3.6rem;
+  display: grid;
+  justify-items: center;
+  gap: 2px;
+  margin: 0;
+}
+
+.line {
+  display: flex;
+  align-items: center;
+  padding-right: 0.4rem;
+  border-inline: 4px solid transparent;
+  border-radius: 3px;
+  background: var(--leaf, #fffdf6);
+  box-shadow: 0 1px 2px #0004;
+}
+
+.line.red { border-left-color: var(--cloth); }
+.line.blue { border-right-color: var(--cloth); }
+
+.line small {
+  width: var(--label);
+  padding-left: 0.3rem;
+  color: var(--faint-ink);
+  font: italic 0.72rem var(--font-heading);
+  white-space: nowrap;
+}
+
+.glyph {
+  position: relative;
+  display: grid;
+  place-items: center;
+  width: var(--glyph);
+  height: var(--glyph);
+  font: 700 calc(var(--glyph) * 0.6) / 1 var(--font-heading);
+}
+
+.glyph.decisive {
+  background: var(--highlighter);
+}
+
+.glyph i {
+  color: var(--faint-ink);
+  font-weight: 400;
+  text-decoration: underline dotted;
+}
+
+.glyph b {
+  display: grid;
+  place-items: center;
+  width: 84%;
+  height: 84%;
+  border-radius: 0.3em;
+  background: var(--ink);
+  color: var(--gold);
+}
+
+/* The pointer is centered under the lines, and then moved along to its column. */
+.pointer {
+  translate: calc((var(--label) - 0.4rem) / 2 + (var(--at) + 0.5 - var(--columns) / 2) * var(--glyph));
+  font: 700 0.72rem / 1.1 var(--font-print);
+  text-align: center;
+}
+
+.pointer::before {
+  content: "";
+  display: block;
+  width: 0;
+  margin: -3px auto 2px;
+  border: 5px solid transparent;
+  border-bottom-color: currentColor;
+}
+
+figcaption {
+  color: var(--faint-ink);
+  font-size: 0.75rem;
+  text-align: center;
+}
+
+.words {
+  display: grid;
+  gap: 0.5rem;
+}
+
+.verdict {
+  font-weight: 600;
+}
+
+@keyframes deal {
+  from { opacity: 0; translate: 0 0.6rem; }
+}

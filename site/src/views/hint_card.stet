@@ -1,0 +1,60 @@
+// The card that shows a hint.
+import icons { Icon }
+import ../advice
+import ../game
+import ../hints/lineup { Glyph, Lineup }
+import ../hints/wording { Explanation, offer }
+import ../rules/board { Move }
+import ./ruler { Ruler }
+import ./smudge { Smudge }
+
+pub view HintCard(explanation: Explanation, move: Move) {
+  <section class="index-card light hint" aria-label="Hint">
+    <h2>{explanation.title}</h2>
+    <button class="ghost icon close" aria-label="Close the hint" on.click={advice.dismiss()}><Icon name={icons.x}/></button>
+    if explanation.lineup is some(lineup) { <Headings lineup={lineup}/> }
+    <div class="words" aria-live="polite">
+      <p class="clue">{explanation.clue}</p>
+      if advice.is_revealed {
+        if not explanation.rulings.is_empty() { <Ruler rulings={explanation.rulings}/> }
+        <p class="verdict">{explanation.verdict}</p>
+      }
+    </div>
+    <footer>
+      <button class="primary" autofocus on.click={if advice.is_revealed { advice.accept() } else { advice.ask() }}>
+        if advice.is_revealed { {offer(move)} } else { "Tell me more" }
+      </button>
+    </footer>
+  </section>
+}
+
+view Headings(lineup: Lineup) {
+  <figure style.--columns={game.board.width()}>
+    for line in lineup.lines {
+      book = game.board.books[line.row]
+      <div class="line" class.red={book == :red} class.blue={book == :blue}>
+        <small>"page {line.row + 1}"</small>
+        for column, glyph in line.glyphs key column {
+          <GlyphBox glyph={glyph} seed={line.row * 7 + column} is_decisive={lineup.position == column}/>
+        }
+      </div>
+    }
+    if lineup.position is some(at) {
+      <div class="pointer" style.--at={at} aria-hidden="true">"letter {at + 1}"</div>
+    }
+    if lineup.supposes_letters() {
+      <figcaption>"Dotted letters are the spares that leave most room."</figcaption>
+    }
+  </figure>
+}
+
+view GlyphBox(glyph: Glyph, seed: Int, is_decisive: Bool) {
+  <span class="glyph" class.decisive={is_decisive}>
+    match glyph {
+      :known(letter) => "{Char(letter)}"
+      :supposed(letter) => <i>{Char(letter)}</i>
+      :unknown => <Smudge seed={seed}/>
+      :asked => <b>"?"</b>
+    }
+  </span>
+}
