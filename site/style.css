@@ -52,16 +52,26 @@ body {
 }
 
 .index-card h2 {
-  padding-bottom: 0.45rem;
+  padding: 0 1.25rem 0.45rem 0;
   border-bottom: 3px double #c9655a;
   font: 700 1.2rem / 1.25 var(--font-heading);
+}
+
+section.index-card {
+  position: relative;
+}
+
+.index-card .close {
+  position: absolute;
+  top: 0.8rem;
+  right: 0.7rem;
 }
 
 .index-card :is(h2, p, ol, ul, dl) {
   margin: 0;
 }
 
-.index-card button:not(.primary, .ghost) {
+.index-card footer button:not(.primary) {
   background: #27221c18;
 }
 

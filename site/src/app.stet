@@ -2,15 +2,14 @@ import ./advice
 import ./game
 import ./views/cards { RulesCard, SolvedCard }
 import ./views/hint_card { HintCard }
+import ./views/masthead { Masthead }
 import ./views/status { Status }
 import ./views/tangle { Tangle }
 import ./views/toolbar { Toolbar }
 
 view Page() {
   <div class="desk">
-    <header>
-      <h1>"Two Phone Books " <em>"Tangled"</em></h1>
-    </header>
+    <Masthead/>
     <main>
       <Tangle key={game.id.slug()}/>
       <aside>

@@ -1,9 +1,11 @@
 // The puzzle that's open, and the marks that the player has made on it.
-import ./puzzles/catalog { first_puzzle }
+import router
+import ./hand
+import ./puzzles/catalog { PuzzleId, first_puzzle }
 import ./rules/board { Book, Move }
 import ./rules/clash
 
-pub var id = first_puzzle
+pub var id = PuzzleId.parse(router.query("puzzle") else "") else first_puzzle
 pub live puzzle = @id.load()
 pub var board = copy @puzzle.start
 
@@ -17,7 +19,14 @@ pub fn play(move: Move) {
   if not @is_solved and @board.play(move) { @revision += 1 }
 }
 
+pub fn open(chosen: PuzzleId) {
+  @id = chosen
+  start_over()
+  router.replace("?puzzle={chosen.slug()}")
+}
+
 pub fn start_over() {
+  hand.let_go()
   @board = copy @puzzle.start
   @revision += 1
 }

@@ -42,3 +42,11 @@ pub fn solve(tab: BrowserTab) {
 }
 
 pub fn status(tab: BrowserTab) -> Text { tab.texts(css("aside [role=status]")).join("") }
+
+pub fn choose(tab: BrowserTab, level: Str, number: Int) {
+  tab.click(css("#choose"))
+  tab.click(level)
+  tab.click(css(".key[aria-label^='{level} {number}']", text: "{number}"))
+}
+
+pub fn title(tab: BrowserTab) -> Text { tab.texts(css("#choose")).join("") }

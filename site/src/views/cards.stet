@@ -1,13 +1,12 @@
 // The index cards that lie beside the board.
 import ../game
-import ../hand
 import ../rules/board { Book }
 import ../towns { town }
 
 pub view RulesCard() {
   <section class="index-card light">
-    <h2>"Two books, shuffled together"</h2>
-    <p>"Each row is one page’s heading. Read from the top down, each book is still in " <b>"strict alphabetical order"</b> "."</p>
+    <h2>"How to untangle them"</h2>
+    <p>"Two books were shuffled together, and each row is one page’s heading. From the top down, each book is still in " <b>"strict alphabetical order"</b> "."</p>
     <ol>
       <li><b>"File every page"</b> " in the red or the blue book, with the arrows beside it. The top page can go in either."</li>
       <li><b>"Restore every smudge"</b> " with a letter from below its own column. Each is used once."</li>
@@ -17,11 +16,6 @@ pub view RulesCard() {
 }
 
 pub view SolvedCard() {
-  fn play_again() {
-    hand.let_go()
-    game.start_over()
-  }
-
   <section class="index-card light solved">
     <h2>"Untangled!"</h2>
     <dl class="directories">
@@ -31,7 +25,8 @@ pub view SolvedCard() {
       }
     </dl>
     <footer>
-      <button on.click={play_again()}>"Play it again"</button>
+      <button class="primary" autofocus on.click={game.open(game.id.next())}>"On to {game.id.next().title()}"</button>
+      <button on.click={game.start_over()}>"Play it again"</button>
     </footer>
   </section>
 }

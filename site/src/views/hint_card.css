@@ -1,16 +1,5 @@
 .hint {
-  position: relative;
   animation: deal 0.25s ease-out;
-}
-
-.hint h2 {
-  padding-right: 1.75rem;
-}
-
-.close {
-  position: absolute;
-  top: 0.7rem;
-  right: 0.6rem;
 }
 
 figure {

@@ -1,0 +1,43 @@
+// The dialog in which a puzzle is chosen.
+import icons { Icon }
+import widgets/dialog
+import widgets/tabs
+import ../game
+import ../puzzles/catalog { PuzzleId, puzzles_of }
+import ../rules/level { Level }
+
+table blurb(level: Level) -> Str {
+  :hamlet  => "A gentle start."
+  :village => "Some pages can’t be filed until you’ve found a few letters."
+  :town    => "You may have to try every spare letter to rule a book out."
+  :city    => "A long tangle, which comes loose a page at a time."
+}
+
+pub view Picker(on.close) {
+  var level = game.id.level
+
+  fn choose(id: PuzzleId) {
+    game.open(id)
+    on.close()
+  }
+
+  <dialog.Dialog class="index-card light" aria-label="Choose a puzzle" on.close={on.close()}>
+    <h2>"Choose a puzzle"</h2>
+    <button class="ghost icon close" aria-label="Close" on.click={on.close()}><Icon name={icons.x}/></button>
+    <tabs.Tabs id="levels" aria-label="Sizes" items={Level.all} selected={@level} on.select={@level = value}>
+      view label(it) { {it.title} }
+    </tabs.Tabs>
+    <tabs.Panel id="levels">
+      <p><b>"{@level.height} pages, {@level.width} letters each."</b> " {blurb(@level)}"</p>
+      <div class="keypad">
+        for id in puzzles_of(@level) key id.slug() { <PuzzleKey id={id} on.choose={choose(id)}/> }
+      </div>
+    </tabs.Panel>
+  </dialog.Dialog>
+}
+
+view PuzzleKey(id: PuzzleId, on.choose) {
+  <button class="plain key" aria-label={id.title()} aria-current={id == game.id} on.click={on.choose()}>
+    {id.number}
+  </button>
+}
