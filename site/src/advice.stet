@@ -5,11 +5,11 @@ import ./hints/wording { explain }
 import ./rules/hint { Hint, hint_for }
 
 // `revision` says which board the hint was for, so that any change to the board puts it away.
-data Asked { hint: Hint, revision: Int, is_revealed: Bool = false }
+data Asked { hint: Hint, revision: Int, is_revealed: Bool = false, is_open: Bool = true }
 
 var asked: Asked? = none
 
-live current = if @asked?.revision == game.revision { @asked } else { none }
+live current = if @asked is some(it) and it.is_open and it.revision == game.revision { @asked } else { none }
 pub live hint = @current?.hint
 pub live is_revealed = @current?.is_revealed == true
 pub live explanation = @hint.map(it => explain(game.board, it))
@@ -22,6 +22,9 @@ pub fn ask() {
   }
 
   fresh = hint_for(game.puzzle, game.board, hand.spot) else return
+
+  // Looking at the same hint again is free.
+  if @asked?.hint != fresh or @asked?.revision != game.revision { game.count_hint() }
   @asked = Asked { hint: fresh, revision: game.revision }
   if fresh.move() is :write(spot, _) { hand.pick_smudge(spot) } else { hand.let_go() }
 }
@@ -30,7 +33,9 @@ pub fn accept() {
   if @hint is some(showing) { game.play(showing.move()) }
 }
 
-pub fn dismiss() { @asked = none }
+pub fn dismiss() {
+  if edit @asked is some(it) { it.is_open = false }
+}
 
 // Whether the hint is about other pages, so that this one should fade.
 pub fn looks_past(row: Size) -> Bool {

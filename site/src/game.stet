@@ -1,13 +1,22 @@
 // The puzzle that's open, and the marks that the player has made on it.
 import router
+import storage
 import ./hand
+import ./progress { Progress }
 import ./puzzles/catalog { PuzzleId, first_puzzle }
-import ./rules/board { Book, Move }
+import ./rules/board { Board, Book, Move }
 import ./rules/clash
 
-pub var id = PuzzleId.parse(router.query("puzzle") else "") else first_puzzle
+live saved = storage.slot("progress", Progress {}, on.outside_change: follow_other_tab())
+pub live progress = @saved.value
+
+pub var id = PuzzleId.parse(router.query("puzzle") else "")
+  else PuzzleId.parse(@progress.latest)
+  else first_puzzle
+
 pub live puzzle = @id.load()
-pub var board = copy @puzzle.start
+pub var board = saved_board()
+pub var hints = @progress.attempt(@id).hints
 
 // This goes up whenever the board changes.
 pub var revision = 0
@@ -15,20 +24,51 @@ pub var revision = 0
 pub live is_solved = @board.is_solved()
 pub live clashes = clash.clashes(@board)
 
-pub fn play(move: Move) {
-  if not @is_solved and @board.play(move) { @revision += 1 }
+fn saved_board() -> Board { @progress.attempt(@id).replay(@puzzle.start) }
+
+fn save() {
+  (open_id, marked, hint_count) = (@id, @board, @hints)
+  @saved.change(it => it.record(open_id, marked, hint_count))
+}
+
+fn resume() {
+  hand.let_go()
+  @board = saved_board()
+  @hints = @progress.attempt(@id).hints
+  @revision += 1
+}
+
+// Play on a different puzzle in another tab shouldn't disturb this one.
+fn follow_other_tab() {
+  @hints = @progress.attempt(@id).hints
+  if not saved_board().has_same_marks_as(@board) { resume() }
 }
 
 pub fn open(chosen: PuzzleId) {
   @id = chosen
-  start_over()
+  resume()
+  save()
   router.replace("?puzzle={chosen.slug()}")
 }
 
+pub fn play(move: Move) {
+  if @is_solved or not @board.play(move) { return }
+  @revision += 1
+  save()
+}
+
+// Hints still count after starting over, unless the puzzle had been finished.
 pub fn start_over() {
   hand.let_go()
+  if @is_solved { @hints = 0 }
   @board = copy @puzzle.start
   @revision += 1
+  save()
+}
+
+pub fn count_hint() {
+  @hints += 1
+  save()
 }
 
 // Files a page in a book, or takes it out again if it's already there.

@@ -1,5 +1,7 @@
 import test_tabs { css, open_tab }
-import ./player { choose, headings, smudge, solve, status, title }
+import ./player {
+  choose, file, headings, nearly_solve, pages_in, smudge, solve, status, title, write,
+}
 
 with test_tabs
 
@@ -30,4 +32,72 @@ test "a solved puzzle leads on to the next" {
   solve(tab)
   tab.click("On to Hamlet 2")
   expect headings(tab) == "MUA LN NY OA LA AN" and tab.count(css(".apart")) == 0
+}
+
+test "marks outlast a reload and a visit to another puzzle" {
+  tab = open_tab("/")
+  file(tab, 2, "blue")
+  write(tab, 1, 3, "V")
+  tab.reload()
+  choose(tab, "Town", 2)
+  expect pages_in(tab, "blue") == ""
+  choose(tab, "Hamlet", 1)
+  expect headings(tab) == "WIVI EN LE WE LE LN" and pages_in(tab, "blue") == "2"
+}
+
+test "a plain address goes back to the latest puzzle" {
+  choose(open_tab("/"), "Town", 2)
+  expect title(open_tab("/")) == "Town 2"
+}
+
+test "the keypad shows what's begun and solved, and stars a solve without hints" {
+  tab = open_tab("/?puzzle=hamlet-3")
+  file(tab, 1, "red")
+  choose(tab, "Hamlet", 2)
+  choose(tab, "Hamlet", 1)
+  solve(tab)
+  expect tab.texts(css(".tally")) == ["You parted them without a single hint."]
+  tab.click("Play it again")
+  tab.click(css("#choose"))
+  for label in ["Hamlet 1, solved without hints", "Hamlet 2, new", "Hamlet 3, begun"] {
+    expect tab.is_visible(label)
+  }
+
+  expect tab.has_text(css(".legend"), "1 of 24 solved")
+  tab.click("City")
+  expect tab.texts(css(".legend"))[0].starts_with("0 of 24")
+}
+
+test "each hint is counted once, however often it's looked at" {
+  tab = open_tab("/")
+  tab.click("Hint")
+  tab.click("Close the hint")
+  tab.click("Hint")
+  tab.click("Hint")
+  tab.reload()
+  nearly_solve(tab)
+  for target in ["Hint", "Tell me more", "Write U"] { tab.click(target) }
+  expect tab.texts(css(".tally")) == ["You parted them with 2 hints."]
+  tab.click(css("#choose"))
+  expect tab.is_visible("Hamlet 1, solved")
+}
+
+test "two tabs share one puzzle's marks, and leave each other's puzzles alone" {
+  first = open_tab("/?puzzle=hamlet-1")
+  second = open_tab("/?puzzle=hamlet-1")
+  third = open_tab("/?puzzle=town-1")
+  third.click("Hint")
+  file(first, 1, "red")
+  file(second, 4, "red")
+  expect pages_in(first, "red") == "1 4" and pages_in(second, "red") == "1 4"
+  expect pages_in(third, "red") == "" and third.count(css(".hint")) == 1
+}
+
+test "the game goes on if storage is damaged or full" {
+  tab = open_tab("/")
+  tab.store(:local, "progress", "[not json")
+  tab.reload()
+  tab.set_storage_full(true)
+  solve(tab)
+  expect status(tab) == "Both books are in order."
 }

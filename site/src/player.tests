@@ -46,7 +46,7 @@ pub fn status(tab: BrowserTab) -> Text { tab.texts(css("aside [role=status]")).j
 pub fn choose(tab: BrowserTab, level: Str, number: Int) {
   tab.click(css("#choose"))
   tab.click(level)
-  tab.click(css(".key[aria-label^='{level} {number}']", text: "{number}"))
+  tab.click(css(".key[aria-label^='{level} {number},']"))
 }
 
 pub fn title(tab: BrowserTab) -> Text { tab.texts(css("#choose")).join("") }

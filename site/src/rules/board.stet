@@ -74,6 +74,14 @@ pub fn Board.rows_of(self, book: Book) -> List<Size> {
   rows
 }
 
+pub fn Board.is_untouched(self) -> Bool {
+  @books.all(book => book is none) and @columns.all(column => column.spare.size == column.listed.size)
+}
+
+pub fn Board.has_same_marks_as(self, other: Board) -> Bool {
+  @books == other.books and @columns.map(it => it.cells) == other.columns.map(it => it.cells)
+}
+
 // Returns false for a move that can't be made.
 pub fn Board.play(edit self, move: Move) -> ignorable Bool {
   claim if not result { identical(self, old self) }

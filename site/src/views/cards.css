@@ -17,3 +17,13 @@ dt {
 dd {
   margin: 0 0 0.4rem;
 }
+
+.tally {
+  display: flex;
+  align-items: center;
+  gap: 0.4rem;
+}
+
+.tally :global(svg) {
+  fill: var(--gold);
+}

@@ -1,4 +1,5 @@
 // The index cards that lie beside the board.
+import icons { Icon }
 import ../game
 import ../rules/board { Book }
 import ../towns { town }
@@ -18,6 +19,13 @@ pub view RulesCard() {
 pub view SolvedCard() {
   <section class="index-card light solved">
     <h2>"Untangled!"</h2>
+    <p class="tally">
+      if game.hints == 0 {
+        <Icon name={icons.star}/>"You parted them without a single hint."
+      } else {
+        "You parted them with {game.hints.with_noun("hint", "hints")}."
+      }
+    </p>
     <dl class="directories">
       for book in Book.all {
         <dt class={book.name}>{town(game.id, book)}</dt>

@@ -6,7 +6,7 @@ p {
   display: grid;
   grid-template-columns: repeat(6, 1fr);
   gap: 0.5rem;
-  margin-top: 0.5rem;
+  margin-block: 0.5rem 1rem;
 }
 
 .keypad > .key {
@@ -28,4 +28,29 @@ p {
 
 .keypad > .key[aria-current="true"] {
   box-shadow: 0 0 0 2px var(--paper), 0 0 0 4px var(--ink);
+}
+
+.keypad > .begun {
+  background: linear-gradient(#fffdf6 50%, #bfdccb 0);
+}
+
+.keypad > :is(.solved, .unaided) {
+  background: var(--pen);
+  color: #fff;
+}
+
+.key :global(svg) {
+  position: absolute;
+  top: -0.15rem;
+  right: -0.15rem;
+  width: 1.3rem;
+  height: 1.3rem;
+  fill: var(--gold);
+  stroke: var(--ink);
+  stroke-width: 1;
+}
+
+.legend {
+  min-height: 0;
+  color: var(--faint-ink);
 }

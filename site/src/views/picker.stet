@@ -3,7 +3,7 @@ import icons { Icon }
 import widgets/dialog
 import widgets/tabs
 import ../game
-import ../puzzles/catalog { PuzzleId, puzzles_of }
+import ../puzzles/catalog { PuzzleId, puzzles_of, puzzles_per_level }
 import ../rules/level { Level }
 
 table blurb(level: Level) -> Str {
@@ -15,6 +15,7 @@ table blurb(level: Level) -> Str {
 
 pub view Picker(on.close) {
   var level = game.id.level
+  live solved = puzzles_of(@level).count(id => game.progress.attempt(id).best != :unsolved)
 
   fn choose(id: PuzzleId) {
     game.open(id)
@@ -32,12 +33,27 @@ pub view Picker(on.close) {
       <div class="keypad">
         for id in puzzles_of(@level) key id.slug() { <PuzzleKey id={id} on.choose={choose(id)}/> }
       </div>
+      <p class="legend">"{@solved} of {puzzles_per_level} solved. A star means without hints."</p>
     </tabs.Panel>
   </dialog.Dialog>
 }
 
 view PuzzleKey(id: PuzzleId, on.choose) {
-  <button class="plain key" aria-label={id.title()} aria-current={id == game.id} on.click={on.choose()}>
+  live attempt = game.progress.attempt(id)
+  live state = match @attempt.best {
+    :unaided => "solved without hints"
+    :solved => "solved"
+    :unsolved => if @attempt.pages.is_empty() { "new" } else { "begun" }
+  }
+
+  <button
+    class="plain key {@attempt.best.name}"
+    class.begun={not @attempt.pages.is_empty()}
+    aria-label="{id.title()}, {@state}"
+    aria-current={id == game.id}
+    on.click={on.choose()}
+  >
     {id.number}
+    if @attempt.best == :unaided { <Icon name={icons.star}/> }
   </button>
 }
