@@ -38,6 +38,16 @@ body {
   --leaf: #d6e7f7;
 }
 
+/* These buttons lie on the desk itself. */
+.desk-button {
+  background: #ffffff1c;
+  color: var(--chalk);
+}
+
+.desk-button:hover:enabled {
+  background: #ffffff30;
+}
+
 /* An index card. It's also `light`, so that the look's buttons suit it. */
 .index-card {
   display: grid;

@@ -9,7 +9,12 @@ data Asked { hint: Hint, revision: Int, is_revealed: Bool = false, is_open: Bool
 
 var asked: Asked? = none
 
-live current = if @asked is some(it) and it.is_open and it.revision == game.revision { @asked } else { none }
+live current = if @asked is some(it) and it.is_open and it.revision == game.revision {
+  @asked
+} else {
+  none
+}
+
 pub live hint = @current?.hint
 pub live is_revealed = @current?.is_revealed == true
 pub live explanation = @hint.map(it => explain(game.board, it))

@@ -76,5 +76,5 @@ test "hints alone solve the puzzle" {
   }
 
   expect status(tab) == "Both books are in order."
-  expect pages_in(tab, "red") == "1 4 5" and tab.is_disabled("Hint")
+  expect pages_in(tab, "red") == "1 4 5" and not tab.is_visible("Hint")
 }

@@ -1,3 +1,4 @@
+import widgets/tooltips
 import ./advice
 import ./game
 import ./views/cards { RulesCard, SolvedCard }
@@ -14,7 +15,7 @@ view Page() {
       <Tangle key={game.id.slug()}/>
       <aside>
         <Status/>
-        <Toolbar/>
+        if not game.is_solved { <Toolbar/> }
         if game.is_solved {
           <SolvedCard/>
         } else if advice.hint is some(hint) and advice.explanation is some(explanation) {
@@ -24,5 +25,6 @@ view Page() {
         }
       </aside>
     </main>
+    <tooltips.Tooltips/>
   </div>
 }

@@ -1,6 +1,7 @@
 // The puzzle that's open, and the marks that the player has made on it.
 import router
 import storage
+import extra/undo
 import ./hand
 import ./progress { Progress }
 import ./puzzles/catalog { PuzzleId, first_puzzle }
@@ -18,10 +19,14 @@ pub live puzzle = @id.load()
 pub var board = saved_board()
 pub var hints = @progress.attempt(@id).hints
 
+var history = undo.History<Board>.new()
+
 // This goes up whenever the board changes.
 pub var revision = 0
 
 pub live is_solved = @board.is_solved()
+pub live can_undo = @history.can_undo() and not @is_solved
+pub live can_redo = @history.can_redo()
 pub live clashes = clash.clashes(@board)
 
 fn saved_board() -> Board { @progress.attempt(@id).replay(@puzzle.start) }
@@ -31,8 +36,14 @@ fn save() {
   @saved.change(it => it.record(open_id, marked, hint_count))
 }
 
+fn changed() {
+  @revision += 1
+  save()
+}
+
 fn resume() {
   hand.let_go()
+  @history.clear()
   @board = saved_board()
   @hints = @progress.attempt(@id).hints
   @revision += 1
@@ -52,18 +63,33 @@ pub fn open(chosen: PuzzleId) {
 }
 
 pub fn play(move: Move) {
+  before = copy @board
   if @is_solved or not @board.play(move) { return }
-  @revision += 1
-  save()
+  @history.record(before)
+  changed()
 }
 
-// Hints still count after starting over, unless the puzzle had been finished.
+pub fn undo_move() {
+  if @can_undo and @history.undo(edit @board) { changed() }
+}
+
+pub fn redo_move() {
+  if @history.redo(edit @board) { changed() }
+}
+
+// This can be undone, so it needs no question first. The hints that were taken still count.
 pub fn start_over() {
+  @history.record(replace(edit @board, @puzzle.start))
+  changed()
+}
+
+// Begins a fresh attempt at a solved puzzle.
+pub fn play_again() {
   hand.let_go()
-  if @is_solved { @hints = 0 }
+  @history.clear()
+  @hints = 0
   @board = copy @puzzle.start
-  @revision += 1
-  save()
+  changed()
 }
 
 pub fn count_hint() {

@@ -101,3 +101,42 @@ test "the game goes on if storage is damaged or full" {
   solve(tab)
   expect status(tab) == "Both books are in order."
 }
+
+test "moves are undone and redone in order, and a new move ends the redoing" {
+  tab = open_tab("/")
+  expect tab.is_disabled("Undo") and tab.is_disabled("Start over")
+  file(tab, 1, "red")
+  write(tab, 1, 3, "V")
+  tab.click("Undo")
+  expect headings(tab) == "WII EN LE WE LE LN" and pages_in(tab, "red") == "1"
+  tab.click("Redo")
+  expect headings(tab) == "WIVI EN LE WE LE LN"
+  tab.click("Undo")
+  file(tab, 2, "blue")
+  expect tab.is_disabled("Redo")
+  tab.click("Undo")
+  tab.reload()
+  expect pages_in(tab, "red") == "1" and pages_in(tab, "blue") == ""
+}
+
+test "starting over can be undone" {
+  tab = open_tab("/")
+  nearly_solve(tab)
+  tab.click("Start over")
+  expect status(tab) == "6 pages to file, 11 smudges to restore"
+  tab.click("Undo")
+  expect status(tab) == "1 smudge to restore"
+}
+
+test "undo doesn't reach into another puzzle, a finished attempt or another tab's work" {
+  tab = open_tab("/?puzzle=town-1")
+  file(tab, 1, "red")
+  choose(tab, "Hamlet", 1)
+  expect tab.is_disabled("Undo")
+  solve(tab)
+  tab.click("Play it again")
+  expect tab.is_disabled("Undo")
+  file(tab, 1, "red")
+  file(open_tab("/?puzzle=hamlet-1"), 2, "blue")
+  expect tab.is_disabled("Undo")
+}

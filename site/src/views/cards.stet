@@ -34,7 +34,7 @@ pub view SolvedCard() {
     </dl>
     <footer>
       <button class="primary" autofocus on.click={game.open(game.id.next())}>"On to {game.id.next().title()}"</button>
-      <button on.click={game.start_over()}>"Play it again"</button>
+      <button on.click={game.play_again()}>"Play it again"</button>
     </footer>
   </section>
 }

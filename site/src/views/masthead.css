@@ -17,10 +17,4 @@ h1 em {
 
 header > button {
   flex: none;
-  background: #fff2;
-  color: var(--chalk);
-}
-
-header > button:hover {
-  background: #fff3;
 }

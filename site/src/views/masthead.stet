@@ -8,7 +8,7 @@ pub view Masthead() {
 
   <header>
     <h1>"Two Phone Books " <em>"Tangled"</em></h1>
-    <button id="choose" aria-haspopup="dialog" on.click={@is_choosing = true}>
+    <button id="choose" class="desk-button" aria-haspopup="dialog" on.click={@is_choosing = true}>
       {game.id.title()}
       <Icon name={icons.chevron_down}/>
     </button>

@@ -10,3 +10,7 @@
 .primary {
   flex: 1;
 }
+
+.icon {
+  width: 3.2rem;
+}
