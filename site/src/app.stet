@@ -1,6 +1,8 @@
+import widgets/toasts
 import widgets/tooltips
 import ./advice
 import ./game
+import ./keys
 import ./views/cards { RulesCard, SolvedCard }
 import ./views/hint_card { HintCard }
 import ./views/masthead { Masthead }
@@ -9,7 +11,7 @@ import ./views/tangle { Tangle }
 import ./views/toolbar { Toolbar }
 
 view Page() {
-  <div class="desk">
+  <div class="desk" on.keydown={keys.press(event)}>
     <Masthead/>
     <main>
       <Tangle key={game.id.slug()}/>
@@ -25,6 +27,7 @@ view Page() {
         }
       </aside>
     </main>
+    <toasts.ToastList/>
     <tooltips.Tooltips/>
   </div>
 }

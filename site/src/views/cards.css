@@ -1,13 +1,3 @@
-ol {
-  display: grid;
-  gap: 0.4rem;
-  padding-left: 1.3rem;
-}
-
-.aside {
-  color: var(--faint-ink);
-}
-
 dt {
   color: var(--cloth);
   font-family: var(--font-heading);

@@ -3,16 +3,12 @@ import icons { Icon }
 import ../game
 import ../rules/board { Book }
 import ../towns { town }
+import ./help { Rules }
 
 pub view RulesCard() {
   <section class="index-card light">
     <h2>"How to untangle them"</h2>
-    <p>"Two books were shuffled together, and each row is one page’s heading. From the top down, each book is still in " <b>"strict alphabetical order"</b> "."</p>
-    <ol>
-      <li><b>"File every page"</b> " in the red or the blue book, with the arrows beside it. The top page can go in either."</li>
-      <li><b>"Restore every smudge"</b> " with a letter from below its own column. Each is used once."</li>
-    </ol>
-    <p class="aside">"The names are invented, and you never need to guess. Begin with two pages that are out of order, since they can’t share a book."</p>
+    <Rules/>
   </section>
 }
 

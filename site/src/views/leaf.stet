@@ -3,6 +3,7 @@ import icons { Icon }
 import ../advice
 import ../game
 import ../hand
+import ../keys
 import ../rules/board { Book, Spot }
 import ../towns { phone_number }
 import ./smudge { Smudge }
@@ -60,6 +61,7 @@ view SmudgeButton(spot: Spot) {
     aria-label="Page {spot.row + 1}, letter {spot.column + 1}: {@written else "smudged"}"
     aria-pressed={hand.spot == spot}
     on.click={hand.press_smudge(spot)}
+    on.keydown={keys.press_on(spot, event)}
   >
     <Smudge seed={spot.row * 7 + spot.column + 100 * game.id.number}/>
     if @written is some(letter) { <span class="pen" key={letter}>{letter}</span> }

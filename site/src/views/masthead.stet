@@ -1,10 +1,12 @@
 // The page's title, and the buttons that open its dialogs.
 import icons { Icon }
 import ../game
+import ./help { Help }
 import ./picker { Picker }
 
 pub view Masthead() {
   var is_choosing = false
+  var is_helping = false
 
   <header>
     <h1>"Two Phone Books " <em>"Tangled"</em></h1>
@@ -12,6 +14,10 @@ pub view Masthead() {
       {game.id.title()}
       <Icon name={icons.chevron_down}/>
     </button>
+    <button class="icon desk-button" aria-label="How to play" data-tip="How to play" on.click={@is_helping = true}>
+      <Icon name={icons.circle_help}/>
+    </button>
   </header>
+  if @is_helping { <Help on.close={@is_helping = false}/> }
   if @is_choosing { <Picker on.close={@is_choosing = false}/> }
 }

@@ -1,0 +1,92 @@
+// Playing by keyboard.
+import widgets/shortcuts { Command }
+import widgets/toasts
+import ./advice
+import ./game
+import ./hand
+import ./rules/board { Book, Spot }
+import ./rules/column { Letter }
+import ./rules/walk { Direction, first_blank, next_blank }
+
+pub type Deed = go(Direction) | file(Book) | erase | hint | undo | redo | cancel
+
+// The help lists these.
+pub const commands: List<Command<Deed>> = [
+  Command { id: :file(:red), label: "File the page in red", keys: "shift+left" },
+  Command { id: :file(:blue), label: "File the page in blue", keys: "shift+right" },
+  Command { id: :erase, label: "Rub out a letter", keys: "backspace" },
+  Command { id: :hint, label: "Hint", keys: "?" },
+  Command { id: :undo, label: "Undo", keys: "mod+z" },
+  Command { id: :redo, label: "Redo", keys: "mod+shift+z" },
+]
+
+const plain_commands: List<Command<Deed>> = [
+  Command { id: :go(:up), label: "Up", keys: "up" },
+  Command { id: :go(:down), label: "Down", keys: "down" },
+  Command { id: :go(:left), label: "Left", keys: "left" },
+  Command { id: :go(:right), label: "Right", keys: "right" },
+  Command { id: :erase, label: "Rub out a letter", keys: "delete" },
+  Command { id: :cancel, label: "Let go", keys: "escape" },
+]
+
+var listener = shortcuts.Listener()
+
+pub fn press(event: KeyEvent) {
+  if game.is_solved { return }
+  if @listener.press(event, commands + plain_commands) is some(deed) {
+    carry_out(deed)
+  } else if letter_of(event) is some(letter) and hand.spot is some(spot) {
+    event.prevent_default()
+    type_letter(spot, letter)
+  }
+}
+
+// A key that's pressed on a smudge is meant for that smudge, unless it's only passing through or
+// pressing the button.
+pub fn press_on(spot: Spot, event: KeyEvent) {
+  if not ["Tab", "Shift", "Enter", " "].has(event.key) { hand.pick_smudge(spot) }
+}
+
+fn letter_of(event: KeyEvent) -> Letter? {
+  if event.ctrl or event.meta or event.alt or event.key.size != 1 { return none }
+  Letter.of(event.key[0].upper_ascii())
+}
+
+fn carry_out(deed: Deed) {
+  match deed {
+    :go(direction) => go(direction)
+    :file(book) => if hand.spot is some(spot) { game.toggle_book(spot.row, book) }
+    :erase => if hand.spot is some(spot) { game.play(:erase(spot)) }
+    :hint => advice.ask()
+    :undo => game.undo_move()
+    :redo => game.redo_move()
+    :cancel => if advice.hint is none { hand.let_go() } else { advice.dismiss() }
+  }
+}
+
+fn go(direction: Direction) {
+  found = match hand.spot {
+    some(from) => next_blank(game.board, from, direction)
+    none => first_blank(game.board)
+  }
+
+  spot = found else return
+  hand.pick_smudge(spot)
+  Window.focus("smudge-{spot.row}-{spot.column}")
+}
+
+fn type_letter(spot: Spot, letter: Letter) {
+  column = game.board.columns[spot.column]
+  if column.cells[spot.row] == :written(letter) { return }
+
+  if column.spare.has(letter) {
+    game.play(:write(spot, letter))
+  } else if column.cells.find(:written(letter)) is some(row) {
+    toasts.show(
+      "Column {spot.column + 1}’s {Char(letter)} is already on page {row + 1}.",
+      duration: 3s,
+    )
+  } else {
+    toasts.show("There’s no {Char(letter)} below column {spot.column + 1}.", duration: 3s)
+  }
+}

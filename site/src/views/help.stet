@@ -1,0 +1,40 @@
+// The rules, and the dialog that gives them with the controls.
+import icons { Icon }
+import widgets/dialog
+import widgets/shortcuts
+import ../keys
+
+pub view Rules() {
+  <p>
+    "Two books were shuffled together, and each row is one page’s heading. From the top down, each book is still in "
+    <b>"strict alphabetical order"</b> "."
+  </p>
+  <ol>
+    <li>
+      <b>"File every page"</b>
+      " in the red or the blue book, with the arrows beside it. The top page can go in either."
+    </li>
+    <li>
+      <b>"Restore every smudge"</b>
+      " with a letter from below its own column. Each letter is used once."
+    </li>
+  </ol>
+  <p class="aside">
+    "The names are invented, and you never need to guess. Begin with two pages that are out of order, since they can’t share a book."
+  </p>
+}
+
+pub view Help(on.close) {
+  <dialog.Dialog class="index-card light" aria-label="How to play" on.close={on.close()}>
+    <h2>"How to untangle them"</h2>
+    <button class="ghost icon close" aria-label="Close" on.click={on.close()}><Icon name={icons.x}/></button>
+    <Rules/>
+    <p>
+      "To write a letter, press a smudge and then a tile. Press the letter again to rub it out. For a hint about one smudge, pick it first."
+    </p>
+    <div class="keyboard">
+      <p>"On a keyboard, move with the arrows and type the letters."</p>
+      <shortcuts.Sheet commands={keys.commands}/>
+    </div>
+  </dialog.Dialog>
+}
