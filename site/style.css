@@ -17,6 +17,7 @@
   --gold: #efc561;
   --highlighter: #ffe14dcc;
   --alarm: #c81e1e;
+  --dock: 3.6rem;
 }
 
 body {
@@ -89,6 +90,12 @@ section.index-card {
   display: flex;
   flex-wrap: wrap;
   gap: 0.5rem;
+}
+
+@media (width < 56rem) {
+  .toasts {
+    --toasts-inset: auto 0.5rem calc(var(--dock) + 0.5rem) auto;
+  }
 }
 
 @media (prefers-reduced-motion: reduce) {

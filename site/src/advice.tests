@@ -1,5 +1,5 @@
 import test_tabs { BrowserTab, css, open_tab }
-import ./player { file, headings, pages_in, smudge, status, write }
+import ./player { file, follow_hints, headings, pages_in, smudge, status, write }
 
 with test_tabs
 
@@ -33,7 +33,7 @@ test "a hint keeps its answer back until it's asked for, and then can write it" 
   tab = open_tab("/")
   set_up_squeeze(tab)
   tab.click("Hint")
-  expect tab.count(css(".verdict")) == 0
+  expect tab.count(css(".verdict, .fits")) == 0
   tab.click("Tell me more")
   expect text_of(tab, ".verdict")
     == "So letter 4 must be from J to T. Of the spares, I is too early and U is too late, which leaves O."
@@ -69,12 +69,7 @@ test "a hint points out a mistake, and offers to rub it out" {
 
 test "hints alone solve the puzzle" {
   tab = open_tab("/")
-  for _ in 0..17 {
-    tab.click("Hint")
-    tab.click("Tell me more")
-    tab.click(css(".hint .primary"))
-  }
-
+  follow_hints(tab, 17)
   expect status(tab) == "Both books are in order."
   expect pages_in(tab, "red") == "1 4 5" and not tab.is_visible("Hint")
 }

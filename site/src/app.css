@@ -11,7 +11,7 @@ main {
   gap: 1rem 2rem;
 }
 
-aside {
+aside, .controls {
   display: grid;
   gap: 0.75rem;
 }
@@ -19,7 +19,20 @@ aside {
 @media (width < 56rem) {
   .desk {
     max-width: 40rem;
-    padding-inline: 0.5rem;
+    padding: 0 0.5rem calc(var(--dock) + 1rem);
+  }
+
+  /* The controls stay under the thumb, however tall the board is. */
+  .docked {
+    position: fixed;
+    inset: auto 0 0;
+    z-index: 2;
+    grid-template-columns: minmax(0, 1fr) auto;
+    align-items: center;
+    gap: 0.4rem;
+    height: var(--dock);
+    padding-inline: max(0.5rem, 50% - 19.5rem);
+    background: #141e1c;
   }
 
   main {

@@ -16,8 +16,10 @@ view Page() {
     <main>
       <Tangle key={game.id.slug()}/>
       <aside>
-        <Status/>
-        if not game.is_solved { <Toolbar/> }
+        <div class="controls" class.docked={not game.is_solved}>
+          <Status/>
+          if not game.is_solved { <Toolbar/> }
+        </div>
         if game.is_solved {
           <SolvedCard/>
         } else if advice.hint is some(hint) and advice.explanation is some(explanation) {

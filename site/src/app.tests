@@ -123,3 +123,13 @@ test "a full board that's out of order stays tangled, and says why" {
   expect status(tab) == "Pages 2 and 3 are out of order at letter 4."
   expect tab.texts(css(".cell.clashing")) == ["U", "O", "I"]
 }
+
+test "the largest puzzle fits a phone, above its controls" {
+  tab = open_tab("/?puzzle=city-1")
+  tab.resize(390, 800)
+  expect not tab.overflows_horizontally(css("html"))
+  controls = tab.bounding_box(css(".controls"))
+  expect controls.y + controls.height <= 800.0
+  expect tab.bounding_boxes(css(".tile")).all(tile => tile.y + tile.height <= controls.y)
+  expect tab.bounding_boxes(css(".blank, .binding")).all(button => button.width >= 32.0)
+}

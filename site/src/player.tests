@@ -50,3 +50,11 @@ pub fn choose(tab: BrowserTab, level: Str, number: Int) {
 }
 
 pub fn title(tab: BrowserTab) -> Text { tab.texts(css("#choose")).join("") }
+
+pub fn follow_hints(tab: BrowserTab, count: Int) {
+  for _ in 0..count {
+    tab.click("Hint")
+    tab.click("Tell me more")
+    tab.click(css(".hint .primary"))
+  }
+}

@@ -29,7 +29,7 @@ pub view SolvedCard() {
       }
     </dl>
     <footer>
-      <button class="primary" autofocus on.click={game.open(game.id.next())}>"On to {game.id.next().title()}"</button>
+      <button class="primary" on.click={game.open(game.id.next())}>"On to {game.id.next().title()}"</button>
       <button on.click={game.play_again()}>"Play it again"</button>
     </footer>
   </section>

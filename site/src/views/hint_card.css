@@ -95,3 +95,22 @@ figcaption {
 @keyframes deal {
   from { opacity: 0; translate: 0 0.6rem; }
 }
+
+/* With no room beside the board, the card lies over the foot of it. */
+@media (width < 56rem) {
+  section.hint.index-card {
+    position: fixed;
+    inset: auto max(0.5rem, 50% - 14rem) calc(var(--dock) + 0.3rem);
+    z-index: 1;
+    gap: 0.45rem;
+    max-height: calc(100dvh - var(--dock) - 1rem);
+    padding: 0.8rem 1rem;
+    overflow-y: auto;
+    box-shadow: 0 0 1.5rem #000;
+    font-size: 0.875rem;
+  }
+
+  figure {
+    --glyph: 1.6rem;
+  }
+}

@@ -15,8 +15,10 @@ pub view HintCard(explanation: Explanation, move: Move) {
     if explanation.lineup is some(lineup) { <Headings lineup={lineup}/> }
     <div class="words" aria-live="polite">
       <p class="clue">{explanation.clue}</p>
+      if not explanation.rulings.is_empty() {
+        <Ruler rulings={explanation.rulings} shows_room={advice.is_revealed}/>
+      }
       if advice.is_revealed {
-        if not explanation.rulings.is_empty() { <Ruler rulings={explanation.rulings}/> }
         <p class="verdict">{explanation.verdict}</p>
       }
     </div>

@@ -8,11 +8,11 @@
   width: calc(2 * (var(--half) - var(--spine)));
   height: var(--cell);
   color: var(--ink);
-  transition: opacity 0.25s;
+  transition: filter 0.25s;
 }
 
 .leaf.faded {
-  opacity: 0.42;
+  filter: brightness(0.64) saturate(1.6);
 }
 
 /* This is the paper. It slides into a spine while the letters stay in their columns. */

@@ -18,3 +18,24 @@ h1 em {
 header > button {
   flex: none;
 }
+
+/* A narrow screen has the rules out of sight, and only the smallest puzzles leave room for this. */
+.gist {
+  display: none;
+  margin: 0 0 0.7rem;
+  color: var(--faint-chalk);
+  font-size: 0.9rem;
+  line-height: 1.3;
+  text-align: center;
+  text-wrap: balance;
+}
+
+@media (width < 56rem) {
+  header {
+    height: 3.4rem;
+  }
+
+  .gist {
+    display: block;
+  }
+}

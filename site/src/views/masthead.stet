@@ -18,6 +18,9 @@ pub view Masthead() {
       <Icon name={icons.circle_help}/>
     </button>
   </header>
+  if game.id.level == :hamlet and not game.is_solved {
+    <p class="gist">"Sort the pages and restore the names, so that each book reads from A to Z."</p>
+  }
   if @is_helping { <Help on.close={@is_helping = false}/> }
   if @is_choosing { <Picker on.close={@is_choosing = false}/> }
 }

@@ -9,9 +9,9 @@ text {
   text-anchor: middle;
 }
 
-.band { fill: #27221c14; shape-rendering: crispEdges; }
+.band { fill: #27221c14; transition: fill 0.3s; shape-rendering: crispEdges; }
 .mark { fill: var(--faint-ink); font-size: 9px; }
-.pin { fill: #8a7f6d; }
+.pin { fill: #6a6051; }
 .spare { fill: #fff; font-size: 11px; font-weight: 700; }
 
 .fits .band { fill: var(--highlighter); }

@@ -12,3 +12,11 @@ p {
   background: #8f1d1d;
   color: #fff;
 }
+
+@media (width < 30rem) {
+  p {
+    padding: 0.25rem 0.4rem;
+    font-size: 0.76rem;
+    line-height: 1.2;
+  }
+}

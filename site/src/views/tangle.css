@@ -1,10 +1,17 @@
 .stage {
+  --around: 5.5rem;
   container-type: inline-size;
+}
+
+@media (width < 56rem) {
+  .stage {
+    --around: calc(var(--dock) + 4rem);
+  }
 }
 
 /* Everything on the board is measured in cells, which are as large as the window allows. */
 .tangle {
-  --tallest: calc((100dvh - 8.5rem) / (var(--rows) + 0.86 * var(--deepest) + 2.5));
+  --tallest: calc((100dvh - var(--around)) / (var(--rows) + 0.86 * var(--deepest) + 2.5));
   --cell: min(100cqw / (var(--columns) + 3.7), max(var(--tallest), 34px), 60px);
   --spine: calc(var(--cell) * 0.3);
   --side: min(var(--cell) * 3.2, (100cqw - var(--columns) * var(--cell)) / 2);

@@ -14,3 +14,13 @@
 .icon {
   width: 3.2rem;
 }
+
+@media (width < 30rem) {
+  .tools {
+    gap: 0.25rem;
+  }
+
+  .icon {
+    width: 2.5rem;
+  }
+}
