@@ -37,6 +37,8 @@ test "a hint keeps its answer back until it's asked for, and then can write it" 
   tab.click("Tell me more")
   expect text_of(tab, ".verdict")
     == "So letter 4 must be from J to T. Of the spares, I is too early and U is too late, which leaves O."
+  expect text_of(tab, ".footnotes")
+    == "With I it would at best repeat page 2. With U it would at best repeat page 6."
   expect tab.texts(css(".fits .mark")).join("") == "JKLMNOPQRST"
   expect text_of(tab, ".spare") == "I | O | U" and text_of(tab, ".fits .spare") == "O"
   tab.click("Write O")

@@ -82,16 +82,33 @@ pub fn squeeze_lineup(board: Board, spot: Spot, book: Book) -> Lineup {
   Lineup { lines, position }
 }
 
-// How each letter from A to Z would fare in a smudge, and which of them are spare.
-pub data Ruling { key letter: u8, fit: Fit, is_spare: Bool }
+// A letter that matches a neighbor's is turned away by a later letter, or because the whole heading
+// would then be the same.
+pub type Tie = lost_at(column: Size) | repeats(row: Size)
 
+// How a letter would fare in a smudge.
+pub data Ruling { key letter: u8, fit: Fit, is_spare: Bool, tie: Tie? }
+
+fn tie_at(column: Size, gap: Gap, span: Span) -> Tie? {
+  (neighbor, spelling) = try obstacle(gap, span)
+  at = first_difference(neighbor.spelling, spelling) else return :repeats(neighbor.row)
+  if at > column { :lost_at(at) } else { none }
+}
+
+// Gives a ruling for each letter from A to Z.
 pub fn rulings(board: Board, spot: Spot, book: Book) -> List<Ruling> {
   gap = gap_for(board, spot.row, book)
   span = span_of(board, spot.row)
   var found = List<Ruling>()
   for letter in u8('A')..='Z' {
+    tried = span.with_letter(spot.column, letter)
     is_spare = board.columns[spot.column].spare.has(letter)
-    found.push(Ruling { letter, fit: gap.fit(span.with_letter(spot.column, letter)), is_spare })
+    found.push(Ruling {
+      letter,
+      fit: gap.fit(tried),
+      is_spare,
+      tie: tie_at(spot.column, gap, tried),
+    })
   }
 
   found

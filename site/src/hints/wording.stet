@@ -12,6 +12,14 @@ pub data Explanation {
   rulings: List<Ruling> = [],
 }
 
+// Says why a spare letter was turned away although it matches a neighbor's.
+pub fn Explanation.footnotes(self) -> List<Text> {
+  @rulings.filter(it => it.is_spare).filter_map(it => match try it.tie {
+    :lost_at(column) => "With {Char(it.letter)} it’s a tie, which is lost at letter {column + 1}."
+    :repeats(row) => "With {Char(it.letter)} it would at best repeat page {row + 1}."
+  })
+}
+
 pub fn explain(board: Board, hint: Hint) -> Explanation {
   match hint {
     :wrong_book(row) => mistake(row, "It’s in the wrong book.")

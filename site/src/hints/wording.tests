@@ -16,6 +16,13 @@ test "a squeeze names its two headings, where they differ, and the letters that 
     == "So letter 2 must be from F to N. Of the spares, A and E are too early and U is too late, which leaves I."
 }
 
+test "a letter that ties with a neighbor's gets a footnote" {
+  board = board_of("BEN BiN BOG CoT DeN CaP", books: "RRR...")
+  explanation = explain(board, :step(:squeezed(Spot { row: 1, column: 1 }, :red, 'I')))
+  expect explanation.footnotes()
+    == ["With E it would at best repeat page 1.", "With O it’s a tie, which is lost at letter 3."]
+}
+
 test "a squeeze past the first difference names the neighbor that begins alike" {
   (clue, _) = said(board_of("BED BiN FOG GaT", books: "RRR."))
   expect clue.ends_with("first differ at letter 1, but page 2 has to begin like page 1.")

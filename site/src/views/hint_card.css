@@ -92,6 +92,11 @@ figcaption {
   font-weight: 600;
 }
 
+.footnotes {
+  color: var(--faint-ink);
+  font-size: 0.85em;
+}
+
 @keyframes deal {
   from { opacity: 0; translate: 0 0.6rem; }
 }

@@ -20,6 +20,7 @@ pub view HintCard(explanation: Explanation, move: Move) {
       }
       if advice.is_revealed {
         <p class="verdict">{explanation.verdict}</p>
+        if not explanation.footnotes().is_empty() { <p class="footnotes">{explanation.footnotes().join(" ")}</p> }
       }
     </div>
     <footer>
