@@ -10,19 +10,40 @@ type Pick = nothing | smudge(Spot) | tile(Tile)
 
 var pick = Pick.nothing
 
+// A drag leaves the pick alone, so that a press with a shaky hand still works as a press.
+pub var carried: Tile? = none
+
 pub live spot: Spot? = if @pick is :smudge(picked) and not game.is_solved { picked } else { none }
 pub live tile: Tile? = if @pick is :tile(picked) { picked } else { none }
+
+// The column whose smudges could take the tile that's in hand.
+pub live offered_column = @carried?.column else @tile?.column
 
 pub fn letter_on(picked: Tile) -> Letter { game.board.columns[picked.column].listed[picked.place] }
 
 pub fn pick_smudge(picked: Spot) { @pick = :smudge(picked) }
 
-pub fn let_go() { @pick = :nothing }
+pub fn let_go() {
+  @pick = :nothing
+  @carried = none
+}
+
+pub fn carry(lifted: Tile) { @carried = lifted }
+
+// Ends a drag, over a smudge or over nothing.
+pub fn drop_on(target: Spot?) {
+  dropped = @carried.take() else return
+  if target is some(spot) { write_and_let_go(spot, dropped) }
+}
+
+fn write_and_let_go(target: Spot, held: Tile) {
+  game.play(:write(target, letter_on(held)))
+  let_go()
+}
 
 pub fn press_smudge(pressed: Spot) {
   if @tile is some(held) and held.column == pressed.column {
-    game.play(:write(pressed, letter_on(held)))
-    let_go()
+    write_and_let_go(pressed, held)
   } else if @spot != pressed {
     pick_smudge(pressed)
   } else if game.board.cell(pressed) == :smudged {

@@ -57,7 +57,7 @@ view SmudgeButton(spot: Spot) {
     id="smudge-{spot.row}-{spot.column}"
     class="plain blank"
     class.written={@written is not none}
-    class.inviting={hand.tile?.column == spot.column}
+    class.inviting={hand.offered_column == spot.column}
     aria-label="Page {spot.row + 1}, letter {spot.column + 1}: {@written else "smudged"}"
     aria-pressed={hand.spot == spot}
     on.click={hand.press_smudge(spot)}

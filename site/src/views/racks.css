@@ -38,7 +38,8 @@
   box-shadow: inset 0 -0.1em 0 #c9b88c, 0 0.06em 0.1em #0008;
   color: var(--pen);
   font: 700 calc(var(--cell) * 0.5) / 1 var(--font-heading);
-  cursor: pointer;
+  cursor: grab;
+  touch-action: none;
   transition: translate 0.12s, background-color 0.12s;
 }
 
@@ -56,4 +57,14 @@
   box-shadow: inset 0 0 0 1px #fff2;
   color: #fff5;
   translate: none;
+  cursor: pointer;
+}
+
+.tile.carried {
+  position: fixed;
+  z-index: 3;
+  translate: -50% -50%;
+  rotate: -6deg;
+  box-shadow: inset 0 -0.1em 0 #c9b88c, 0 0.3em 0.5em #0009;
+  pointer-events: none;
 }
