@@ -9,6 +9,7 @@ import ./views/masthead { Masthead }
 import ./views/status { Status }
 import ./views/tangle { Tangle }
 import ./views/toolbar { Toolbar }
+import ./views/tray { Tray }
 
 view Page() {
   <div class="desk" on.keydown={keys.press(event)}>
@@ -29,6 +30,7 @@ view Page() {
         }
       </aside>
     </main>
+    <Tray/>
     <toasts.ToastList/>
     <tooltips.Tooltips/>
   </div>

@@ -133,3 +133,12 @@ test "the largest puzzle fits a phone, above its controls" {
   expect tab.bounding_boxes(css(".tile")).all(tile => tile.y + tile.height <= controls.y)
   expect tab.bounding_boxes(css(".blank, .binding")).all(button => button.width >= 32.0)
 }
+
+test "on a short phone, a picked smudge's letters come up above the controls" {
+  tab = open_tab("/?puzzle=city-1")
+  tab.resize(375, 620)
+  tab.click(smudge(2, 1))
+  expect tab.texts(css(".tray button")) == ["D", "H", "N", "V", "V"]
+  tab.click(css(".tray button", text: "D"))
+  expect headings(tab).starts_with("NUD DASON") and tab.count(css(".tray")) == 0
+}

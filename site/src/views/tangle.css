@@ -1,18 +1,20 @@
 .stage {
   --around: 5.5rem;
+  --smallest: 29px;
   container-type: inline-size;
 }
 
 @media (width < 56rem) {
   .stage {
     --around: calc(var(--dock) + 4rem);
+    --smallest: 34px;
   }
 }
 
 /* Everything on the board is measured in cells, which are as large as the window allows. */
 .tangle {
   --tallest: calc((100dvh - var(--around)) / (var(--rows) + 0.86 * var(--deepest) + 2.5));
-  --cell: min(100cqw / (var(--columns) + 3.7), max(var(--tallest), 34px), 60px);
+  --cell: min(100cqw / (var(--columns) + 3.7), max(var(--tallest), var(--smallest)), 60px);
   --spine: calc(var(--cell) * 0.3);
   --side: min(var(--cell) * 3.2, (100cqw - var(--columns) * var(--cell)) / 2);
   --half: calc(var(--columns) * var(--cell) / 2 + var(--side));

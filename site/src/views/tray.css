@@ -1,0 +1,28 @@
+.tray {
+  position: fixed;
+  bottom: var(--dock);
+  left: 50%;
+  display: none;
+  gap: 0.4rem;
+  padding: 0.4rem 0.5rem 0.2rem;
+  border-radius: 0.8rem 0.8rem 0 0;
+  background: #141e1c;
+  translate: -50%;
+}
+
+.tray > button {
+  width: 2.6rem;
+  height: 2.5rem;
+  border-radius: 0.35rem;
+  background: var(--paper);
+  box-shadow: inset 0 -3px 0 #c9b88c;
+  color: var(--pen);
+  font: 700 1.4rem / 1 var(--font-heading);
+  text-align: center;
+}
+
+@media (width < 56rem) and (height < 47rem) {
+  .tray {
+    display: flex;
+  }
+}
