@@ -16,7 +16,7 @@ pub view Rules() {
     </li>
     <li>
       <b>"Restore every smudge"</b>
-      " with a letter from below its own column. Each letter is used once."
+      " with a letter from below its own column. Each tile is used once."
     </li>
   </ol>
   <p class="aside">

@@ -191,7 +191,7 @@
 /* Once the books are apart, a page is an entry in a directory. The timings are in tangle.css. */
 .leaf.apart {
   --margin: calc(var(--book) * 0.055);
-  --letter: min(var(--cell) * 0.56, var(--book) / 12.5);
+  --letter: min(var(--cell) * 0.56, var(--book) / (var(--columns) + 6.5));
   top: calc(var(--head) + var(--place) * var(--cell));
   width: calc(var(--book) - var(--spine) - var(--cell) * 0.2);
   transition: left var(--slide), width var(--slide), top var(--close-up);

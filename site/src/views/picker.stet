@@ -8,7 +8,7 @@ import ../rules/level { Level }
 
 table blurb(level: Level) -> Str {
   :hamlet  => "A gentle start."
-  :village => "Some pages can’t be filed until you’ve found a few letters."
+  :village => "Often a page can’t be filed until you’ve found some letters."
   :town    => "You may have to try every spare letter to rule a book out."
   :city    => "A long tangle, which comes loose a page at a time."
 }

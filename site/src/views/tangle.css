@@ -65,7 +65,7 @@ h2 {
   height: var(--head);
   margin: 0;
   color: #fbe3a1;
-  font: 700 calc(var(--cell) * 0.42) / 1.15 var(--font-heading);
+  font: 700 min(var(--cell) * 0.42, 4.6cqw) / 1.15 var(--font-heading);
   text-align: center;
   text-shadow: 0 1px 0 #0007;
 }
