@@ -142,3 +142,8 @@ test "on a short phone, a picked smudge's letters come up above the controls" {
   tab.click(css(".tray button", text: "D"))
   expect headings(tab).starts_with("NUD DASON") and tab.count(css(".tray")) == 0
 }
+
+test "pressing things at random never breaks the page" {
+  set_time_limit(240s)
+  open_tab("/?puzzle={each("hamlet-2", "city-2")}").run_random_steps(150)
+}
