@@ -56,7 +56,7 @@ fn is_well_shuffled(answer: Board) -> Bool {
 }
 
 // Counts the rows that have no smudge or too many, and the columns that have little to choose from.
-pub fn blemishes(board: Board) -> Int {
+fn blemishes(board: Board) -> Int {
   var count = 0
   for row in 0..board.height() {
     smudges = board.heading(row).count(letter => letter == '?')

@@ -1,9 +1,9 @@
 // Prints a level's puzzles, one to a line, for site/src/puzzles. README.md says how to run it.
 import parallel
+import /site/src/puzzles/catalog { puzzles_per_level }
 import /site/src/rules/level { Level }
 import ./search { search }
 
-const puzzles_per_level = 24
 const tries = 500_000
 
 fn main() -> u8 {
