@@ -19,19 +19,24 @@ pub live hint = @current?.hint
 pub live is_revealed = @current?.is_revealed == true
 pub live explanation = @hint.map(it => explain(game.board, it))
 
-// Gives a clue, or goes on to its answer.
+// Gives a clue. If one is showing it goes on to the answer, unless the player has since picked
+// another smudge that there's a hint for.
 pub fn ask() {
-  if @current is some(showing) {
-    @asked = Asked { ..showing, is_revealed: true }
+  fresh = hint_for(game.puzzle, game.board, hand.spot) else return
+  is_for_pick = fresh.move() is :write(target, _) and target == hand.spot
+  if @hint is some(showing) and (showing == fresh or not is_for_pick) {
+    tell_more()
     return
   }
-
-  fresh = hint_for(game.puzzle, game.board, hand.spot) else return
 
   // Looking at the same hint again is free.
   if @asked?.hint != fresh or @asked?.revision != game.revision { game.count_hint() }
   @asked = Asked { hint: fresh, revision: game.revision }
   if fresh.move() is :write(spot, _) { hand.pick_smudge(spot) } else { hand.let_go() }
+}
+
+pub fn tell_more() {
+  if edit @asked is some(it) { it.is_revealed = true }
 }
 
 pub fn accept() {

@@ -46,6 +46,18 @@ test "a hint keeps its answer back until it's asked for, and then can write it" 
   expect tab.count(css(".hint")) == 0
 }
 
+test "picking another smudge gets a hint about that one, if it can be worked out" {
+  tab = open_tab("/")
+  set_up_squeeze(tab)
+  tab.click("Hint")
+  tab.click(smudge(5, 1))
+  tab.click("Hint")
+  expect text_of(tab, ".clue") == "Look at what’s still spare below column 1."
+  tab.click(smudge(1, 3))
+  tab.click("Hint")
+  expect text_of(tab, ".verdict") == "There’s only W, so that goes on page 5."
+}
+
 test "a hint goes away when the board changes, or when it's closed" {
   tab = open_tab("/")
   tab.click("Hint")

@@ -30,7 +30,9 @@ pub view Help(on.close) {
     <button class="ghost icon close" aria-label="Close" on.click={on.close()}><Icon name={icons.x}/></button>
     <Rules/>
     <p>
-      "To write a letter, press a smudge and a tile, or drag the tile there. Press the letter again to rub it out. For a hint about one smudge, pick it first."
+      "To write a letter, press a smudge and a tile, or drag the tile there. "
+      "Press the letter again to rub it out. "
+      "A hint begins with the smudge that you’ve picked, if that can be worked out yet."
     </p>
     <div class="keyboard">
       <p>"On a keyboard, move with the arrows and type the letters."</p>

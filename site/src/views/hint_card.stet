@@ -24,7 +24,7 @@ pub view HintCard(explanation: Explanation, move: Move) {
       }
     </div>
     <footer>
-      <button class="primary" autofocus on.click={if advice.is_revealed { advice.accept() } else { advice.ask() }}>
+      <button class="primary" autofocus on.click={if advice.is_revealed { advice.accept() } else { advice.tell_more() }}>
         if advice.is_revealed { {offer(move)} } else { "Tell me more" }
       </button>
     </footer>
