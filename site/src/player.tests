@@ -20,7 +20,9 @@ pub fn headings(tab: BrowserTab) -> Text {
   tab.texts(css(".letters")).map(text => text.replace(" ", "")).join(" ")
 }
 
-pub fn pages_in(tab: BrowserTab, book: Str) -> Text { tab.texts(css(".leaf.{book} .folio")).join(" ") }
+pub fn pages_in(tab: BrowserTab, book: Str) -> Text {
+  tab.texts(css(".leaf.{book} .folio")).join(" ")
+}
 
 pub fn spare_letters(tab: BrowserTab) -> Text { tab.texts(css(".tile:not(.used)")).join("") }
 

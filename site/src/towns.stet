@@ -2,7 +2,10 @@
 import ./puzzles/catalog { PuzzleId }
 import ./rules/board { Book }
 
-const red_towns: List<Text> = ["Upper Quill", "Inkham", "Blotwell", "Great Serif", "Dialbury", "Ringford", "Port Index"]
+const red_towns: List<Text> = [
+  "Upper Quill", "Inkham", "Blotwell", "Great Serif", "Dialbury", "Ringford", "Port Index",
+]
+
 const blue_towns: List<Text> = ["Nether Nib", "Smudgeby", "Foliomere", "Little Margin", "Bellwick"]
 
 pub fn town(id: PuzzleId, book: Book) -> Text {

@@ -74,10 +74,11 @@ fn out_of_order(board: Board, row: Size, book: Book) -> Explanation {
     none => ("At best, they don’t differ at all.", "A book can’t repeat a heading")
   }
 
+  conclusion = "Page {filed + 1} is {book.name}, which makes page {row + 1} {book.other().name}."
   Explanation {
     title: "Which book has page {row + 1}?",
     clue: "Compare pages {upper + 1} and {lower + 1}. {place}",
-    verdict: "{fault}, so they can’t share a book. Page {filed + 1} is {book.name}, which makes page {row + 1} {book.other().name}.",
+    verdict: "{fault}, so they can’t share a book. {conclusion}",
     lineup,
   }
 }

@@ -75,7 +75,8 @@ pub fn Board.rows_of(self, book: Book) -> List<Size> {
 }
 
 pub fn Board.is_untouched(self) -> Bool {
-  @books.all(book => book is none) and @columns.all(column => column.spare.size == column.listed.size)
+  @books.all(book => book is none)
+    and @columns.all(column => column.spare.size == column.listed.size)
 }
 
 pub fn Board.has_same_marks_as(self, other: Board) -> Bool {

@@ -21,4 +21,6 @@ pub fn next_blank(board: Board, from: Spot, direction: Direction) -> Spot? {
   }
 }
 
-fn nearest(spots: [Spot], column: Int) -> Spot? { spots.min_by(spot => (spot.column - column).abs()) }
+fn nearest(spots: [Spot], column: Int) -> Spot? {
+  spots.min_by(spot => (spot.column - column).abs())
+}

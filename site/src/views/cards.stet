@@ -29,10 +29,14 @@ pub view SolvedCard() {
       }
     </dl>
     <footer>
-      <button class="primary" on.click={game.open(game.id.next())}>"On to {game.id.next().title()}"</button>
+      <button class="primary" on.click={game.open(game.id.next())}>
+        "On to {game.id.next().title()}"
+      </button>
       <button on.click={game.play_again()}>"Play it again"</button>
     </footer>
   </section>
 }
 
-fn as_name(heading: [u8]) -> Text { concat([heading[..1], heading[1..].lower_ascii()]).into_text_lossy() }
+fn as_name(heading: [u8]) -> Text {
+  concat([heading[..1], heading[1..].lower_ascii()]).into_text_lossy()
+}

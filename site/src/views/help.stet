@@ -1,12 +1,13 @@
 // The rules, and the dialog that gives them with the controls.
-import icons { Icon }
 import widgets/dialog
 import widgets/shortcuts
 import ../keys
+import ./icon_button { CloseButton }
 
 pub view Rules() {
   <p>
-    "Two books were shuffled together, and each row is one page’s heading. From the top down, each book is still in "
+    "Two books were shuffled together, and each row is one page’s heading. "
+    "From the top down, each book is still in "
     <b>"strict alphabetical order"</b> "."
   </p>
   <ol>
@@ -20,14 +21,15 @@ pub view Rules() {
     </li>
   </ol>
   <p class="aside">
-    "The names are invented, and you never need to guess. Begin with two pages that are out of order, since they can’t share a book."
+    "The names are invented, and you never need to guess. "
+    "Begin with two pages that are out of order, since they can’t share a book."
   </p>
 }
 
 pub view Help(on.close) {
   <dialog.Dialog class="index-card light" aria-label="How to play" on.close={on.close()}>
     <h2>"How to untangle them"</h2>
-    <button class="ghost icon close" aria-label="Close" on.click={on.close()}><Icon name={icons.x}/></button>
+    <CloseButton on.click={on.close()}/>
     <Rules/>
     <p>
       "To write a letter, press a smudge and a tile, or drag the tile there. "

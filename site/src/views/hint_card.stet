@@ -1,5 +1,4 @@
 // The card that shows a hint.
-import icons { Icon }
 import ../advice
 import ../game
 import ../hints/lineup { Glyph, Lineup }
@@ -7,11 +6,12 @@ import ../hints/wording { Explanation, offer }
 import ../rules/board { Move }
 import ./ruler { Ruler }
 import ./smudge { Smudge }
+import ./icon_button { CloseButton }
 
 pub view HintCard(explanation: Explanation, move: Move) {
   <section class="index-card light hint" aria-label="Hint">
     <h2>{explanation.title}</h2>
-    <button class="ghost icon close" aria-label="Close the hint" on.click={advice.dismiss()}><Icon name={icons.x}/></button>
+    <CloseButton label="Close the hint" on.click={advice.dismiss()}/>
     if explanation.lineup is some(lineup) { <Headings lineup={lineup}/> }
     <div class="words" aria-live="polite">
       <p class="clue">{explanation.clue}</p>
@@ -20,11 +20,17 @@ pub view HintCard(explanation: Explanation, move: Move) {
       }
       if advice.is_revealed {
         <p class="verdict">{explanation.verdict}</p>
-        if not explanation.footnotes().is_empty() { <p class="footnotes">{explanation.footnotes().join(" ")}</p> }
+        if not explanation.footnotes().is_empty() {
+          <p class="footnotes">{explanation.footnotes().join(" ")}</p>
+        }
       }
     </div>
     <footer>
-      <button class="primary" autofocus on.click={if advice.is_revealed { advice.accept() } else { advice.tell_more() }}>
+      <button
+        class="primary"
+        autofocus
+        on.click={if advice.is_revealed { advice.accept() } else { advice.tell_more() }}
+      >
         if advice.is_revealed { {offer(move)} } else { "Tell me more" }
       </button>
     </footer>
@@ -38,7 +44,11 @@ view Headings(lineup: Lineup) {
       <div class="line" class.red={book == :red} class.blue={book == :blue}>
         <small>"page {line.row + 1}"</small>
         for column, glyph in line.glyphs key column {
-          <GlyphBox glyph={glyph} seed={line.row * 7 + column} is_decisive={lineup.position == column}/>
+          <GlyphBox
+            glyph={glyph}
+            seed={line.row * 7 + column}
+            is_decisive={lineup.position == column}
+          />
         }
       </div>
     }

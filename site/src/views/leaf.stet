@@ -45,8 +45,16 @@ view BookButton(row: Size, book: Book) {
 }
 
 view GridCell(spot: Spot) {
-  <span class="cell" class.decisive={advice.points_at(spot.row, spot.column)} class.clashing={game.clashes.any(clash => clash.involves(spot))}>
-    if game.board.cell(spot) is :printed(letter) { {Char(letter)} } else { <SmudgeButton spot={spot}/> }
+  <span
+    class="cell"
+    class.decisive={advice.points_at(spot.row, spot.column)}
+    class.clashing={game.clashes.any(clash => clash.involves(spot))}
+  >
+    if game.board.cell(spot) is :printed(letter) {
+      {Char(letter)}
+    } else {
+      <SmudgeButton spot={spot}/>
+    }
   </span>
 }
 

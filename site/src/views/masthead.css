@@ -15,7 +15,7 @@ h1 em {
   color: var(--gold);
 }
 
-header > button {
+header > :global(button) {
   flex: none;
 }
 

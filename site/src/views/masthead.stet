@@ -3,6 +3,7 @@ import icons { Icon }
 import ../game
 import ./help { Help }
 import ./picker { Picker }
+import ./icon_button { DeskButton }
 
 pub view Masthead() {
   var is_choosing = false
@@ -14,9 +15,9 @@ pub view Masthead() {
       {game.id.title()}
       <Icon name={icons.chevron_down}/>
     </button>
-    <button class="icon desk-button" aria-label="How to play" data-tip="How to play" on.click={@is_helping = true}>
+    <DeskButton label="How to play" on.click={@is_helping = true}>
       <Icon name={icons.circle_help}/>
-    </button>
+    </DeskButton>
   </header>
   if game.id.level == :hamlet and not game.is_solved {
     <p class="gist">"Sort the pages and restore the names, so that each book reads from A to Z."</p>

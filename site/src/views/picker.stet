@@ -5,6 +5,7 @@ import widgets/tabs
 import ../game
 import ../puzzles/catalog { PuzzleId, puzzles_of, puzzles_per_level }
 import ../rules/level { Level }
+import ./icon_button { CloseButton }
 
 table blurb(level: Level) -> Str {
   :hamlet  => "A gentle start."
@@ -24,8 +25,14 @@ pub view Picker(on.close) {
 
   <dialog.Dialog class="index-card light" aria-label="Choose a puzzle" on.close={on.close()}>
     <h2>"Choose a puzzle"</h2>
-    <button class="ghost icon close" aria-label="Close" on.click={on.close()}><Icon name={icons.x}/></button>
-    <tabs.Tabs id="levels" aria-label="Sizes" items={Level.all} selected={@level} on.select={@level = value}>
+    <CloseButton on.click={on.close()}/>
+    <tabs.Tabs
+      id="levels"
+      aria-label="Sizes"
+      items={Level.all}
+      selected={@level}
+      on.select={@level = value}
+    >
       view label(it) { {it.title} }
     </tabs.Tabs>
     <tabs.Panel id="levels">

@@ -10,7 +10,9 @@ pub view Smudge(seed: Int) {
       <path d={blot(seed * 3 + layer, radius)}/>
     }
     for at, (x, y) in ring(seed, 17.0)[..corners / 2] key at {
-      if (seed + at) % 3 == 0 { <circle cx={x} cy={if seed % 2 == 0 { y } else { -y }} r="1.1"/> }
+      if (seed + at) % 3 == 0 {
+        <circle cx={x} cy={if seed % 2 == 0 { y } else { -y }} r="1.1"/>
+      }
     }
   </svg>
 }

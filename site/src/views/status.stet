@@ -27,6 +27,9 @@ fn work_left() -> Text {
   smudges = game.board.columns.sum(column => column.spare.size)
   var jobs = List<Text>()
   if pages > 0 { jobs.push("{pages.with_noun("page", "pages")} to file") }
-  if smudges > 0 { jobs.push("{smudges.with_noun("smudge", "smudges")} to restore") }
+  if smudges > 0 {
+    jobs.push("{smudges.with_noun("smudge", "smudges")} to restore")
+  }
+
   jobs.join(", ")
 }

@@ -40,7 +40,14 @@ ol {
   width: var(--half);
   height: 100%;
   background:
-    linear-gradient(var(--inward), #0005, #fff2 calc(var(--spine) * 0.45), #0006 var(--spine), transparent calc(var(--spine) + 3px) 85%, #0003),
+    linear-gradient(
+      var(--inward),
+      #0005,
+      #fff2 calc(var(--spine) * 0.45),
+      #0006 var(--spine),
+      transparent calc(var(--spine) + 3px) 85%,
+      #0003
+    ),
     repeating-linear-gradient(0deg, #0000000f 0 1px, transparent 1px 3px),
     repeating-linear-gradient(90deg, #ffffff0a 0 1px, transparent 1px 3px),
     var(--cloth);

@@ -10,7 +10,13 @@ pub view Tangle() {
   level = game.id.level
 
   <div class="stage">
-    <div class="tangle" class.apart={game.is_solved} style.--rows={level.height} style.--columns={level.width} style.--deepest={level.deepest_list}>
+    <div
+      class="tangle"
+      class.apart={game.is_solved}
+      style.--rows={level.height}
+      style.--columns={level.width}
+      style.--deepest={level.deepest_list}
+    >
       <div class="books">
         for book in Book.all { <Cover book={book}/> }
         <ol aria-label="Pages" inert={game.is_solved}>

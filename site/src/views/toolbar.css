@@ -3,7 +3,7 @@
   gap: 0.4rem;
 }
 
-.tools > button {
+.tools > :global(button) {
   min-height: 2.6rem;
 }
 
@@ -11,7 +11,7 @@
   flex: 1;
 }
 
-.icon {
+.tools > :global(.icon) {
   width: 3.2rem;
 }
 
@@ -20,7 +20,7 @@
     gap: 0.25rem;
   }
 
-  .icon {
+  .tools > :global(.icon) {
     width: 2.5rem;
   }
 }

@@ -7,6 +7,7 @@ const most_rows_that_fit = 8
 
 pub view Tray() {
   spot = hand.spot else return
+
   if game.board.height() <= most_rows_that_fit or game.board.cell(spot) != :smudged { return }
 
   <div class="tray" role="group" aria-label="Spare letters">
