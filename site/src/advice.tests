@@ -29,6 +29,16 @@ test "a hint shows the two headings that squeeze a letter, and where they first 
     and tab.count(css(".cell.decisive")) == 3
 }
 
+test "a hint's headings have their book's color, and its pointer stands under the right letter" {
+  tab = open_tab("/")
+  set_up_squeeze(tab)
+  tab.click("Hint")
+  expect tab.count(css(".line.blue")) == 3 and tab.count(css(".line.red")) == 0
+  pointer = tab.bounding_box(css(".pointer"))
+  letter = tab.bounding_boxes(css(".hint .decisive"))[0]
+  expect (pointer.x + pointer.width / 2.0 - letter.x - letter.width / 2.0).abs() < 2.0
+}
+
 test "a hint keeps its answer back until it's asked for, and then can write it" {
   tab = open_tab("/")
   set_up_squeeze(tab)

@@ -31,6 +31,12 @@ test "a letter is written by picking the smudge and the tile, in either order" {
   expect spare_letters(tab) == "LWEINVIOU"
 }
 
+test "picking a smudge lights up its column's letters" {
+  tab = open_tab("/")
+  tab.click(smudge(1, 3))
+  expect tab.texts(css(".rack.inviting")) == ["3 L N V"]
+}
+
 test "a tile doesn't go in another column" {
   tab = open_tab("/")
   tab.click("Spare U for column 2")

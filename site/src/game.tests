@@ -11,6 +11,8 @@ test "a puzzle is chosen by its size and number, and gets an address" {
   expect title(tab) == "Village 4" and tab.address() == "/?puzzle=village-4"
   expect headings(tab) == "TOOW TR IY OMN VE TRE EV SE"
   expect tab.count(css("dialog")) == 0
+  tab.click(css("#choose"))
+  expect tab.texts(css(".key[aria-current=true]")) == ["4"]
 }
 
 test "an address opens its puzzle, and a bad one opens the first" {
@@ -80,6 +82,18 @@ test "each hint is counted once, however often it's looked at" {
   expect tab.texts(css(".tally")) == ["You parted them with 2 hints."]
   tab.click(css("#choose"))
   expect tab.is_visible("Hamlet 1, solved")
+}
+
+test "playing again counts hints afresh, but starting over doesn't" {
+  tab = open_tab("/")
+  tab.click("Hint")
+  file(tab, 1, "red")
+  tab.click("Start over")
+  solve(tab)
+  expect tab.texts(css(".tally")) == ["You parted them with 1 hint."]
+  tab.click("Play it again")
+  solve(tab)
+  expect tab.texts(css(".tally")) == ["You parted them without a single hint."]
 }
 
 test "two tabs share one puzzle's marks, and leave each other's puzzles alone" {

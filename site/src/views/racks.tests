@@ -24,7 +24,7 @@ test "a tile is dragged to a smudge of its column" {
 
 test "a tile that's dropped anywhere else goes back" {
   tab = open_tab("/")
-  carry(tab, each(smudge(2, 1), css("h1")))
+  carry(tab, each(smudge(2, 1), smudge(4, 2), css("h1")))
   tab.pointer_up()
   expect headings(tab) == untouched
   expect tab.count(css(".carried, [aria-pressed=true]")) == 0
