@@ -46,7 +46,6 @@ pub proof fn smudge_takes_a_spare(answer: Board, board: Board, spot: Spot) {
   claim answer.cell(spot) is :written(letter) and board.columns[spot.column].spare.has(letter)
 
   cells = board.columns[spot.column].cells
-  prove answer.columns[spot.column].is_restored()
   if answer.cell(spot) is :written(letter) {
     more_are_written(cells, answer.columns[spot.column].cells, spot.row, letter)
   }

@@ -15,8 +15,6 @@ pub spec fn Span.covers(self, heading: [u8]) -> Bool {
 proof fn letters_bound_order(low: [u8], high: [u8]) {
   require low.size == high.size, every at, letter in low { letter <= high[at] }
   claim low <= high
-
-  if first_difference(low, high) is some(at) { less_past(low, high, at) }
 }
 
 proof fn span_bounds_order(span: Span, heading: [u8]) {
