@@ -1,6 +1,5 @@
 // What it means for one board to be an answer to another. Only claims and proofs use this.
-import ./board { Board, Move, Spot }
-import ./column { Cell, Letter }
+import ./board { Board, Move }
 
 // Whether this is a solved board that keeps every mark on `board`.
 pub spec fn answers(answer: Board, board: Board) -> Bool {
@@ -38,27 +37,4 @@ pub spec fn is_open(board: Board, move: Move) -> Bool {
     :write(spot, _) => board.contains(spot) and board.cell(spot) == :smudged
     :unfile(_) | :erase(_) => false
   }
-}
-
-// Where a board has a smudge, its answer has one of that column's spare letters.
-pub proof fn smudge_takes_a_spare(answer: Board, board: Board, spot: Spot) {
-  require answers(answer, board), board.contains(spot), board.cell(spot) == :smudged
-  claim answer.cell(spot) is :written(letter) and board.columns[spot.column].spare.has(letter)
-
-  cells = board.columns[spot.column].cells
-  if answer.cell(spot) is :written(letter) {
-    more_are_written(cells, answer.columns[spot.column].cells, spot.row, letter)
-  }
-}
-
-// If a column keeps every copy of a letter, and gains one at `row`, then it has more of them.
-proof fn more_are_written(before: [Cell], after: [Cell], row: Int, letter: Letter) {
-  require before.size == after.size, 0 <= row
-  require every at, cell in before { cell == :smudged or after[at] == cell }
-  require row >= before.size or (before[row] == :smudged and after[row] == :written(letter))
-  claim before.count_of(:written(letter)) + Int(row < before.size)
-    <= after.count_of(:written(letter))
-
-  last = before.size - 1
-  if last >= 0 { more_are_written(before[..last], after[..last], row, letter) }
 }

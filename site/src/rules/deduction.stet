@@ -1,6 +1,6 @@
 // The steps of reasoning that solve a puzzle. The hints explain these, and the setter keeps only
 // puzzles that they can finish.
-import ./answers { answers, is_open, shows, smudge_takes_a_spare }
+import ./answers { answers, is_open, shows }
 import ./board { Board, Book, Move, Spot }
 import ./column { Letter }
 import ./squeeze { Fit, gap_for, span_of }

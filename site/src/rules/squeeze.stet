@@ -1,5 +1,5 @@
 // How the headings above and below a row hem it in, even while they still have smudges.
-import ./answers { answers, smudge_takes_a_spare }
+import ./answers { answers }
 import ./board { Board, Book, Spot }
 import ./column { Letter }
 
