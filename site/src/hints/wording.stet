@@ -131,7 +131,10 @@ fn hemmed_in(lineup: Lineup, all: [Ruling], spot: Spot) -> Text {
   }
 
   clue = "{bounds}. {hedged(lineup, "Those two")} first differ at letter {at + 1}"
-  if at >= spot.column { return "{clue}." }
+  if at == spot.column { return "{clue}." }
+  if at > spot.column {
+    return "{clue}, and until then page {spot.row + 1} has to match them both."
+  }
 
   // Past that letter only one neighbor can still be pressing, and it's the one that begins alike.
   nearer = neighbors[if all.any(it => it.is_spare and it.fit == :too_early) { 0 } else { 1 }]

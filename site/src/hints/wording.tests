@@ -23,6 +23,12 @@ test "a letter that ties with a neighbor's gets a footnote" {
     == ["With E it would at best repeat page 1.", "With O it’s a tie, which is lost at letter 3."]
 }
 
+test "a squeeze before the first difference says that all three begin alike" {
+  (clue, verdict) = said(board_of("BED BeN BET CaT", books: "RRR."))
+  expect clue.ends_with("first differ at letter 3, and until then page 2 has to match them both.")
+  expect verdict.starts_with("So letter 2 must be E.")
+}
+
 test "a squeeze past the first difference names the neighbor that begins alike" {
   (clue, _) = said(board_of("BED BiN FOG GaT", books: "RRR."))
   expect clue.ends_with("first differ at letter 1, but page 2 has to begin like page 1.")
