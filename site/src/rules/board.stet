@@ -85,7 +85,8 @@ pub fn Board.has_same_marks_as(self, other: Board) -> Bool {
 
 // Returns false for a move that can't be made.
 pub fn Board.play(edit self, move: Move) -> ignorable Bool {
-  claim if not result { identical(self, old self) }
+  claim result == (old self).allows(move)
+  claim if result { @follows(old self, move) } else { identical(self, old self) }
 
   // No move changes the puzzle itself.
   claim @is_same_puzzle_as(old self)
@@ -99,6 +100,53 @@ pub fn Board.play(edit self, move: Move) -> ignorable Bool {
   }
 
   true
+}
+
+// Any page can be filed or taken out. A letter can go wherever none is printed, so long as its
+// column lists more copies of it than have been written, and only a written one can be rubbed out.
+pub spec fn Board.allows(self, move: Move) -> Bool {
+  match move {
+    :file(row, _) | :unfile(row) => row < @books.size
+    :erase(spot) => @has_cell(spot) and @columns[spot.column].cells[spot.row] is :written(_)
+    :write(spot, letter) => {
+      if not @has_cell(spot) { return false }
+      column = @columns[spot.column]
+      column.cells[spot.row] is not :printed(_)
+        and column.cells.count_of(:written(letter)) < column.listed.count_of(letter)
+    }
+  }
+}
+
+spec fn Board.has_cell(self, spot: Spot) -> Bool {
+  spot.row < @books.size and spot.column < @columns.size
+}
+
+// Whether this is the earlier board with the move's one mark changed, and every other left alone.
+pub spec fn Board.follows(self, earlier: Board, move: Move) -> Bool {
+  @books.size == earlier.books.size
+    and @columns.size == earlier.columns.size
+    and (every row, book in @books { book == book_after(move, row, earlier.books[row]) })
+    and every at, column in @columns {
+      every row, cell in column.cells {
+        cell == cell_after(move, Spot { row, column: at }, earlier.columns[at].cells[row])
+      }
+    }
+}
+
+spec fn book_after(move: Move, row: Size, before: Book?) -> Book? {
+  match move {
+    :file(target, book) if target == row => book
+    :unfile(target) if target == row => none
+    else => before
+  }
+}
+
+spec fn cell_after(move: Move, spot: Spot, before: Cell) -> Cell {
+  match move {
+    :write(target, letter) if target == spot => :written(letter)
+    :erase(target) if target == spot => :smudged
+    else => before
+  }
 }
 
 // Whether two boards have the same printed letters, and the same letters listed below them.

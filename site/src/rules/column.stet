@@ -21,10 +21,19 @@ pub type Column {
   claim every letter: Letter {
     @cells.count_of(:written(letter)) + @spare.count_of(letter) == @listed.count_of(letter)
   }
+  // There's a spare letter for each open smudge, and no more.
+  claim @spare.size == @cells.count_of(:smudged)
 
 // Makes a column from each row's letter, and whether that letter is smudged.
 pub fn Column.new(letters: [(Letter, Bool)]) -> Column {
   claim result.cells.size == letters.size
+  claim every row, (letter, is_smudged) in letters {
+    result.cells[row] == if is_smudged { :smudged } else { :printed(letter) }
+  }
+
+  claim every letter: Letter {
+    result.listed.count_of(letter) == letters.count_of((letter, true))
+  }
 
   var cells = List<Cell>(), listed = List<Letter>()
   for (letter, is_smudged) in letters {
