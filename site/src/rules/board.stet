@@ -1,5 +1,6 @@
 // The grid as the player has it, the moves that change it, and what it means to have solved it.
 import ./column { Cell, Column, Letter }
+import ./squeeze { first_difference }
 
 pub type Book = red | blue
 
@@ -60,8 +61,19 @@ pub fn Board.cell(self, spot: Spot) -> Cell {
 // A row's letters, with a question mark for each smudge.
 pub fn Board.heading(self, row: Size) -> List<u8> {
   require row < @height()
+  claim result.size == @columns.size
+  claim every at, column in @columns { result[at] == reading_of(column.cells[row]) }
 
   @columns.map(column => column.cells[row].letter() else '?')
+}
+
+// The claims read a cell for themselves, so that a slip in the code's reading can't hide in both.
+pub spec fn reading_of(cell: Cell) -> u8 {
+  match cell {
+    :printed(letter) => letter
+    :written(letter) => letter
+    :smudged => '?'
+  }
 }
 
 // The rows that are filed in a book, from the top down.
@@ -182,4 +194,34 @@ pub fn Board.is_solved(self) -> Bool {
   }
 
   true
+}
+
+// Whether two rows have the same letters as far as this column, where the upper's is earlier.
+spec fn Board.wins_at(self, upper: Size, lower: Size, at: Size) -> Bool {
+  require upper < @books.size, lower < @books.size, at < @columns.size
+
+  reading_of(@columns[at].cells[upper]) < reading_of(@columns[at].cells[lower])
+    and every column in @columns[..at] {
+      reading_of(column.cells[upper]) == reading_of(column.cells[lower])
+    }
+}
+
+// The order that `keeps_the_rules` and `is_solved` both rely on is a dictionary's, cell by cell.
+pub proof fn headings_are_in_dictionary_order(board: Board, upper: Size, lower: Size) {
+  require upper < board.books.size, lower < board.books.size
+  claim (board.heading(upper) < board.heading(lower))
+    == any at in 0..board.columns.size { board.wins_at(upper, lower, at) }
+
+  (first, second) = (board.heading(upper), board.heading(lower))
+  prove every at in 0..board.columns.size {
+    if board.wins_at(upper, lower, at) { first < second }
+  } by {
+    prove first[..at] == second[..at]
+    less_past(first, second, at)
+  }
+
+  if first_difference(first, second) is some(at) and first < second {
+    less_past(first, second, at)
+    prove board.wins_at(upper, lower, at)
+  }
 }
