@@ -30,6 +30,8 @@ pub type Board { pub readonly columns: List<Column>, pub readonly books: List<Bo
 // Reads headings such as "BAlDeR", in which the small letters are the smudged ones. Returns none
 // unless they're all letters, and all of one length.
 pub fn Board.parse(headings: [Text]) -> Board? {
+  claim if result is some(board) { board.has_no_marks() }
+
   width = (try headings.first()).size
   if headings.any(heading => heading.size != width) { return none }
 
@@ -86,9 +88,20 @@ pub fn Board.rows_of(self, book: Book) -> List<Size> {
   rows
 }
 
+pub spec fn Board.has_no_marks(self) -> Bool {
+  (every book in @books { book is none }) and every column in @columns {
+    every cell in column.cells { cell is not :written(_) }
+  }
+}
+
 pub fn Board.is_untouched(self) -> Bool {
   @books.all(book => book is none)
     and @columns.all(column => column.spare.size == column.listed.size)
+}
+
+// The same board with the colors exchanged. Only proofs use this.
+pub spec fn Board.mirrored(self) -> Board {
+  Board { columns: @columns, books: @books.map(filed => filed.map(book => book.other())) }
 }
 
 pub fn Board.has_same_marks_as(self, other: Board) -> Bool {

@@ -39,6 +39,16 @@ pub type Puzzle {
 }
   // A puzzle has an answer for each book that its top row could be in, and it has no others.
   claim is_only_answer(@red_on_top, @start, :red) and is_only_answer(@blue_on_top, @start, :blue)
+  // Those two are one answer, with the colors exchanged.
+  claim are_mirrored(@red_on_top, @blue_on_top)
+  claim @start.has_no_marks()
+
+spec fn are_mirrored(first: Board, second: Board) -> Bool {
+  first.height() == second.height()
+    and first.width() == second.width()
+    and (every row, book in first.books { book != second.books[row] })
+    and every at, column in first.columns { column.cells == second.columns[at].cells }
+}
 
 spec fn is_only_answer(answer: Board, start: Board, top: Book) -> Bool {
   start.height() > 0 and answers(answer, start) and answer.books[0] == top and every other: Board {
@@ -60,5 +70,6 @@ pub fn Puzzle.parse(line: Str) -> Puzzle? {
   start = try Board.parse(line.words().list().map(word => Text(word)))
   red_on_top = try answer_with_top_in(:red, start)
   blue_on_top = try answer_with_top_in(:blue, start)
+  prove answers(red_on_top.mirrored(), start)
   Puzzle { start, red_on_top, blue_on_top }
 }
