@@ -38,3 +38,8 @@ pub spec fn is_open(board: Board, move: Move) -> Bool {
     :unfile(_) | :erase(_) => false
   }
 }
+
+// Whether the marks so far can be kept, and the rest filled in so as to solve the board.
+pub spec fn can_be_finished(board: Board) -> Bool {
+  any answer: Board { answers(answer, board) }
+}

@@ -175,7 +175,7 @@ spec fn cell_after(move: Move, spot: Spot, before: Cell) -> Cell {
 }
 
 // Whether two boards have the same printed letters, and the same letters listed below them.
-pub spec fn Board.is_same_puzzle_as(self, other: Board) -> Bool {
+pub fn Board.is_same_puzzle_as(self, other: Board) -> Bool {
   @height() == other.height() and @width() == other.width() and every at, column in @columns {
     column.listed == other.columns[at].listed and every row, cell in column.cells {
       theirs = other.columns[at].cells[row]

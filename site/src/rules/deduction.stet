@@ -1,6 +1,6 @@
 // The steps of reasoning that solve a puzzle. The hints explain these, and the setter keeps only
 // puzzles that they can finish.
-import ./answers { answers, is_open, shows }
+import ./answers { answers, can_be_finished, is_open, shows }
 import ./board { Board, Book, Move, Spot }
 import ./column { Letter }
 import ./squeeze { Fit, gap_for, span_of }
@@ -28,6 +28,12 @@ pub spec fn is_forced(board: Board, move: Move) -> Bool {
   is_open(board, move) and every answer: Board {
     if answers(answer, board) { shows(answer, move) }
   }
+}
+
+// A forced move can be made, unless the board is past finishing.
+pub proof fn forced_move_is_allowed(board: Board, move: Move) {
+  require can_be_finished(board), is_forced(board, move)
+  claim board.allows(move)
 }
 
 // The spare letters that could go in a smudge, if its row were in this book.

@@ -59,16 +59,24 @@ fn scribble_on(edit board: Board, answer: Board, scribble: Scribble) {
   }
 }
 
-test "hints lead from any mess to the answer" (id: PuzzleId, scribbles: [Scribble]) {
+test "hints lead from any mess to the answer, whatever is picked" (
+  id: PuzzleId,
+  top: Book,
+  scribbles: [Scribble],
+  picks: [(u8, u8)],
+) {
   set_time_limit(120s)
   puzzle = id.load()
   var board = copy puzzle.start
-  for scribble in scribbles { scribble_on(edit board, puzzle.blue_on_top, scribble) }
+  answer = if top == :red { puzzle.red_on_top } else { puzzle.blue_on_top }
+  for scribble in scribbles { scribble_on(edit board, answer, scribble) }
 
   // At worst each mark has to be rubbed out, and then made again.
   marks = board.height() + board.columns.sum(column => column.listed.size)
-  for _ in 0..2 * marks {
-    hint = hint_for(puzzle, board, none) else break
+  for turn in 0..2 * marks {
+    picked = picks.get(turn)
+      .map(((row, column)) => Spot { row: row % board.height(), column: column % board.width() })
+    hint = hint_for(puzzle, board, picked) else break
     expect board.play(hint.move())
   }
 

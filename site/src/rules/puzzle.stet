@@ -1,5 +1,5 @@
 // A puzzle is a smudged grid that reasoning alone can finish.
-import ./answers { answers, is_marked_alike, keeps_marks }
+import ./answers { answers, can_be_finished, is_marked_alike, keeps_marks }
 import ./board { Board, Book }
 import ./deduction { Deduction, next_deduction }
 
@@ -72,4 +72,23 @@ pub fn Puzzle.parse(line: Str) -> Puzzle? {
   blue_on_top = try answer_with_top_in(:blue, start)
   prove answers(red_on_top.mirrored(), start)
   Puzzle { start, red_on_top, blue_on_top }
+}
+
+// Marks can be finished only in the ways that the puzzle can.
+pub proof fn has_no_third_answer(puzzle: Puzzle, board: Board) {
+  require board.is_same_puzzle_as(puzzle.start)
+  claim every answer: Board {
+    if answers(answer, board) {
+      keeps_marks(
+        if answer.books[0] == :red { puzzle.red_on_top } else { puzzle.blue_on_top },
+        board,
+      )
+    }
+  } by {
+    prove answers(answer, puzzle.start)
+    prove is_marked_alike(answer, puzzle.red_on_top) or is_marked_alike(answer, puzzle.blue_on_top)
+  }
+
+  claim can_be_finished(board)
+    == (keeps_marks(puzzle.red_on_top, board) or keeps_marks(puzzle.blue_on_top, board))
 }
