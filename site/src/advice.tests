@@ -39,6 +39,15 @@ test "a hint's headings have their book's color, and its pointer stands under th
   expect (pointer.x + pointer.width / 2.0 - letter.x - letter.width / 2.0).abs() < 2.0
 }
 
+test "a smudge that loses a tie on each side shows its first and last spare letter" {
+  tab = open_tab("/?puzzle=hamlet-3")
+  follow_hints(tab, 11)
+  for target in ["Hint", "Tell me more"] { tab.click(target) }
+  expect text_of(tab, ".hint .line") == "page 2 F E R U | page 5 ? E N–R U | page 6 N E B U"
+  expect text_of(tab, ".footnotes")
+    == "With F it would at best repeat page 2. With N it’s a tie, which is lost at letter 3."
+}
+
 test "a hint keeps its answer back until it's asked for, and then can write it" {
   tab = open_tab("/")
   set_up_squeeze(tab)

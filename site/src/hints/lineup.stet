@@ -2,8 +2,9 @@
 import ../rules/board { Board, Book, Spot }
 import ../rules/squeeze { Fit, Gap, Neighbor, Span, first_difference, gap_for, span_of }
 
-// `supposed` is a smudge, shown as the spare letter that leaves the most room.
-pub type Glyph = known(u8) | supposed(u8) | unknown | asked
+// A smudge that matters is shown as the spare letter that leaves the most room. That's its column's
+// first if the heading has to come early, its last if it has to come late, and both in a pinch.
+pub type Glyph = known(u8) | at_least(u8) | at_most(u8) | between(u8, u8) | unknown | asked
 
 pub data Line { key row: Size, glyphs: List<Glyph> }
 
@@ -13,14 +14,21 @@ pub data Lineup { lines: List<Line>, position: Size? }
 pub fn Lineup.has_row(self, row: Size) -> Bool { @lines.any(line => line.row == row) }
 
 pub fn Lineup.supposes_letters(self) -> Bool {
-  @lines.any(line => line.glyphs.any(glyph => glyph is :supposed(_)))
+  @lines.any(line => line.glyphs.any(glyph => glyph is :at_least(_) | :at_most(_) | :between(_, _)))
 }
 
-// Only the smudges before `depth` are spelled out, since the rest don't matter.
-fn line(board: Board, row: Size, spelling: [u8], depth: Size) -> Line {
-  glyphs = List.filled_by(board.width(), column => match board.cell(Spot { row, column }).letter() {
-    some(letter) => Glyph.known(letter)
-    none => if column < depth { :supposed(spelling[column]) } else { :unknown }
+// The smudges before `early_depth` are shown at their earliest, and those before `late_depth` at
+// their latest. The rest don't matter.
+fn line(board: Board, row: Size, early_depth: Size = 0, late_depth: Size = 0) -> Line {
+  span = span_of(board, row)
+  glyphs = List.filled_by(board.width(), column => {
+    if board.cell(Spot { row, column }).letter() is some(letter) { return Glyph.known(letter) }
+    match (column < early_depth, column < late_depth) {
+      (true, true) => :between(span.earliest[column], span.latest[column])
+      (true, false) => :at_least(span.earliest[column])
+      (false, true) => :at_most(span.latest[column])
+      (false, false) => :unknown
+    }
   })
 
   Line { row, glyphs }
@@ -42,14 +50,29 @@ fn obstacle(gap: Gap, span: Span) -> (Neighbor, List<u8>)? {
 
 // A row, and the page that keeps it out of a book.
 pub fn misfit_lineup(board: Board, row: Size, book: Book) -> Lineup {
-  (neighbor, spelling) =
+  (neighbor, _) =
     obstacle(gap_for(board, row, book), span_of(board, row)) else panic("the row fits")
-  depth = depth_of(neighbor.spelling, spelling)
-  lines = [line(board, neighbor.row, neighbor.spelling, depth), line(board, row, spelling, depth)]
+  (upper, lower) = (min(row, neighbor.row), max(row, neighbor.row))
+  (earliest, latest) = (span_of(board, upper).earliest, span_of(board, lower).latest)
+  depth = depth_of(earliest, latest)
   Lineup {
-    lines: lines.sorted_by(it => it.row),
-    position: first_difference(neighbor.spelling, spelling),
+    lines: [line(board, upper, early_depth: depth), line(board, lower, late_depth: depth)],
+    position: first_difference(earliest, latest),
   }
+}
+
+// How many letters have to be read to see why every letter that has this fault does. The ones that
+// aren't spare count too, since a hint says how much room there is.
+fn depth_to_see(fault: Fit, gap: Gap, span: Span, column: Size) -> Size {
+  var depth: Size = 0
+  for letter in u8('A')..='Z' {
+    tried = span.with_letter(column, letter)
+    if gap.fit(tried) == fault and obstacle(gap, tried) is some((neighbor, spelling)) {
+      depth = max(depth, depth_of(neighbor.spelling, spelling))
+    }
+  }
+
+  depth
 }
 
 // A smudge, between the headings that squeeze it. If there's only one of those, then the smudge
@@ -57,28 +80,27 @@ pub fn misfit_lineup(board: Board, row: Size, book: Book) -> Lineup {
 pub fn squeeze_lineup(board: Board, spot: Spot, book: Book) -> Lineup {
   gap = gap_for(board, spot.row, book)
   span = span_of(board, spot.row)
-  spare = board.columns[spot.column].spare
-  obstacles = spare.filter_map(letter => obstacle(gap, span.with_letter(spot.column, letter)))
   position = match (gap.above, gap.below) {
     (some(above), some(below)) => first_difference(above.spelling, below.spelling)
     else => some(spot.column)
   }
 
-  var depth: Size = (position else 0) + 1
-  for (neighbor, spelling) in obstacles {
-    depth = max(depth, depth_of(neighbor.spelling, spelling))
-  }
-
-  // A row that's pressed from both sides has no one best spelling, so its smudges stay blank.
-  (first, best_try) = obstacles.first() else panic("a squeeze turns some letter away")
-  is_one_sided = obstacles.all(((neighbor, _)) => neighbor.row == first.row)
-  var middle = line(board, spot.row, best_try, if is_one_sided { depth } else { 0 })
+  to_position: Size = position.map(at => at + 1) else board.width()
+  depth_above = depth_to_see(:too_early, gap, span, spot.column)
+  depth_below = depth_to_see(:too_late, gap, span, spot.column)
+  var middle = line(board, spot.row, early_depth: depth_below, late_depth: depth_above)
   middle.glyphs[spot.column] = :asked
 
   var lines = List<Line>()
-  if gap.above is some(above) { lines.push(line(board, above.row, above.spelling, depth)) }
+  if gap.above is some(above) {
+    lines.push(line(board, above.row, early_depth: max(depth_above, to_position)))
+  }
+
   lines.push(middle)
-  if gap.below is some(below) { lines.push(line(board, below.row, below.spelling, depth)) }
+  if gap.below is some(below) {
+    lines.push(line(board, below.row, late_depth: max(depth_below, to_position)))
+  }
+
   Lineup { lines, position }
 }
 

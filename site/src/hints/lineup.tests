@@ -6,7 +6,8 @@ fn spelled(lineup: Lineup) -> Text {
     it => it.glyphs
       .map(glyph => match glyph {
         :known(letter) => "{Char(letter)}"
-        :supposed(letter) => "{Char(letter.lower_ascii())}"
+        :between(first, last) if first != last => "({Char(first)}-{Char(last)})".lower_ascii()
+        :at_least(letter) | :at_most(letter) | :between(letter, _) => "{Char(letter.lower_ascii())}"
         :unknown => "."
         :asked => "?"
       })
@@ -33,6 +34,19 @@ test "smudges that matter are spelled so as to leave the most room" {
 
   tied = squeeze_lineup(board_of("BEt BiD CeL COw", books: "RR.."), second_letter, :red)
   expect spelled(tied) == "BEt B?D"
+}
+
+test "a page that's pressed from both sides shows the smudge at which a tie is lost" {
+  one_tie = squeeze_lineup(board_of("BET Bin BOG CeT CuG", books: "RRR.."), second_letter, :red)
+  expect spelled(one_tie) == "BET B?n BOG"
+
+  two_ties = squeeze_lineup(board_of("BET Bin BOA CeT Cog", books: "RRR.."), second_letter, :red)
+  expect spelled(two_ties) == "BET B?(g-n) BOA"
+}
+
+test "a tie that narrows the room is shown, even if its letter isn't spare" {
+  lineup = squeeze_lineup(board_of("BEt BiD CaL", books: "RR."), second_letter, :red)
+  expect spelled(lineup) == "BEt B?D"
 }
 
 test "a misfit is shown with the page that keeps it out, in the pile's order" {

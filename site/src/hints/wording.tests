@@ -1,7 +1,9 @@
-import ../puzzles/catalog { puzzles_of }
+import random { Rng }
+import ../puzzles/catalog { PuzzleId, puzzles_of, puzzles_per_level }
 import ../rules/deduction { deductions, next_deduction }
-import ../rules/helpers { board_of }
+import ../rules/helpers { board_of, marks_on, write }
 import ../rules/level { Level }
+import ./skeptic { check_explanation }
 
 fn said(board: Board) -> (Text, Text) {
   explanation = explain(board, :step(next_deduction(board) else panic("nothing follows")))
@@ -75,4 +77,62 @@ test "every deduction on the way through every puzzle can be explained" {
       board.play(next.move())
     }
   }
+}
+
+// Makes an answer's marks in a random order. A hint's deduction, whatever smudge is picked, is one
+// of those that are checked after each mark.
+fn check_on_the_way(take board: Board, answer: Board, edit rng: Rng) {
+  var marks = marks_on(answer)
+  rng.shuffle(edit marks)
+  for mark in marks {
+    for deduction in deductions(board) {
+      check_explanation(board, answer, deduction.move(), explain(board, :step(deduction)))
+    }
+
+    expect board.play(mark)
+  }
+}
+
+test "a skeptic believes every deduction in every puzzle, with the marks made in any order" {
+  set_time_limit(120s)
+  id = PuzzleId {
+    level: each(:hamlet, :village, :town, Level.city),
+    number: each(1..=puzzles_per_level),
+  }
+
+  puzzle = id.load()
+  var rng = random.stream(id.number, Int(id.level))
+  for answer in [puzzle.red_on_top, puzzle.blue_on_top] {
+    check_on_the_way(puzzle.start, answer, edit rng)
+  }
+}
+
+// The catalog has few ties, and no A or Z in most places. These books are full of them.
+test "a skeptic believes every deduction about books of near twins" (seed: u32) {
+  set_time_limit(120s)
+  var rng = random.new(seed), books = List<Book>(), headings = List<List<u8>>()
+  var words = Book.all.map(
+    _ => Set.of(List.filled_by(4, _ => List.filled_by(3, _ => "ABMZ"[rng.below(4)])))
+      .keys()
+      .sorted()
+  )
+  for book in Book.all { books.append(List.filled(words[Int(book)].size, book)) }
+  rng.shuffle(edit books)
+  for book in books { headings.push(words[Int(book)].remove(0)) }
+
+  smudged = headings.map(it => it.map(letter => if rng.chance(0.4) {
+    letter.lower_ascii()
+  } else {
+    letter
+  }))
+
+  start = board_of(smudged.map(it => it.utf8_lossy()).join(" "))
+  var answer = copy start
+  for row, heading in headings {
+    answer.play(:file(row, books[row]))
+    for column, letter in heading { answer.play(write(row, column, letter)) }
+  }
+
+  expect answer.is_solved()
+  for _ in 0..4 { check_on_the_way(start, answer, edit rng) }
 }

@@ -18,3 +18,16 @@ pub fn board_of(headings: Str, books: Str = "") -> Board {
 pub fn write(row: Size, column: Size, letter: Letter) -> Move {
   :write(Spot { row, column }, letter)
 }
+
+// The moves that would make all of a board's marks.
+pub fn marks_on(board: Board) -> List<Move> {
+  var marks = List<Move>()
+  for row, filed in board.books {
+    if filed is some(book) { marks.push(:file(row, book)) }
+    for at, column in board.columns {
+      if column.cells[row] is :written(letter) { marks.push(write(row, at, letter)) }
+    }
+  }
+
+  marks
+}

@@ -51,6 +51,13 @@ figure {
   text-decoration: underline dotted;
 }
 
+.glyph i.range {
+  font-size: 0.66em;
+  font-weight: 700;
+  letter-spacing: -0.06em;
+  white-space: nowrap;
+}
+
 .glyph b {
   display: grid;
   place-items: center;

@@ -65,7 +65,8 @@ view GlyphBox(glyph: Glyph, seed: Int, is_decisive: Bool) {
   <span class="glyph" class.decisive={is_decisive}>
     match glyph {
       :known(letter) => "{Char(letter)}"
-      :supposed(letter) => <i>{Char(letter)}</i>
+      :between(first, last) if first != last => <i class="range">"{Char(first)}–{Char(last)}"</i>
+      :at_least(letter) | :at_most(letter) | :between(letter, _) => <i>{Char(letter)}</i>
       :unknown => <Smudge seed={seed}/>
       :asked => <b>"?"</b>
     }
