@@ -23,6 +23,39 @@ pub fn Deduction.move(self) -> Move {
   }
 }
 
+// Whether the reason that a deduction gives is so, which is what its explanation goes on to show.
+pub spec fn Deduction.has_grounds_in(self, board: Board) -> Bool {
+  match self {
+    :out_of_order(row, book) =>
+      row < board.height() and gap_for(board, row, book).fit(span_of(board, row)) != :fits
+    :no_room(spot, book) => is_smudge(board, spot)
+      and gap_for(board, spot.row, book).fit(span_of(board, spot.row)) == :fits
+      and every spare in board.columns[spot.column].spare {
+        fit_of(board, spot, book, spare) != :fits
+      }
+    :squeezed(spot, book, letter) => is_smudge(board, spot)
+      and board.books[spot.row] == book
+      and board.columns[spot.column].spare.has(letter)
+      and (any spare in board.columns[spot.column].spare { spare != letter })
+      and every spare in board.columns[spot.column].spare {
+        (fit_of(board, spot, book, spare) == :fits) == (spare == letter)
+      }
+    :last_letter(spot, letter) => is_smudge(board, spot)
+      and every spare in board.columns[spot.column].spare { spare == letter }
+  }
+}
+
+spec fn is_smudge(board: Board, spot: Spot) -> Bool {
+  board.contains(spot) and board.cell(spot) == :smudged
+}
+
+// How a letter would fare in a smudge, if its row were in this book.
+pub spec fn fit_of(board: Board, spot: Spot, book: Book, letter: Letter) -> Fit {
+  require board.contains(spot)
+
+  gap_for(board, spot.row, book).fit(span_of(board, spot.row).with_letter(spot.column, letter))
+}
+
 // Whether this move has yet to be made, and every answer to the board makes it.
 pub spec fn is_forced(board: Board, move: Move) -> Bool {
   is_open(board, move) and every answer: Board {
@@ -45,6 +78,12 @@ pub fn letters_that_fit(board: Board, spot: Spot, book: Book) -> List<Letter> {
     }
   }
 
+  claim every letter: Letter {
+    result.has(letter)
+      == (board.columns[spot.column].spare.has(letter)
+        and fit_of(board, spot, book, letter) == :fits)
+  }
+
   gap = gap_for(board, spot.row, book)
   span = span_of(board, spot.row)
   spare = board.columns[spot.column].spare
@@ -57,6 +96,9 @@ fn only_letter(letters: [Letter]) -> Letter? {
     every letter in letters { letter == only }
   }
 
+  claim (result is not none)
+    == (letters.size > 0 and every letter in letters { letter == letters[0] })
+
   first = try letters.first()
   if letters.all(letter => letter == first) { first } else { none }
 }
@@ -64,6 +106,7 @@ fn only_letter(letters: [Letter]) -> Letter? {
 pub fn deduce_letter(board: Board, spot: Spot) -> Deduction? {
   require board.contains(spot)
   claim if result is some(deduction) { is_forced(board, deduction.move()) }
+  claim if result is some(deduction) { deduction.has_grounds_in(board) }
 
   if board.cell(spot) != :smudged { return none }
   if only_letter(board.columns[spot.column].spare) is some(letter) {
@@ -78,6 +121,7 @@ pub fn deduce_letter(board: Board, spot: Spot) -> Deduction? {
 fn rule_out(board: Board, row: Size, book: Book) -> Deduction? {
   require row < board.height(), board.books[row] is none
   claim if result is some(deduction) { is_forced(board, deduction.move()) }
+  claim if result is some(deduction) { deduction.has_grounds_in(board) }
 
   if gap_for(board, row, book).fit(span_of(board, row)) != :fits { return :out_of_order(row, book) }
   for column in 0..board.width() {
@@ -93,6 +137,7 @@ fn rule_out(board: Board, row: Size, book: Book) -> Deduction? {
 // Everything that follows from the board in one step.
 pub fn deductions(board: Board) -> List<Deduction> {
   claim every deduction in result { is_forced(board, deduction.move()) }
+  claim every deduction in result { deduction.has_grounds_in(board) }
 
   var found = List<Deduction>()
   for row in 0..board.height() {
@@ -114,6 +159,7 @@ pub fn deductions(board: Board) -> List<Deduction> {
 // first, and the hardest kind of step is kept for when there's nothing else.
 pub fn next_deduction(board: Board) -> Deduction? {
   claim if result is some(deduction) { is_forced(board, deduction.move()) }
+  claim if result is some(deduction) { deduction.has_grounds_in(board) }
 
   deductions(board).min_by(deduction => match deduction {
     :squeezed(spot, book, _) => if gap_for(board, spot.row, book).is_closed() { 0 } else { 3 }

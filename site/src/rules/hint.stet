@@ -42,7 +42,9 @@ pub spec fn Hint.is_true_of(self, board: Board, start: Board) -> Bool {
     } else {
       can_be_finished(board) and is_forced(board, :file(0, book))
     }
-    :step(deduction) => can_be_finished(board) and is_forced(board, deduction.move())
+    :step(deduction) => can_be_finished(board)
+      and is_forced(board, deduction.move())
+      and deduction.has_grounds_in(board)
   }
 }
 
@@ -205,6 +207,7 @@ fn is_obvious(board: Board, deduction: Deduction) -> Bool {
 
 fn easiest_deduction(board: Board) -> Deduction? {
   claim if result is some(deduction) { is_forced(board, deduction.move()) }
+  claim if result is some(deduction) { deduction.has_grounds_in(board) }
 
   next = try next_deduction(board)
   if next is not :out_of_order(_, _) { return next }
