@@ -1,11 +1,10 @@
 // The hint that's showing. It gives a clue first, and the answer only when that's asked for too.
 import ./game
 import ./hand
-import ./hints/wording { explain }
-import ./rules/hint { Hint, hint_for }
+import ./hints/wording { Advice, advise }
 
 // `revision` says which board the hint was for, so that any change to the board puts it away.
-data Asked { hint: Hint, revision: Int, is_revealed: Bool = false, is_open: Bool = true }
+data Asked { advice: Advice, revision: Int, is_revealed: Bool = false, is_open: Bool = true }
 
 var asked: Asked? = none
 
@@ -15,14 +14,15 @@ live current = if @asked is some(it) and it.is_open and it.revision == game.revi
   none
 }
 
-pub live hint = @current?.hint
+pub live hint = @current?.advice.hint
 pub live is_revealed = @current?.is_revealed == true
-pub live explanation = @hint.map(it => explain(game.board, it))
+pub live explanation = @current?.advice.explanation
 
 // Gives a clue. If one is showing it goes on to the answer, unless the player has since picked
 // another smudge that there's a hint for.
 pub fn ask() {
-  fresh = hint_for(game.puzzle, game.board, hand.spot) else return
+  advice = advise(game.puzzle, game.board, hand.spot) else return
+  fresh = copy advice.hint
   is_for_pick = fresh.move() is :write(target, _) and target == hand.spot
   if @hint is some(showing) and (showing == fresh or not is_for_pick) {
     tell_more()
@@ -30,8 +30,8 @@ pub fn ask() {
   }
 
   // Looking at the same hint again is free.
-  if @asked?.hint != fresh or @asked?.revision != game.revision { game.count_hint() }
-  @asked = Asked { hint: fresh, revision: game.revision }
+  if @asked?.advice.hint != fresh or @asked?.revision != game.revision { game.count_hint() }
+  @asked = Asked { advice, revision: game.revision }
   if fresh.move() is :write(spot, _) { hand.pick_smudge(spot) } else { hand.let_go() }
 }
 

@@ -1,6 +1,17 @@
 // The headings that a deduction rests on, set out one above another as a hint shows them.
+import ../rules/answers { can_be_finished }
 import ../rules/board { Board, Book, Spot }
-import ../rules/squeeze { Fit, Gap, Neighbor, Span, first_difference, gap_for, span_of }
+import ../rules/column { Letter }
+import ../rules/deduction { Deduction, fit_of }
+import ../rules/squeeze {
+  Fit, Gap, Neighbor, Span, first_difference, gap_for, gap_has_room, letters_bound_order, span_of,
+}
+import ./reading {
+  begin_alike, ceiling_of, demonstrates, earliest_in, floor_of, is_faithful, is_out_of_order,
+  latest_in, sets_out_squeeze,
+}
+
+part proofs/lineup
 
 // A smudge that matters is shown as the spare letter that leaves the most room. That's its column's
 // first if the heading has to come early, its last if it has to come late, and both in a pinch.
@@ -20,6 +31,10 @@ pub fn Lineup.supposes_letters(self) -> Bool {
 // The smudges before `early_depth` are shown at their earliest, and those before `late_depth` at
 // their latest. The rest don't matter.
 fn line(board: Board, row: Size, early_depth: Size = 0, late_depth: Size = 0) -> Line {
+  require row < board.height()
+  claim result.row == row and is_faithful(result, board) and not result.glyphs.has(:asked)
+  claim is_spelled_to(result, board, early_depth, late_depth)
+
   span = span_of(board, row)
   glyphs = List.filled_by(board.width(), column => {
     if board.cell(Spot { row, column }).letter() is some(letter) { return Glyph.known(letter) }
@@ -50,22 +65,47 @@ fn obstacle(gap: Gap, span: Span) -> (Neighbor, List<u8>)? {
 
 // A row, and the page that keeps it out of a book.
 pub fn misfit_lineup(board: Board, row: Size, book: Book) -> Lineup {
+  proved require Deduction.out_of_order(row, book).has_grounds_in(board)
+  claim demonstrates(result, :out_of_order(row, book), board)
+
   (neighbor, _) =
     obstacle(gap_for(board, row, book), span_of(board, row)) else panic("the row fits")
   (upper, lower) = (min(row, neighbor.row), max(row, neighbor.row))
   (earliest, latest) = (span_of(board, upper).earliest, span_of(board, lower).latest)
   depth = depth_of(earliest, latest)
-  Lineup {
-    lines: [line(board, upper, early_depth: depth), line(board, lower, late_depth: depth)],
-    position: first_difference(earliest, latest),
+  lines = [line(board, upper, early_depth: depth), line(board, lower, late_depth: depth)]
+  prove every tried: u8 { earliest_in(lines[0], tried) >= latest_in(lines[1], tried) } by {
+    depth_is_enough(earliest, latest, earliest_in(lines[0], tried), latest_in(lines[1], tried))
   }
+
+  Lineup { lines, position: first_difference(earliest, latest) }
+}
+
+// Whether a row could go in a book, but not with just any spare letter in this smudge.
+pub spec fn is_squeeze(board: Board, spot: Spot, book: Book) -> Bool {
+  board.contains(spot)
+    and board.cell(spot) == :smudged
+    and gap_for(board, spot.row, book).fit(span_of(board, spot.row)) == :fits
+    and any spare in board.columns[spot.column].spare { fit_of(board, spot, book, spare) != :fits }
 }
 
 // How many letters have to be read to see why every letter that has this fault does. The ones that
 // aren't spare count too, since a hint says how much room there is.
 fn depth_to_see(fault: Fit, gap: Gap, span: Span, column: Size) -> Size {
+  require column < span.earliest.size
+  proved require gap.has_width(span.earliest.size)
+  claim every letter: Letter {
+    sees_fault(result, fault, gap, span.with_letter(column, letter))
+  }
+
   var depth: Size = 0
-  for letter in u8('A')..='Z' {
+  for letter in u8('A')..'Z' + 1 {
+    invariant every done: Letter {
+      if done < letter {
+        sees_fault(depth, fault, gap, span.with_letter(column, done))
+      }
+    }
+
     tried = span.with_letter(column, letter)
     if gap.fit(tried) == fault and obstacle(gap, tried) is some((neighbor, spelling)) {
       depth = max(depth, depth_of(neighbor.spelling, spelling))
@@ -78,6 +118,14 @@ fn depth_to_see(fault: Fit, gap: Gap, span: Span, column: Size) -> Size {
 // A smudge, between the headings that squeeze it. If there's only one of those, then the smudge
 // itself is the first place where that heading can differ from the smudge's own.
 pub fn squeeze_lineup(board: Board, spot: Spot, book: Book) -> Lineup {
+  proved require can_be_finished(board), is_squeeze(board, spot, book)
+  claim sets_out_squeeze(result, board, spot, book)
+
+  // The picture turns away just the letters that the reasoning did.
+  claim every letter: Letter {
+    is_out_of_order(result, letter) == (fit_of(board, spot, book, letter) != :fits)
+  }
+
   gap = gap_for(board, spot.row, book)
   span = span_of(board, spot.row)
   position = match (gap.above, gap.below) {
@@ -90,17 +138,42 @@ pub fn squeeze_lineup(board: Board, spot: Spot, book: Book) -> Lineup {
   depth_below = depth_to_see(:too_late, gap, span, spot.column)
   var middle = line(board, spot.row, early_depth: depth_below, late_depth: depth_above)
   middle.glyphs[spot.column] = :asked
+  spec asked = middle
+  prove is_asked_line(asked, board, spot, depth_below, depth_above)
 
   var lines = List<Line>()
   if gap.above is some(above) {
-    lines.push(line(board, above.row, early_depth: max(depth_above, to_position)))
+    top = line(board, above.row, early_depth: max(depth_above, to_position))
+    proof top_line_agrees(
+      board,
+      spot,
+      book,
+      top,
+      asked,
+      depth_above,
+      depth_below,
+      max(depth_above, to_position),
+    )
+    lines.push(top)
   }
 
   lines.push(middle)
   if gap.below is some(below) {
-    lines.push(line(board, below.row, late_depth: max(depth_below, to_position)))
+    bottom = line(board, below.row, late_depth: max(depth_below, to_position))
+    proof bottom_line_agrees(
+      board,
+      spot,
+      book,
+      asked,
+      bottom,
+      depth_above,
+      depth_below,
+      max(depth_below, to_position),
+    )
+    lines.push(bottom)
   }
 
+  proof gap_has_room(board, spot.row, book)
   Lineup { lines, position }
 }
 

@@ -1,8 +1,12 @@
 // Puts a hint into words. The clue says where to look, and the verdict says what follows.
+import ../rules/answers { can_be_finished }
 import ../rules/board { Board, Book, Move, Spot }
-import ../rules/hint { Hint }
+import ../rules/deduction { Deduction }
+import ../rules/hint { Hint, hint_for }
+import ../rules/puzzle { Puzzle }
 import ../rules/squeeze { Fit }
-import ./lineup { Lineup, Ruling, misfit_lineup, rulings, squeeze_lineup }
+import ./lineup { Lineup, Ruling, is_squeeze, misfit_lineup, rulings, squeeze_lineup }
+import ./reading { demonstrates }
 
 pub data Explanation {
   title: Text,
@@ -20,7 +24,34 @@ pub fn Explanation.footnotes(self) -> List<Text> {
   })
 }
 
-pub fn explain(board: Board, hint: Hint) -> Explanation {
+pub data Advice { hint: Hint, explanation: Explanation }
+
+// Whether a hint is true of a board, and its picture is enough to show that.
+pub spec fn Advice.suits(self, board: Board, start: Board) -> Bool {
+  @hint.is_true_of(board, start)
+    and if @hint is :step(deduction) { demonstrates(@explanation.lineup, deduction, board) }
+}
+
+// The hint to give, with its explanation. Returns none for a solved board.
+pub fn advise(puzzle: Puzzle, board: Board, picked: Spot?) -> Advice? {
+  require board.is_same_puzzle_as(puzzle.start)
+  claim if result is some(advice) { advice.suits(board, puzzle.start) }
+  claim result?.hint == hint_for(puzzle, board, picked)
+
+  // That's on any board of any puzzle, whatever is picked.
+  claim never panics
+
+  hint = try hint_for(puzzle, board, picked)
+  Advice { hint, explanation: explain(board, hint) }
+}
+
+fn explain(board: Board, hint: Hint) -> Explanation {
+  proved require if hint is :step(deduction) {
+    can_be_finished(board) and deduction.has_grounds_in(board)
+  }
+
+  claim if hint is :step(deduction) { demonstrates(result.lineup, deduction, board) }
+
   match hint {
     :wrong_book(row) => mistake(row, "It’s in the wrong book.")
     :wrong_letter(spot) => mistake(spot.row, "Letter {spot.column + 1} is wrong.")
@@ -65,6 +96,8 @@ fn top_page(board: Board, book: Book) -> Explanation {
 }
 
 fn out_of_order(board: Board, row: Size, book: Book) -> Explanation {
+  proved require Deduction.out_of_order(row, book).has_grounds_in(board)
+
   lineup = misfit_lineup(board, row, book)
   (upper, lower) = (lineup.lines[0].row, lineup.lines[1].row)
   filed = if upper == row { lower } else { upper }
@@ -84,6 +117,8 @@ fn out_of_order(board: Board, row: Size, book: Book) -> Explanation {
 }
 
 fn no_room(board: Board, spot: Spot, book: Book) -> Explanation {
+  proved require can_be_finished(board), is_squeeze(board, spot, book)
+
   lineup = squeeze_lineup(board, spot, book)
   all = rulings(board, spot, book)
   Explanation {
@@ -96,6 +131,8 @@ fn no_room(board: Board, spot: Spot, book: Book) -> Explanation {
 }
 
 fn squeezed(board: Board, spot: Spot, book: Book, letter: u8) -> Explanation {
+  proved require can_be_finished(board), is_squeeze(board, spot, book)
+
   lineup = squeeze_lineup(board, spot, book)
   all = rulings(board, spot, book)
   Explanation {

@@ -1,5 +1,5 @@
 // How the headings above and below a row hem it in, even while they still have smudges.
-import ./answers { answers }
+import ./answers { answers, can_be_finished }
 import ./board { Board, Book, Spot }
 import ./column { Letter }
 
@@ -12,7 +12,7 @@ pub spec fn Span.covers(self, heading: [u8]) -> Bool {
 }
 
 // A spelling that's no later at any letter is no later in the alphabet.
-proof fn letters_bound_order(low: [u8], high: [u8]) {
+pub proof fn letters_bound_order(low: [u8], high: [u8]) {
   require low.size == high.size, every at, letter in low { letter <= high[at] }
   claim low <= high
 }
@@ -58,6 +58,11 @@ pub data Gap { above: Neighbor?, below: Neighbor? }
 
 pub fn Gap.is_closed(self) -> Bool { @above is not none and @below is not none }
 
+pub spec fn Gap.has_width(self, width: Size) -> Bool {
+  (if @above is some(above) { above.spelling.size == width })
+    and (if @below is some(below) { below.spelling.size == width })
+}
+
 pub spec fn Gap.surrounds(self, heading: [u8]) -> Bool {
   (if @above is some(above) { above.spelling < heading })
     and (if @below is some(below) { heading < below.spelling })
@@ -76,11 +81,21 @@ pub fn gap_for(board: Board, row: Size, book: Book) -> Gap {
   Gap { above: neighbor_above(board, row, book), below: neighbor_below(board, row, book) }
 }
 
+// While a board can be finished, two pages of one book can't be spelled alike at best.
+pub proof fn gap_has_room(board: Board, row: Size, book: Book) {
+  require row < board.height(), can_be_finished(board)
+
+  spec gap = gap_for(board, row, book)
+  claim if gap.above is some(above) and gap.below is some(below) { above.spelling < below.spelling }
+}
+
 fn neighbor_above(board: Board, row: Size, book: Book) -> Neighbor? {
   require row < board.height()
   claim if result is some(it) {
     it.row < row and board.books[it.row] == book and it.spelling == span_of(board, it.row).earliest
   }
+
+  claim (result is none) == every other in 0..row { board.books[other] != book }
 
   var best: Neighbor? = none
   for other in 0..row {
@@ -100,6 +115,8 @@ fn neighbor_below(board: Board, row: Size, book: Book) -> Neighbor? {
       and board.books[it.row] == book
       and it.spelling == span_of(board, it.row).latest
   }
+
+  claim (result is none) == every other in row + 1..board.height() { board.books[other] != book }
 
   var best: Neighbor? = none
   for other in reverse row + 1..board.height() {
