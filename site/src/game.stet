@@ -8,7 +8,7 @@ import ./puzzles/catalog { PuzzleId, first_puzzle }
 import ./rules/board { Board, Book, Move }
 import ./rules/clash
 
-live saved = storage.slot("progress", Progress {}, on.outside_change: follow_other_tab())
+live saved = storage.slot("progress", Progress(), on.outside_change: follow_other_tab())
 pub live progress = @saved.value
 
 pub var id = PuzzleId.parse(router.query("puzzle") else "")
@@ -89,7 +89,9 @@ pub fn play_again() {
   @history.clear()
   @hints = 0
   @board = copy @puzzle.start
-  changed()
+  @revision += 1
+  open_id = @id
+  @saved.change(it => it.begin_again(open_id))
 }
 
 pub fn count_hint() {

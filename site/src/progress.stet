@@ -1,6 +1,6 @@
 // What the browser remembers between visits.
 import json { Json }
-import ./puzzles/catalog { PuzzleId }
+import ./puzzles/catalog { PuzzleId, slugs_are_unique }
 import ./rules/board { Board, Spot }
 import ./rules/column { Letter }
 
@@ -12,15 +12,52 @@ pub type Outcome = unsolved | solved | unaided
 pub data Attempt { pages: List<Text> = [], hints: Size = 0, best: Outcome = :unsolved }
 
 // `latest` and the keys of `attempts` are puzzles' slugs.
-pub data Progress { latest: Text = "", attempts: Map<Text, Attempt> = Map() }
+pub type Progress { pub readonly latest: Text = "", attempts: Map<Text, Attempt> = Map() }
+  // No puzzle's best result ever falls.
+  claim every method {
+    every id: PuzzleId { Int(@attempt(id).best) >= Int((old self).attempt(id).best) }
+  }
+  // Hints are forgotten only by playing again, and a result changes only when a board is recorded.
+  claim every method except [begin_again] {
+    every id: PuzzleId { @attempt(id).hints >= (old self).attempt(id).hints }
+  }
+  claim every method except [record] {
+    every id: PuzzleId { @attempt(id).best == (old self).attempt(id).best }
+  }
 
 Outcome is Json
 Attempt is Json
-Progress is Json
+pub Progress is Json
+
+pub fn Progress.new() -> Progress {
+  claim every id: PuzzleId {
+    result.attempt(id) == Attempt { pages: [], hints: 0, best: :unsolved }
+  }
+
+  Progress {}
+}
 
 pub fn Progress.attempt(self, id: PuzzleId) -> Attempt { @attempts.get(id.slug()) else Attempt {} }
 
-pub fn Progress.record(edit self, id: PuzzleId, board: Board, hints: Size) {
+// Whether every puzzle but this one has the record that it had before.
+spec fn Progress.differs_only_on(self, id: PuzzleId, before: Progress) -> Bool {
+  every other: PuzzleId { other == id or @attempt(other) == before.attempt(other) }
+}
+
+// `hints_seen` is one tab's count, and that tab may not have heard yet of another's hints.
+pub fn Progress.record(edit self, id: PuzzleId, board: Board, hints_seen: Size) {
+  spec was = (old self).attempt(id)
+  spec is_unaided = hints_seen == 0 and was.hints == 0
+  claim @attempt(id).hints == max(hints_seen, was.hints)
+  claim (@attempt(id).best != :unsolved) == (was.best != :unsolved or board.keeps_the_rules())
+
+  // A star is earned by a solve without hints, and in no other way.
+  claim (@attempt(id).best == :unaided)
+    == (was.best == :unaided or (board.keeps_the_rules() and is_unaided))
+  claim @differs_only_on(id, old self)
+
+  proof slugs_are_unique()
+  hints = max(hints_seen, @attempt(id).hints)
   outcome: Outcome = if not board.is_solved() {
     :unsolved
   } else if hints > 0 {
@@ -32,6 +69,16 @@ pub fn Progress.record(edit self, id: PuzzleId, board: Board, hints: Size) {
   earlier = @attempt(id).best
   best = if Int(outcome) > Int(earlier) { outcome } else { earlier }
   @attempts[id.slug()] = Attempt { pages: pages_of(board), hints, best }
+  @latest = id.slug()
+}
+
+// Forgets a puzzle's marks and hints, but not its best result.
+pub fn Progress.begin_again(edit self, id: PuzzleId) {
+  claim @attempt(id).hints == 0 and @attempt(id).pages.is_empty()
+  claim @differs_only_on(id, old self)
+
+  proof slugs_are_unique()
+  @attempts[id.slug()] = Attempt { best: @attempt(id).best }
   @latest = id.slug()
 }
 

@@ -31,7 +31,25 @@ test "the best outcome is kept" {
   var progress = Progress {}
   progress.record(first_puzzle, puzzle.red_on_top, 1)
   expect progress.attempt(first_puzzle).best == :solved
+  progress.begin_again(first_puzzle)
   progress.record(first_puzzle, puzzle.red_on_top, 0)
   progress.record(first_puzzle, puzzle.start, 3)
   expect progress.attempt(first_puzzle) == Attempt { hints: 3, best: :unaided }
+}
+
+test "a tab that hasn't heard of another's hint can't earn a star" {
+  puzzle = first_puzzle.load()
+  var progress = Progress {}
+  progress.record(first_puzzle, puzzle.start, 1)
+  progress.record(first_puzzle, puzzle.red_on_top, 0)
+  expect progress.attempt(first_puzzle).best == :solved
+  expect progress.attempt(first_puzzle).hints == 1
+}
+
+test "progress that the first release saved is still read" {
+  saved =
+    `{"latest":"town-2","attempts":{"hamlet-1":{"pages":["rWI?I"],"hints":2,"best":"solved"}}}`
+  progress = json.decode<Progress>(saved)
+  expect progress.latest == "town-2"
+  expect progress.attempt(first_puzzle) == Attempt { pages: ["rWI?I"], hints: 2, best: :solved }
 }

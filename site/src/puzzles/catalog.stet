@@ -36,6 +36,11 @@ pub fn PuzzleId.parse(slug: Str) -> PuzzleId? {
   PuzzleId { level: try Level.from_name(level), number: try Number.of(try number.to_int()) }
 }
 
+// No two puzzles share an address, or a place in storage.
+pub proof fn slugs_are_unique() {
+  claim every id: PuzzleId { PuzzleId.parse(id.slug()) == id }
+}
+
 pub fn PuzzleId.title(self) -> Text { "{@level.title} {@number}" }
 
 pub fn puzzles_of(level: Level) -> List<PuzzleId> {
