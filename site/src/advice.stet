@@ -1,51 +1,45 @@
 // The hint that's showing. It gives a clue first, and the answer only when that's asked for too.
 import ./game
 import ./hand
-import ./hints/wording { Advice, advise }
+import ./rules/hint { Hint, hint_for }
 
-// `revision` says which board the hint was for, so that any change to the board puts it away.
-data Asked { advice: Advice, revision: Int, is_revealed: Bool = false, is_open: Bool = true }
+// How much of the game's latest hint is showing. Any change to the board puts that hint away.
+type Stage = closed | clue | verdict
 
-var asked: Asked? = none
+var stage = Stage.closed
 
-live current = if @asked is some(it) and it.is_open and it.revision == game.revision {
-  @asked
-} else {
-  none
-}
+live current = if @stage == :closed { none } else { game.advice }
 
-pub live hint = @current?.advice.hint
-pub live is_revealed = @current?.is_revealed == true
-pub live explanation = @current?.advice.explanation
+pub live hint = @current?.hint
+pub live is_revealed = @stage == :verdict
+pub live explanation = @current?.explanation
 
 // Gives a clue. If one is showing it goes on to the answer, unless the player has since picked
 // another smudge that there's a hint for.
 pub fn ask() {
-  advice = advise(game.puzzle, game.board, hand.spot) else return
-  fresh = copy advice.hint
-  is_for_pick = fresh.move() is :write(target, _) and target == hand.spot
-  if @hint is some(showing) and (showing == fresh or not is_for_pick) {
+  if @hint is some(showing) and not has_hint_for_pick(besides: showing) {
     tell_more()
     return
   }
 
-  // Looking at the same hint again is free.
-  if @asked?.advice.hint != fresh or @asked?.revision != game.revision { game.count_hint() }
-  @asked = Asked { advice, revision: game.revision }
+  game.take_hint(hand.spot)
+  fresh = game.advice?.hint else return
+  @stage = :clue
   if fresh.move() is :write(spot, _) { hand.pick_smudge(spot) } else { hand.let_go() }
 }
 
-pub fn tell_more() {
-  if edit @asked is some(it) { it.is_revealed = true }
+fn has_hint_for_pick(besides: Hint) -> Bool {
+  fresh = hint_for(game.puzzle, game.board, hand.spot) else return false
+  fresh != besides and fresh.move() is :write(target, _) and target == hand.spot
 }
+
+pub fn tell_more() { @stage = :verdict }
 
 pub fn accept() {
   if @hint is some(showing) { game.play(showing.move()) }
 }
 
-pub fn dismiss() {
-  if edit @asked is some(it) { it.is_open = false }
-}
+pub fn dismiss() { @stage = :closed }
 
 // Whether the hint is about other pages, so that this one should fade.
 pub fn looks_past(row: Size) -> Bool {

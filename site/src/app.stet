@@ -11,6 +11,9 @@ import ./views/tangle { Tangle }
 import ./views/toolbar { Toolbar }
 import ./views/tray { Tray }
 
+// Nothing is saved except through the rules in progress.stet.
+claim never uses Storage.set except [game.save, game.play_again]
+
 view Page() {
   <div class="desk" on.keydown={keys.press(event)}>
     <Masthead/>

@@ -46,6 +46,7 @@ spec fn Progress.differs_only_on(self, id: PuzzleId, before: Progress) -> Bool {
 
 // `hints_seen` is one tab's count, and that tab may not have heard yet of another's hints.
 pub fn Progress.record(edit self, id: PuzzleId, board: Board, hints_seen: Size) {
+  proved require board.is_same_puzzle_as(id.load().start)
   spec was = (old self).attempt(id)
   spec is_unaided = hints_seen == 0 and was.hints == 0
   claim @attempt(id).hints == max(hints_seen, was.hints)
@@ -94,6 +95,8 @@ fn pages_of(board: Board) -> List<Text> {
 // Makes the saved marks as ordinary moves, so damaged text can't break a rule.
 pub fn Attempt.replay(self, take board: Board) -> Board {
   claim result.is_same_puzzle_as(old board)
+  claim never panics
+  claim terminates
 
   for row, page in @pages {
     if page.starts_with("r") { board.play(:file(row, :red)) }

@@ -1,4 +1,5 @@
 // The grid as the player has it, the moves that change it, and what it means to have solved it.
+import ./answers { is_marked_alike }
 import ./column { Cell, Column, Letter }
 import ./squeeze { first_difference }
 
@@ -105,6 +106,8 @@ pub spec fn Board.mirrored(self) -> Board {
 }
 
 pub fn Board.has_same_marks_as(self, other: Board) -> Bool {
+  claim result == is_marked_alike(self, other)
+
   @books == other.books and @columns.map(it => it.cells) == other.columns.map(it => it.cells)
 }
 

@@ -1,0 +1,36 @@
+import ./puzzles/catalog { first_puzzle }
+import ./rules/helpers { marks_on }
+
+fn save(sitting: Sitting, edit progress: Progress) {
+  progress.record(sitting.id, sitting.board, sitting.hints)
+}
+
+test "a hint in one tab costs the star in another, whenever that one hears of it" {
+  var progress = Progress()
+  var asking = Sitting(first_puzzle, progress)
+  var solving = Sitting(first_puzzle, progress)
+  marks = marks_on(solving.puzzle.red_on_top)
+  asks_at = each(0..17)
+  hears_at = each(0..=17)
+  for turn, mark in marks {
+    if turn == asks_at {
+      _ = asking.follow(progress)
+      asking.take_hint(none)
+      save(asking, edit progress)
+    }
+
+    if turn == hears_at { _ = solving.follow(progress) }
+    expect solving.play(mark)
+    save(solving, edit progress)
+  }
+
+  expect progress.attempt(first_puzzle).best == :solved
+}
+
+test "a hint that couldn't be saved still counts after another tab saves" {
+  var progress = Progress(), sitting = Sitting(first_puzzle, progress)
+  sitting.take_hint(none)
+  save(Sitting(first_puzzle.next(), progress), edit progress)
+  expect not sitting.follow(progress)
+  expect sitting.hints == 1
+}
