@@ -1,0 +1,245 @@
+// Plays in two tabs at random, and compares the page after each step with a plain model of the
+// game.
+import random { Rng }
+import test_tabs { BrowserTab, css, open_tab }
+import ./player { choose, file, headings, pages_in, smudge, title }
+
+with test_tabs
+
+// `line` is the puzzle, with small letters for its smudges. `books` is its answer with red on top.
+table Sample | level: Str | number: Int | line: Str                                         | books: Str {
+  first      | "Hamlet"   | 1           | "WIlI lENi LEno WivE wuLE LeNu"                   | "rbbrrb"
+  second     | "Hamlet"   | 2           | "MUmA LaNa muNY wOvA LAni lANy"                   | "rbrrbb"
+  larger     | "Village"  | 1           | "WOdIK feBaY jAvEY VUVaY WolEk WOlen woLEr VuVok" | "rbbbrrrb"
+}
+
+// A row is its book's initial or a dash, and then its letters, which are small until they're
+// written.
+type Marks = List<List<u8>>
+
+data Record { marks: Marks, hints: Int = 0, is_solved: Bool = false, has_star: Bool = false }
+
+data Seat {
+  open: Sample = :first,
+  past: List<Marks> = [],
+  future: List<Marks> = [],
+  has_hint: Bool = false,
+}
+
+data Model { records: List<Record>, seats: List<Seat> }
+
+type Action =
+  | file(row: u8, is_red: Bool)
+  | write_or_erase(blank: u8)
+  | finish
+  | undo
+  | redo
+  | start_over
+  | hint
+  | open(Sample)
+  | reload
+
+// Generated lists would run this 200 times, which takes minutes, so a few long games are drawn.
+const games = 8
+const steps_in_a_game = 60
+
+fn draw_action(edit rng: Rng) -> Action {
+  choices: List<Action> = [
+    :file(u8(rng.below(256)), rng.chance(0.5)),
+    :write_or_erase(u8(rng.below(256))),
+    :finish,
+    :undo,
+    :undo,
+    :redo,
+    :start_over,
+    :hint,
+    :open(Sample.all[rng.below(Sample.all.size)]),
+    :reload,
+  ]
+  choices[rng.below(choices.size)]
+}
+
+fn blank_marks(sample: Sample) -> Marks {
+  sample.line.words().list().map(word => "-{word}".bytes.list())
+}
+
+// Each smudge's row, and its place in that row of the marks.
+fn blanks(sample: Sample) -> List<(Int, Int)> {
+  var found = List<(Int, Int)>()
+  for row, marks in blank_marks(sample) {
+    for at, letter in marks {
+      if letter >= 'a' { found.push((row, at)) }
+    }
+  }
+
+  found
+}
+
+fn Model.record(self, seat: Int) -> edit Record { @records[Int(@seats[seat].open)] }
+
+fn Model.is_finished(self, seat: Int) -> Bool {
+  (marks, books) = (@record(seat).marks, @seats[seat].open.books)
+  swapped = books.bytes.map(book => if book == 'r' { u8('b') } else { 'r' })
+  filed = marks.map(row => row[0])
+  (filed == books.bytes or filed == swapped) and marks.all(row => row[1..].all(it => it < 'a'))
+}
+
+// Puts new marks on a seat's puzzle. The other seat loses its undoing if it has the same one open.
+fn Model.set(edit self, seat: Int, take marks: Marks) {
+  open = @seats[seat].open
+  if @seats[1 - seat].open == open and marks != @record(seat).marks {
+    @seats[1 - seat] = Seat { open }
+  }
+
+  @seats[seat].has_hint = false
+  @record(seat).marks = marks
+  if @is_finished(seat) {
+    @record(seat).is_solved = true
+    if @record(seat).hints == 0 { @record(seat).has_star = true }
+  }
+}
+
+fn Model.move_to(edit self, seat: Int, take marks: Marks) {
+  @seats[seat].past.push(copy @record(seat).marks)
+  @seats[seat].future.clear()
+  @set(seat, marks)
+}
+
+fn Model.file(edit self, seat: Int, tab: BrowserTab, row: Int, book: u8) {
+  file(tab, row + 1, if book == 'r' { "red" } else { "blue" })
+  var marks = copy @record(seat).marks
+  marks[row][0] = if marks[row][0] == book { '-' } else { book }
+  @move_to(seat, marks)
+}
+
+fn Model.write_or_erase(edit self, seat: Int, tab: BrowserTab, row: Int, at: Int) {
+  var marks = copy @record(seat).marks
+  letter = marks[row][at]
+  tab.press_in(smudge(row + 1, at), if letter >= 'a' { "{Char(letter)}" } else { "backspace" })
+  marks[row][at] = if letter >= 'a' { letter.upper_ascii() } else { letter.lower_ascii() }
+  @move_to(seat, marks)
+}
+
+fn Model.act(edit self, seat: Int, tab: BrowserTab, action: Action) {
+  open = @seats[seat].open
+  match action {
+    :open(sample) => {
+      choose(tab, sample.level, sample.number)
+      @seats[seat] = Seat { open: sample }
+    }
+    :reload => {
+      tab.reload()
+      @seats[seat] = Seat { open }
+    }
+    // Nothing else can be done with a solved puzzle.
+    _ if @is_finished(seat) => {
+      tab.click("Play it again")
+      @seats[seat] = Seat { open }
+      @record(seat).hints = 0
+      @set(seat, blank_marks(open))
+    }
+    :file(row, is_red) => @file(seat, tab, row % open.books.size, if is_red { 'r' } else { 'b' })
+    :write_or_erase(blank) => {
+      (row, at) = blanks(open)[blank % blanks(open).size]
+      @write_or_erase(seat, tab, row, at)
+    }
+    :finish => {
+      for (row, at) in blanks(open) {
+        if @record(seat).marks[row][at] >= 'a' { @write_or_erase(seat, tab, row, at) }
+      }
+
+      for row, book in open.books.bytes {
+        if @record(seat).marks[row][0] != book and not @is_finished(seat) {
+          @file(seat, tab, row, book)
+        }
+      }
+    }
+    :undo => if @seats[seat].past.pop() is some(marks) {
+      tab.click("Undo")
+      @seats[seat].future.push(copy @record(seat).marks)
+      @set(seat, marks)
+    }
+    :redo => if @seats[seat].future.pop() is some(marks) {
+      tab.click("Redo")
+      @seats[seat].past.push(copy @record(seat).marks)
+      @set(seat, marks)
+    }
+    :start_over => if @record(seat).marks != blank_marks(open) {
+      tab.click("Start over")
+      @move_to(seat, blank_marks(open))
+    }
+    :hint => {
+      for target in ["Hint", "Close the hint"] { tab.click(target) }
+      if not @seats[seat].has_hint { @record(seat).hints += 1 }
+      @seats[seat].has_hint = true
+    }
+  }
+}
+
+fn Model.check_board(self, seat: Int, tab: BrowserTab) {
+  (open, record) = (@seats[seat].open, @record(seat))
+  expect title(tab) == "{open.level} {open.number}"
+  expect headings(tab)
+    == record.marks.map(row => row[1..].filter(it => it < 'a').utf8_lossy()).join(" ")
+  for book in ["red", "blue"] {
+    pages = List
+      .filled_by(record.marks.size, row => row + 1)
+      .filter(page => record.marks[page - 1][0] == book[0])
+    expect pages_in(tab, book) == pages.map(page => "{page}").join(" ")
+  }
+
+  if @is_finished(seat) {
+    tally = if record.hints == 0 { "without a single hint" } else { "with {record.hints} hint" }
+    expect tab.has_text(css(".tally"), tally)
+  } else {
+    expect tab.is_disabled("Undo") == @seats[seat].past.is_empty()
+    expect tab.is_disabled("Redo") == @seats[seat].future.is_empty()
+  }
+}
+
+fn Model.check_keypad(self, tab: BrowserTab) {
+  tab.click(css("#choose"))
+  for sample in Sample.all {
+    record = @records[Int(sample)]
+    state = if record.has_star {
+      "solved without hints"
+    } else if record.is_solved {
+      "solved"
+    } else if record.marks == blank_marks(sample) {
+      "new"
+    } else {
+      "begun"
+    }
+
+    tab.click(sample.level)
+    expect tab.is_visible("{sample.level} {sample.number}, {state}")
+  }
+
+  tab.click("Close")
+}
+
+test "two tabs agree with a plain model of the marks, the undoing, the hints and the stars" {
+  set_time_limit(120s)
+  tabs = [open_tab("/?puzzle=hamlet-1"), open_tab("/?puzzle=hamlet-1")]
+  var model = Model {
+    records: Sample.all.map(it => Record { marks: blank_marks(it) }),
+    seats: [Seat {}, Seat {}],
+  }
+
+  var rng = random.new(each(0..games)), acting = 0
+  for _ in 0..steps_in_a_game {
+    if rng.chance(0.25) { acting = 1 - acting }
+    model.act(acting, tabs[acting], draw_action(edit rng))
+    for seat, tab in tabs { model.check_board(seat, tab) }
+  }
+
+  // Finishing each puzzle brings its count of hints into sight.
+  model.check_keypad(tabs[0])
+  for sample in Sample.all.filter(it => model.records[Int(it)].hints > 0) {
+    model.act(0, tabs[0], :open(sample))
+    if not model.is_finished(0) { model.act(0, tabs[0], :finish) }
+    model.check_board(0, tabs[0])
+  }
+
+  model.check_keypad(tabs[1])
+}
