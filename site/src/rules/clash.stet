@@ -1,6 +1,6 @@
 // Pages of one book that anyone can see are out of order.
 import ./answers { answers }
-import ./board { Board, Spot }
+import ./board { Board, Spot, reading_of }
 
 // `column` is where the two headings first differ, and is none if they're the same.
 pub data Clash { upper: Size, lower: Size, column: Size? }
@@ -8,6 +8,27 @@ pub data Clash { upper: Size, lower: Size, column: Size? }
 // Whether this is one of the letters that are at fault.
 pub fn Clash.involves(self, spot: Spot) -> Bool {
   (spot.row == @upper or spot.row == @lower) and (@column is none or @column == spot.column)
+}
+
+// Whether the clash is there to see: two pages of one book have the same letters, none of them
+// smudged, as far as its column. There the upper page's letter is the later.
+pub spec fn Clash.is_plain_on(self, board: Board) -> Bool {
+  alike = @column else board.width()
+  @upper < @lower < board.height()
+    and board.books[@upper] is not none
+    and board.books[@upper] == board.books[@lower]
+    and (@column is none or alike < board.width())
+    and every at, column in board.columns {
+      (above, below) = (column.cells[@upper], column.cells[@lower])
+      at > alike
+        or (above != :smudged
+          and below != :smudged
+          and if at < alike {
+            reading_of(above) == reading_of(below)
+          } else {
+            reading_of(above) > reading_of(below)
+          })
+    }
 }
 
 // Only the letters before either heading's first smudge are compared. To reason about the smudges
@@ -18,6 +39,11 @@ pub fn clash_between(board: Board, upper: Size, lower: Size) -> Clash? {
   // The page never complains of something that could still come right.
   claim every answer: Board {
     if answers(answer, board) { result is none }
+  }
+
+  claim every clash: Clash {
+    (result == clash)
+      == (clash.upper == upper and clash.lower == lower and clash.is_plain_on(board))
   }
 
   if board.books[upper] is none or board.books[upper] != board.books[lower] { return none }
@@ -48,9 +74,21 @@ pub fn clashes(board: Board) -> List<Clash> {
     if answers(answer, board) { result.is_empty() }
   }
 
+  // It finds every clash that's there to see, and no other.
+  claim every clash: Clash { result.has(clash) == clash.is_plain_on(board) }
+
   var found = List<Clash>()
   for lower in 0..board.height() {
+    invariant every clash: Clash {
+      found.has(clash) == (clash.lower < lower and clash.is_plain_on(board))
+    }
+
     for upper in reverse 0..lower {
+      invariant every clash: Clash {
+        is_done = clash.lower < lower or (clash.lower == lower and clash.upper >= upper)
+        found.has(clash) == (is_done and clash.is_plain_on(board))
+      }
+
       if clash_between(board, upper, lower) is some(clash) { found.push(clash) }
     }
   }
