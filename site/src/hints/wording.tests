@@ -136,3 +136,23 @@ test "a skeptic believes every deduction about books of near twins" (seed: u32) 
   expect answer.is_solved()
   for _ in 0..4 { check_on_the_way(start, answer, edit rng) }
 }
+
+fn said_of(board: Board, hint: Hint) -> Text {
+  explanation = explain(board, hint)
+  "{explanation.clue} {explanation.verdict} [{offer(hint.move())}]"
+}
+
+test "a mistake is named by its page and its letter" {
+  board = board_of("BaD CoG DuB", books: "RRB")
+  expect said_of(board, :wrong_book(2))
+    == "There’s a mistake on page 3. It’s in the wrong book. [Take it out]"
+  expect said_of(board, :wrong_letter(Spot { row: 2, column: 1 }))
+    == "There’s a mistake on page 3. Letter 2 is wrong. [Rub it out]"
+}
+
+test "the top page's book is called a free choice only while no page is filed" {
+  expect said_of(board_of("DOG COG"), :top_page(:red))
+    .ends_with("either will do. Say that it’s red. [File it in red]")
+  expect said_of(board_of("DOG COG", books: ".R"), :top_page(:blue))
+    .ends_with("that you’ve filed, it goes in the blue book. [File it in blue]")
+}

@@ -1,5 +1,7 @@
-import ../puzzles/catalog { PuzzleId }
-import ./helpers { board_of, write }
+import random
+import ../puzzles/catalog { PuzzleId, puzzles_of }
+import ./helpers { board_of, marks_on, write }
+import ./level { Level }
 
 // The red book has pages 1, 4 and 5, if it has the top one.
 const line = "WIlI lENi LEno WivE wuLE LeNu"
@@ -81,4 +83,24 @@ test "hints lead from any mess to the answer, whatever is picked" (
   }
 
   expect board.is_solved()
+}
+
+test "every puzzle has a hint until it's solved, with its marks made in any order" {
+  set_time_limit(120s)
+  level = each(:hamlet, :village, :town, Level.city)
+  var rng = random.new(Int(level))
+  for id in puzzles_of(level) {
+    puzzle = id.load()
+    for answer in [puzzle.red_on_top, puzzle.blue_on_top] {
+      var board = copy puzzle.start, marks = marks_on(answer)
+      rng.shuffle(edit marks)
+      for mark in marks {
+        picked = Spot { row: rng.below(board.height()), column: rng.below(board.width()) }
+        expect hint_for(puzzle, board, picked) is some(:top_page(_) | :step(_))
+        board.play(mark)
+      }
+
+      expect hint_for(puzzle, board, none) is none
+    }
+  }
 }
