@@ -69,6 +69,13 @@ pub fn check_explanation(board: Board, answer: Board, move: Move, explanation: E
   for ruling in explanation.rulings {
     expect ruling.fit == skeptic.fit(ruling.letter)
     expect ruling.is_spare == skeptic.spares().has(ruling.letter)
+
+    // A spare letter that matches a neighbor's, and is turned away all the same, needs a word.
+    if ruling.is_spare and skeptic.contest(ruling.fit, ruling.letter) is some((upper, lower)) {
+      has_footnote =
+        explanation.footnotes().any(it => it.starts_with("With {Char(ruling.letter)} "))
+      expect has_footnote == (shared(upper, lower) > skeptic.asked_column())
+    }
   }
 
   for text in [explanation.title, explanation.clue, explanation.verdict] + explanation.footnotes() {
