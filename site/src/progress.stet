@@ -57,7 +57,7 @@ pub fn Progress.record(edit self, id: PuzzleId, board: Board, hints_seen: Size) 
     == (was.best == :unaided or (board.keeps_the_rules() and is_unaided))
   claim @differs_only_on(id, old self)
 
-  proof slugs_are_unique()
+  proof slugs_are_unique()  // So this is no other puzzle's entry.
   hints = max(hints_seen, @attempt(id).hints)
   outcome: Outcome = if not board.is_solved() {
     :unsolved
@@ -78,7 +78,7 @@ pub fn Progress.begin_again(edit self, id: PuzzleId) {
   claim @attempt(id).hints == 0 and @attempt(id).pages.is_empty()
   claim @differs_only_on(id, old self)
 
-  proof slugs_are_unique()
+  proof slugs_are_unique()  // So this is no other puzzle's entry.
   @attempts[id.slug()] = Attempt { best: @attempt(id).best }
   @latest = id.slug()
 }

@@ -4,7 +4,7 @@ import ../rules/board { Board, Book, Spot }
 import ../rules/column { Letter }
 import ../rules/deduction { Deduction, fit_of }
 import ../rules/squeeze {
-  Fit, Gap, Neighbor, Span, first_difference, gap_for, gap_has_room, letters_bound_order, span_of,
+  Fit, Gap, Neighbor, Span, first_difference, gap_for, gap_has_room, span_of,
 }
 import ./reading {
   begin_alike, ceiling_of, demonstrates, earliest_in, floor_of, is_faithful, is_out_of_order,
@@ -143,33 +143,17 @@ pub fn squeeze_lineup(board: Board, spot: Spot, book: Book) -> Lineup {
 
   var lines = List<Line>()
   if gap.above is some(above) {
-    top = line(board, above.row, early_depth: max(depth_above, to_position))
-    proof top_line_agrees(
-      board,
-      spot,
-      book,
-      top,
-      asked,
-      depth_above,
-      depth_below,
-      max(depth_above, to_position),
-    )
+    depth = max(depth_above, to_position)
+    top = line(board, above.row, early_depth: depth)
+    proof top_line_agrees(board, spot, book, top, asked, depth_above, depth_below, depth)
     lines.push(top)
   }
 
   lines.push(middle)
   if gap.below is some(below) {
-    bottom = line(board, below.row, late_depth: max(depth_below, to_position))
-    proof bottom_line_agrees(
-      board,
-      spot,
-      book,
-      asked,
-      bottom,
-      depth_above,
-      depth_below,
-      max(depth_below, to_position),
-    )
+    depth = max(depth_below, to_position)
+    bottom = line(board, below.row, late_depth: depth)
+    proof bottom_line_agrees(board, spot, book, asked, bottom, depth_above, depth_below, depth)
     lines.push(bottom)
   }
 

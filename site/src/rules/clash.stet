@@ -79,10 +79,6 @@ pub fn clashes(board: Board) -> List<Clash> {
 
   var found = List<Clash>()
   for lower in 0..board.height() {
-    invariant every clash: Clash {
-      found.has(clash) == (clash.lower < lower and clash.is_plain_on(board))
-    }
-
     for upper in reverse 0..lower {
       invariant every clash: Clash {
         is_done = clash.lower < lower or (clash.lower == lower and clash.upper >= upper)

@@ -83,7 +83,6 @@ pub fn Column.is_restored(self) -> Bool {
       @cells.count_of(:written(letter)) == @listed.count_of(letter)
     })
 
-  prove @spare.is_empty() or @cells.count_of(:written(@spare[0])) < @listed.count_of(@spare[0])
   @spare.is_empty() and not @cells.has(:smudged)
 }
 

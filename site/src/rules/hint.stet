@@ -82,9 +82,6 @@ fn differences(board: Board, answer: Board) -> List<Hint> {
 
   var found = List<Hint>()
   for row in 0..board.height() {
-    invariant found.is_empty()
-      == every above in 0..row { agrees_on(board, answer, above, board.width()) }
-
     spec was_empty = found.is_empty()
     if is_misfiled(board, answer, row) { found.push(:wrong_book(row)) }
     for column in 0..board.width() {
@@ -246,6 +243,7 @@ pub fn hint_for(puzzle: Puzzle, board: Board, picked: Spot?) -> Hint? {
 
   // The hint's button never does nothing.
   claim if result is some(hint) { board.allows(hint.move()) } by {
+    // Some answer has the letter there, so a copy of it must still be spare.
     if result is some(:step(deduction)) { forced_move_is_allowed(board, deduction.move()) }
   }
 

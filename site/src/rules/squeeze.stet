@@ -12,7 +12,7 @@ pub spec fn Span.covers(self, heading: [u8]) -> Bool {
 }
 
 // A spelling that's no later at any letter is no later in the alphabet.
-pub proof fn letters_bound_order(low: [u8], high: [u8]) {
+proof fn letters_bound_order(low: [u8], high: [u8]) {
   require low.size == high.size, every at, letter in low { letter <= high[at] }
   claim low <= high
 }

@@ -44,14 +44,6 @@ proof fn depth_is_enough(upper: [u8], lower: [u8], shown_upper: [u8], shown_lowe
   }
 
   claim (shown_upper >= shown_lower) == (upper >= lower)
-
-  if first_difference(upper, lower) is some(at) {
-    prove shown_upper[..at] == shown_lower[..at]
-    less_past(upper, lower, at)
-    less_past(shown_upper, shown_lower, at)
-  } else {
-    prove shown_upper == shown_lower
-  }
 }
 
 // To leave a smudge blank can only make two headings look more in order than they are.
@@ -62,9 +54,6 @@ proof fn blanks_leave_room(upper: [u8], lower: [u8], shown_upper: [u8], shown_lo
   }
 
   claim if shown_upper >= shown_lower { upper >= lower }
-
-  letters_bound_order(shown_upper, upper)
-  letters_bound_order(lower, shown_lower)
 }
 
 // If the letter in one column decides which side of a neighbor a heading falls, then the two are
@@ -76,16 +65,14 @@ proof fn alike_until_the_decider(neighbor: [u8], first: [u8], second: [u8], colu
   claim every at in 0..column { neighbor[at] == first[at] }
   claim depth_of(neighbor, second) > column
 
-  prove first[..column] == second[..column]
-
   if neighbor[..column] != first[..column] {
     less_before(neighbor, first, column)
     less_before(neighbor, second, column)
-    less_before(first, neighbor, column)
-    less_before(second, neighbor, column)
   }
 }
 
+// The line above turns away just the letters that are too early, and begins like the smudge's own
+// if there are any.
 proof fn top_line_agrees(
   board: Board,
   spot: Spot,
@@ -132,6 +119,7 @@ proof fn top_line_agrees(
   }
 }
 
+// Likewise for the line below, and the letters that are too late.
 proof fn bottom_line_agrees(
   board: Board,
   spot: Spot,
@@ -165,7 +153,6 @@ proof fn bottom_line_agrees(
     blanks_leave_room(tried, below, earliest_in(middle, letter), latest_in(bottom, letter))
     if fit_of(board, spot, book, letter) == :too_late {
       depth_is_enough(below, tried, latest_in(bottom, letter), earliest_in(middle, letter))
-      depth_is_enough(tried, below, earliest_in(middle, letter), latest_in(bottom, letter))
     }
   }
 
