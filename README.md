@@ -20,7 +20,8 @@ It's written in Stet, whose pages are experimental. It has only been tried in Ch
   by typing. Press the letter again to rub it out. The help button lists the keys.
 - **Hint** shows the headings that squeeze a smudge or keep a page out of a book, and the letter
   where they first differ. It gives the answer only if you ask for more. If you've made a mistake,
-  it points to that first.
+  it points to that first. A smudge that matters is shown dotted, as the spare letter that leaves the
+  most room, or as a range such as N–R if it's pressed from both sides.
 - Your marks are kept in the browser, and each puzzle has an address, such as `?puzzle=town-12`.
   A puzzle that's solved without hints earns a star. Starting over keeps the count of hints, and
   playing a solved puzzle again resets it.
@@ -36,34 +37,81 @@ top one may go in either book. Both ways round count as solved.
 
 ## What's proved
 
+**The board**
+
+- A move is made exactly when it's allowed. Any page can be filed or taken out, a letter can be
+  written where none is printed if its column has a copy to spare, and a written letter can be rubbed
+  out. It changes that one mark as asked, and no other. A solved board takes no more moves.
 - Each listed letter is always either spare or written in its own column. No move changes a printed
-  letter or a column's list, and nor does loading saved marks.
-- A board counts as solved exactly when it keeps the three rules.
-- A puzzle has exactly one answer for each book that its top page could be in. The page finds those
-  by deduction and checks them against the rules each time that it loads a puzzle. That it succeeds
-  for all 96 is only tested.
-- When a hint deduces a letter or a book, every answer that keeps your marks agrees with it.
-- While your marks can still lead to an answer, no letters are circled as out of order, and the
-  search for mistakes finds none. That real clashes and mistakes are found is only tested.
+  letter or a column's list, and nor does loading saved marks, however damaged they are.
+- A board counts as solved exactly when it keeps the three rules, with its headings read from the
+  cells and compared letter by letter.
+- Two pages are found to clash exactly when they share a book and are out of order before either has
+  an open smudge. That never happens while your marks can still lead to an answer.
+- A puzzle starts with no marks, and has exactly two answers, which differ only in color.
+
+**Hints,** on any board of any puzzle, whatever smudge is picked
+
+- You're told of a mistake exactly when your marks can't be finished. A letter that's called wrong is
+  in no answer. A page that's said to be in the wrong book can't be there together with some other
+  page where you've filed it. Which of those two gets the blame is only tested.
+- A letter or a book is deduced only while your marks can be finished, and every way of finishing
+  them agrees with it.
+- The top page's book is the only one that fits your marks, or else no page is filed and either does.
+- A hint's picture is true. It has the page in question and pages of the book in question, with the
+  board's letters, and a dotted letter is its column's first or last spare. A squeeze has a page on
+  each side where the book has one.
+- The pointer is where the two headings, as they're shown, first differ. If a squeeze has only one
+  neighbor, it's at the smudge, and the two lines are alike until then.
+- The picture is enough. Reading only what it shows rules out the book, or every spare letter but the
+  one that's offered. (A column's last letter needs no picture.)
+- The move that's offered can be made, and choosing and explaining a hint never panics.
+- None of this says that there's always a hint to give. That's only tested.
+
+**The page's state**
+
+- The board is always a board of the open puzzle, through moves, undo, redo, starting over, choosing
+  another puzzle and another tab's changes. Only such a board is saved under that puzzle's name.
+- A hint that's showing is about the board as it stands, and has been counted. Each new hint counts
+  once, and looking at it again is free. The count falls only on playing a solved puzzle again, or on
+  taking over other marks that another tab has saved, along with their count.
+- A star is given exactly for a solved board whose count of hints is 0, both in this tab and as it
+  was last saved. A best result never falls, and saving one puzzle never changes another's record.
+  That the page saves after each change, with the right count, is only tested.
+
+## What's checked as it runs
+
+- Each time that a puzzle is loaded, its answers are found by deduction and checked against the
+  rules. The proofs about the page's state are for puzzles that load, and a test loads all 96.
+- A board that undo or redo brings back is checked to be of the open puzzle. That it's the right one
+  is only tested.
 
 ## What's only tested
 
-- Hints alone lead to the answer, from boards with random right and wrong marks.
+- There's a hint until the puzzle is solved, in all 96 with the marks made in a random order, and
+  hints alone lead to the answer from boards with random right and wrong marks.
+- A hint's sentences and its ruler. A skeptic, which shares no reasoning with the hints, checks each
+  sentence of each deduction against the picture and the answer. It plays all 96 in a random order
+  with each book on top, and small random books that are full of ties. The words for a mistake and
+  for the top page have only examples.
 - A search that tries everything, and shares no code with the rules, finds one answer to each puzzle
   with its top page in the first book.
-- Reading a puzzle's line into a grid, a hint's words and pictures, and the book that a hint
-  suggests for the top page.
-- All that the page draws and does: pressing, dragging, keys, undo, saving, two tabs at once, the
+- Reading a puzzle's line into a grid, and that saved marks come back as they were.
+- Two tabs that play at random agree with a plain model of the marks, undo, hints and stars.
+- All that the page draws and does: pressing, dragging, keys, the hint's card, the circles, the
   layout on a phone, and where the books end up. The animations were checked by eye.
+
+Nothing protects what the browser itself loses. If its storage is full or is cleared, or two tabs
+save within a few milliseconds, a mark, a hint's count or a star can be forgotten.
 
 ## The code
 
 | Where | What it has |
 |-|-|
 | site/src/rules | The board, the deductions and the choice of a hint, with their claims |
-| site/src/hints | The headings and the words that explain a hint |
+| site/src/hints | The headings and the words that explain a hint. reading.stet says what a picture has to show |
 | site/src/puzzles | The puzzles, one to a line, with small letters for the smudges |
-| site/src | The page's state: the game, what's picked, the hint, the keys and what's saved |
+| site/src | The page's state, whose rules are in sitting.stet and progress.stet, and what's picked and pressed |
 | site/src/views | The views, each beside its style sheet |
 | setter | The program that wrote the puzzles |
 
