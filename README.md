@@ -73,8 +73,8 @@ top one may go in either book. Both ways round count as solved.
 - The board is always a board of the open puzzle, through moves, undo, redo, starting over, choosing
   another puzzle and another tab's changes. Only such a board is saved under that puzzle's name.
 - A hint that's showing is about the board as it stands, and has been counted. Each new hint counts
-  once, and looking at it again is free. The count falls only on playing a solved puzzle again, or on
-  taking over other marks that another tab has saved, along with their count.
+  once, and reopening the latest one is free. The count falls only on playing a solved puzzle again,
+  or on taking over different marks that another tab has saved, along with their count.
 - A star is given exactly for a solved board whose count of hints is 0, both in this tab and as it
   was last saved. A best result never falls, and saving one puzzle never changes another's record.
   That the page saves after each change, with the right count, is only tested.
