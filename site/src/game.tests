@@ -47,6 +47,20 @@ test "marks outlast a reload and a visit to another puzzle" {
   expect headings(tab) == "WIVI EN LE WE LE LN" and pages_in(tab, "blue") == "2"
 }
 
+// A browser that's killed can forget its latest writes to :local. A test can't kill one, so this
+// does the forgetting for it.
+test "marks and stars outlast a browser that's killed" {
+  tab = open_tab("/")
+  solve(tab)
+  tab.click("On to Hamlet 2")
+  file(tab, 3, "red")
+  tab.store(:local, "progress", none, is_heard: false)
+  tab.reload()
+  expect title(tab) == "Hamlet 2" and pages_in(tab, "red") == "3"
+  tab.click(css("#choose"))
+  expect tab.is_visible("Hamlet 1, solved without hints")
+}
+
 test "a plain address goes back to the latest puzzle" {
   choose(open_tab("/"), "Town", 2)
   expect title(open_tab("/")) == "Town 2"
