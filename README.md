@@ -96,7 +96,8 @@ top one may go in either book. Both ways round count as solved.
   for the top page have only examples.
 - A search that tries everything, and shares no code with the rules, finds one answer to each puzzle
   with its top page in the first book.
-- Reading a puzzle's line into a grid, and that saved marks come back as they were.
+- Reading a puzzle's line into a grid, and that saved marks come back as they were, including those
+  of the first releases. That they outlast a browser that's killed was tried by hand.
 - Two tabs that play at random agree with a plain model of the marks, undo, hints and stars.
 - All that the page draws and does: pressing, dragging, keys, the hint's card, the circles, the
   layout on a phone, and where the books end up. The animations were checked by eye.

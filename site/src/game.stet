@@ -1,4 +1,5 @@
 // The puzzle that's open, and the marks that the player has made on it.
+import json
 import router
 import storage
 import ./hand
@@ -8,7 +9,13 @@ import ./rules/board { Book, Move, Spot }
 import ./rules/clash
 import ./sitting { Sitting }
 
-live saved = storage.slot("progress", Progress(), on.outside_change: follow_other_tab())
+// The first releases saved in :local, which stands in until there's something newer.
+var inherited = json.try_decode<Progress>(Storage.get(:local, "progress") else "") else Progress()
+
+// :unsent is the one area that outlasts a browser that's killed.
+live saved =
+  storage.slot("progress", @inherited, area: :unsent, on.outside_change: follow_other_tab())
+
 pub live progress = @saved.value
 
 var sitting = Sitting(first_to_open(), @progress)

@@ -1,4 +1,4 @@
-import test_tabs { css, open_tab }
+import test_tabs { css, open_blank_tab, open_tab }
 import ./player {
   choose, file, headings, nearly_solve, pages_in, smudge, solve, status, title, write,
 }
@@ -59,6 +59,25 @@ test "marks and stars outlast a browser that's killed" {
   expect title(tab) == "Hamlet 2" and pages_in(tab, "red") == "3"
   tab.click(css("#choose"))
   expect tab.is_visible("Hamlet 1, solved without hints")
+}
+
+test "what the first releases saved is taken over, along with the puzzles that aren't open" {
+  tab = open_blank_tab()
+  attempts = `{"hamlet-1":{"pages":["rWIVI"]},"town-2":{"pages":["b"],"best":"unaided"}}`
+  tab.store(:local, "progress", "\{\"latest\":\"town-2\",\"attempts\":{attempts}}")
+  tab.visit("/")
+  expect title(tab) == "Town 2" and pages_in(tab, "blue") == "1"
+  file(tab, 2, "blue")
+  tab.reload()
+  expect pages_in(tab, "blue") == "1 2"
+
+  tab.store(:local, "progress", none)
+  tab.reload()
+  choose(tab, "Hamlet", 1)
+  expect headings(tab) == "WIVI EN LE WE LE LN" and pages_in(tab, "red") == "1"
+  tab.click(css("#choose"))
+  tab.click("Town")
+  expect tab.is_visible("Town 2, solved without hints")
 }
 
 test "a plain address goes back to the latest puzzle" {
@@ -123,7 +142,7 @@ test "two tabs share one puzzle's marks, and leave each other's puzzles alone" {
 
 test "the game goes on if storage is damaged or full" {
   tab = open_tab("/")
-  tab.store(:local, "progress", "[not json")
+  tab.store(each(:local, :unsent), "progress", "[not json")
   tab.reload()
   tab.set_storage_full(true)
   solve(tab)
