@@ -140,6 +140,15 @@ test "two tabs share one puzzle's marks, and leave each other's puzzles alone" {
   expect pages_in(third, "red") == "" and third.count(css(".hint")) == 1
 }
 
+test "a tab that missed another's save doesn't erase it by opening that puzzle" {
+  tab = open_tab("/?puzzle=town-1")
+  theirs = `{"latest":"hamlet-1","attempts":{"hamlet-1":{"pages":["rWIVI"]}}}`
+  tab.store(:unsent, "progress", theirs, is_heard: false)
+  choose(tab, "Hamlet", 1)
+  tab.reload()
+  expect headings(tab) == "WIVI EN LE WE LE LN" and pages_in(tab, "red") == "1"
+}
+
 test "the game goes on if storage is damaged or full" {
   tab = open_tab("/")
   tab.store(each(:local, :unsent), "progress", "[not json")
