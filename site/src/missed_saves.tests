@@ -1,0 +1,76 @@
+// A tab can be used before it has heard of another's save. That has to end as if it had heard.
+import json
+import test_tabs { BrowserTab, open_tab }
+import ./player { choose, file, headings, pages_in, smudge, solve }
+import ./progress { Progress }
+import ./puzzles/catalog { first_puzzle }
+import ./rules/helpers { marks_on }
+
+with test_tabs
+
+type Deed = file | type_letter | hint | undo | redo | start_over | reopen | open_other | play_again
+
+const all_marks = 17
+
+// What another tab saves once it has made this many of Hamlet 1's marks, and taken a hint.
+fn saved_after(count: Int) -> Text {
+  puzzle = first_puzzle.load()
+  var board = copy puzzle.start, progress = Progress()
+  for mark in marks_on(puzzle.blue_on_top)[..count] { board.play(mark) }
+  progress.record(first_puzzle, board, 1)
+  json.encode(progress)
+}
+
+// Plays as far as it takes for the deed's button to be there.
+fn tab_ready_for(deed: Deed, browser: Str) -> BrowserTab {
+  tab = open_tab(if deed == :reopen { "/?puzzle=town-1" } else { "/" }, browser: browser)
+  if deed == :play_again {
+    solve(tab)
+  } else {
+    for page in [1, 2] { file(tab, page, "red") }
+    tab.click("Undo")
+  }
+
+  tab
+}
+
+fn carry_out(tab: BrowserTab, deed: Deed) {
+  match deed {
+    :file => file(tab, 6, "blue")
+    :type_letter => tab.press_in(smudge(6, 4), "u")
+    :hint => tab.click("Hint")
+    :undo => tab.click("Undo")
+    :redo => tab.click("Redo")
+    :start_over => tab.click("Start over")
+    :reopen => choose(tab, "Hamlet", 1)
+    :open_other => choose(tab, "Hamlet", 2)
+    :play_again => tab.click("Play it again")
+  }
+}
+
+table is_still_offered(deed: Deed, is_solved: Bool) -> Bool {
+  :reopen or :open_other | _ => true
+  :undo or :redo         | _ => false
+  :play_again            | _ => is_solved
+  _                      | _ => not is_solved
+}
+
+fn outcome(tab: BrowserTab) -> List<Text> {
+  saved = tab.stored(:unsent, "progress") else panic("another tab has saved")
+  [headings(tab), pages_in(tab, "red"), pages_in(tab, "blue"), saved]
+}
+
+test "whatever is done in a tab that missed a save ends as it does in one that heard" {
+  set_time_limit(120s)
+  deed = Deed.all[each(0..Deed.all.size)]
+  count = each(1, 9, all_marks)
+  saved = saved_after(count)
+  (heard, missed) = (tab_ready_for(deed, "heard"), tab_ready_for(deed, "missed"))
+  heard.store(:unsent, "progress", saved)
+  missed.store(:unsent, "progress", saved, is_heard: false)
+
+  // What the tab that heard no longer offers has to do nothing in the other.
+  if is_still_offered(deed, count == all_marks) { carry_out(heard, deed) }
+  carry_out(missed, deed)
+  expect outcome(missed) == outcome(heard)
+}
