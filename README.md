@@ -98,7 +98,8 @@ top one may go in either book. Both ways round count as solved.
   with its top page in the first book.
 - Reading a puzzle's line into a grid, and that saved marks come back as they were, including those
   of the first releases. That they outlast a browser that's killed was tried by hand.
-- Two tabs that play at random agree with a plain model of the marks, undo, hints and stars.
+- Two tabs that play at random agree with a plain model of the marks, undo, hints and stars. A tab
+  that missed another's save ends up as it would have if it had heard.
 - All that the page draws and does: pressing, dragging, keys, the hint's card, the circles, the
   layout on a phone, and where the books end up. The animations were checked by eye.
 

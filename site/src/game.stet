@@ -46,7 +46,12 @@ fn follow_other_tab() {
   if @sitting.follow(@progress) { hand.let_go() }
 }
 
+// A save replaces the whole board, so a change has to start from the newest one, even if this tab
+// hasn't been told of it yet.
+fn catch_up() { @saved.read_again() }
+
 pub fn open(chosen: PuzzleId) {
+  catch_up()
   hand.let_go()
   @sitting = Sitting(chosen, @progress)
   save()
@@ -54,23 +59,27 @@ pub fn open(chosen: PuzzleId) {
 }
 
 pub fn play(move: Move) {
+  catch_up()
   if @sitting.play(move) { save() }
 }
 
 pub fn undo_move() {
+  catch_up()
   if @sitting.undo() { save() }
 }
 
 pub fn redo_move() {
+  catch_up()
   if @sitting.redo() { save() }
 }
 
 pub fn start_over() {
-  @sitting.start_over()
-  save()
+  catch_up()
+  if @sitting.start_over() { save() }
 }
 
 pub fn play_again() {
+  catch_up()
   if not @sitting.play_again() { return }
   hand.let_go()
   open_id = @id
@@ -78,6 +87,7 @@ pub fn play_again() {
 }
 
 pub fn take_hint(picked: Spot?) {
+  catch_up()
   @sitting.take_hint(picked)
   save()
 }

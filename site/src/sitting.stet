@@ -81,11 +81,16 @@ fn Sitting.go_to(edit self, take board: Board) {
 }
 
 // This can be undone, so it needs no question first. The hints that were taken still count.
-pub fn Sitting.start_over(edit self) {
-  claim @board.has_no_marks() and @hints == old @hints
+// Returns false for a solved board, which can only be played again.
+pub fn Sitting.start_over(edit self) -> Bool {
+  claim result == not old @board.keeps_the_rules()
+  claim if result { @board.has_no_marks() } else { identical(self, old self) }
+  claim @hints == old @hints
 
+  if @board.is_solved() { return false }
   @history.record(replace(edit @board, @puzzle.start))
   @advice = none
+  true
 }
 
 // Begins a fresh attempt at a solved puzzle. Returns false if it isn't solved.
