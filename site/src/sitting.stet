@@ -27,6 +27,12 @@ pub type Sitting {
   // The count of hints falls only when the puzzle is played again, here or in another tab.
   claim every method except [play_again, follow] { @hints >= old @hints }
 
+  // What leaves the marks alone leaves Undo, Redo and the hint alone too. No claim can say what a
+  // History holds, so its own two methods are left out.
+  claim every method except [undo, redo, go_to, take_hint, follow] {
+    if is_marked_alike(@board, old @board) { identical(self, old self) }
+  }
+
 // Takes a puzzle up where it was left.
 pub fn Sitting.new(id: PuzzleId, progress: Progress) -> Sitting {
   claim result.id == id and result.hints == progress.attempt(id).hints and result.advice is none
