@@ -72,6 +72,8 @@ top one may go in either book. Both ways round count as solved.
 
 - The board is always a board of the open puzzle, through moves, undo, redo, starting over, choosing
   another puzzle and another tab's changes. Only such a board is saved under that puzzle's name.
+- Writing a letter over its twin, or starting over on a blank board, changes nothing, not even what
+  can be undone. Every other allowed move is made, until the board is solved.
 - A hint that's showing is about the board as it stands, and has been counted. Each new hint counts
   once, and reopening the latest one is free. The count falls only on playing a solved puzzle again,
   or on taking over different marks that another tab has saved, along with their count.

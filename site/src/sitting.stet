@@ -47,14 +47,15 @@ pub fn Sitting.can_undo(self) -> Bool { @history.can_undo() and not @board.is_so
 
 pub fn Sitting.can_redo(self) -> Bool { @history.can_redo() }
 
-// A solved board takes no more moves.
+// A solved board takes no more moves, and a mark that's already there isn't made again.
 pub fn Sitting.play(edit self, move: Move) -> Bool {
-  claim result == (not old @board.keeps_the_rules() and old @board.allows(move))
-  claim if result { @board.follows(old @board, move) } else { identical(self, old self) }
+  spec was = old @board
+  claim result == (not was.keeps_the_rules() and was.allows(move) and not was.follows(was, move))
+  claim if result { @board.follows(was, move) } else { identical(self, old self) }
   claim @hints == old @hints
 
   var next = copy @board
-  if @board.is_solved() or not next.play(move) { return false }
+  if @board.is_solved() or not next.play(move) or next.has_same_marks_as(@board) { return false }
   @history.record(replace(edit @board, next))
   @advice = none
   true
@@ -87,13 +88,13 @@ fn Sitting.go_to(edit self, take board: Board) {
 }
 
 // This can be undone, so it needs no question first. The hints that were taken still count.
-// Returns false for a solved board, which can only be played again.
+// Returns false for a blank board, and for a solved one, which can only be played again.
 pub fn Sitting.start_over(edit self) -> Bool {
-  claim result == not old @board.keeps_the_rules()
+  claim result == not (old @board.keeps_the_rules() or old @board.has_no_marks())
   claim if result { @board.has_no_marks() } else { identical(self, old self) }
   claim @hints == old @hints
 
-  if @board.is_solved() { return false }
+  if @board.is_solved() or @board.has_same_marks_as(@puzzle.start) { return false }
   @history.record(replace(edit @board, @puzzle.start))
   @advice = none
   true
