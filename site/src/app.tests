@@ -64,6 +64,19 @@ test "a letter is rubbed out by pressing it again, or by pressing its empty plac
   expect spare_letters(tab) == "LWEIULNVIOU"
 }
 
+test "a tile that Undo puts back on the board is no longer in hand" {
+  tab = open_tab("/")
+  write(tab, 1, 3, "V")
+  tab.press("escape")
+  for target in ["Take V back from page 1, letter 3", "Spare V for column 3", "Undo"] {
+    tab.click(target)
+  }
+
+  expect tab.count(css(".blank.inviting, .tile[aria-pressed=true]")) == 0
+  write(tab, 4, 3, "L")
+  expect headings(tab) == "WIVI EN LE WLE LE LN"
+}
+
 test "the last letter parts the books, which then list their names in order" {
   tab = open_tab("/")
   nearly_solve(tab)
