@@ -16,6 +16,9 @@ pub var carried: Tile? = none
 pub live spot: Spot? = if @pick is :smudge(picked) and not game.is_solved { picked } else { none }
 pub live tile: Tile? = if @pick is :tile(picked) { picked } else { none }
 
+// A tile that's in hand can always be put down.
+tested claim if @tile is some(held) { game.board.columns[held.column].spare.has(letter_on(held)) }
+
 // The column whose smudges could take the tile that's in hand.
 pub live offered_column = @carried?.column else @tile?.column
 
