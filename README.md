@@ -102,6 +102,7 @@ top one may go in either book. Both ways round count as solved.
   of the first releases. That they outlast a browser that's killed was tried by hand.
 - Two tabs that play at random agree with a plain model of the marks, undo, hints and stars. A tab
   that missed another's save ends up as it would have if it had heard.
+- That the tile in hand is spare, which is checked after every event of every page test.
 - All that the page draws and does: pressing, dragging, keys, the hint's card, the circles, the
   layout on a phone, and where the books end up. The animations were checked by eye.
 

@@ -14,7 +14,12 @@ var pick = Pick.nothing
 pub var carried: Tile? = none
 
 pub live spot: Spot? = if @pick is :smudge(picked) and not game.is_solved { picked } else { none }
-pub live tile: Tile? = if @pick is :tile(picked) { picked } else { none }
+
+pub live tile: Tile? = if @pick is :tile(picked) and row_using(picked) is none {
+  picked
+} else {
+  none
+}
 
 // A tile that's in hand can always be put down.
 tested claim if @tile is some(held) { game.board.columns[held.column].spare.has(letter_on(held)) }
@@ -23,6 +28,11 @@ tested claim if @tile is some(held) { game.board.columns[held.column].spare.has(
 pub live offered_column = @carried?.column else @tile?.column
 
 pub fn letter_on(picked: Tile) -> Letter { game.board.columns[picked.column].listed[picked.place] }
+
+// The row in which a tile is written, or none if it's spare.
+pub fn row_using(picked: Tile) -> Size? {
+  game.board.columns[picked.column].row_using(picked.place)
+}
 
 pub fn pick_smudge(picked: Spot) { @pick = :smudge(picked) }
 
@@ -57,7 +67,7 @@ pub fn press_smudge(pressed: Spot) {
 }
 
 pub fn press_tile(pressed: Tile) {
-  if game.board.columns[pressed.column].row_using(pressed.place) is some(row) {
+  if row_using(pressed) is some(row) {
     game.play(:erase(Spot { row, column: pressed.column }))
   } else if @spot is some(picked) and picked.column == pressed.column {
     game.play(:write(picked, letter_on(pressed)))

@@ -46,7 +46,7 @@ fn smudge_under(pointer: Point) -> Spot? {
 
 view TileButton(tile: Tile, on.grab: EventHandle) {
   live letter = Char(hand.letter_on(tile))
-  live row = game.board.columns[tile.column].row_using(tile.place)
+  live row = hand.row_using(tile)
   live label = match @row {
     some(used_on) => "Take {@letter} back from page {used_on + 1}, letter {tile.column + 1}"
     none => "Spare {@letter} for column {tile.column + 1}"
