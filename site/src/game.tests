@@ -196,6 +196,16 @@ test "starting over can be undone" {
   expect status(tab) == "1 smudge to restore"
 }
 
+test "starting over can still be undone after choosing the puzzle that's already open" {
+  tab = open_tab("/")
+  file(tab, 1, "red")
+  tab.click("Start over")
+  choose(tab, "Hamlet", 1)
+  expect tab.address() == "/?puzzle=hamlet-1" and not tab.is_disabled("Undo")
+  tab.click("Undo")
+  expect pages_in(tab, "red") == "1"
+}
+
 test "undo doesn't reach into another puzzle, a finished attempt or another tab's work" {
   tab = open_tab("/?puzzle=town-1")
   file(tab, 1, "red")
