@@ -125,7 +125,7 @@ fn Model.act(edit self, seat: Int, tab: BrowserTab, action: Action) {
   match action {
     :open(sample) => {
       choose(tab, sample.level, sample.number)
-      @seats[seat] = Seat { open: sample }
+      if sample != open { @seats[seat] = Seat { open: sample } }
     }
     :reload => {
       tab.reload()
