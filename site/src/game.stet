@@ -53,7 +53,7 @@ fn catch_up() { @saved.read_again() }
 pub fn open(chosen: PuzzleId) {
   catch_up()
   hand.let_go()
-  @sitting = Sitting(chosen, @progress)
+  if chosen != @id { @sitting = Sitting(chosen, @progress) }
   save()
   router.replace("?puzzle={chosen.slug()}")
 }
