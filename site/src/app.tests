@@ -162,6 +162,13 @@ test "on a short phone, a picked smudge's letters come up above the controls" {
   expect headings(tab).starts_with("NUD DASON") and tab.count(css(".tray")) == 0
 }
 
+test "on a short phone, a smudge isn't hidden by the letters that it brings up" {
+  tab = open_tab("/?puzzle=city-1")
+  tab.resize(375, 553)
+  tab.click(smudge(11, 2))
+  expect not tab.bounding_box(smudge(11, 2)).overlaps(tab.bounding_box(css(".tray")))
+}
+
 test "pressing things at random never breaks the page" {
   set_time_limit(240s)
   open_tab("/?puzzle={each("hamlet-2", "city-2")}").run_random_steps(150)
