@@ -1,0 +1,55 @@
+// What the player is working on stays in sight, although the controls lie over the foot of the
+// page.
+import test_tabs { BrowserTab, css, open_tab }
+import ./player { smudge }
+
+with test_tabs
+
+// These are a phone held each way, and a laptop that's zoomed in.
+const windows: List<(Int, Int)> = [(375, 553), (740, 360), (640, 400)]
+
+fn open_small(slug: Str, window: Int) -> BrowserTab {
+  tab = open_tab("/?puzzle={slug}")
+  tab.set_reduced_motion(true)
+  tab.resize(windows[window].0, windows[window].1)
+  tab
+}
+
+fn expect_in_sight(tab: BrowserTab, target: Str) {
+  box = tab.bounding_box(target)
+  floor = tab.bounding_boxes(css(".docked, .tray")).map(cover => cover.y).min() else 0.0
+
+  // A page scrolls by whole pixels.
+  expect box.y > -1.0 and box.y + box.height < floor + 1.0
+}
+
+test "the smudge that the arrows pick is in sight" {
+  set_time_limit(120s)
+  tab = open_small(each("village-1", "city-1"), each(0..windows.size))
+  for key in ["down", "up"] {
+    for _ in 0..tab.count(css(".leaf")) {
+      tab.press(key)
+      expect_in_sight(tab, css(".blank[aria-pressed=true]"))
+    }
+  }
+}
+
+test "the smudge that's pressed is in sight" {
+  set_time_limit(120s)
+  tab = open_small("city-1", each(0..windows.size))
+  for page, letter in [3, 1, 1, 2, 2, 3, 1, 1, 1, 2, 2, 4] {
+    tab.click(smudge(page + 1, letter))
+    expect_in_sight(tab, smudge(page + 1, letter))
+    tab.press("escape")
+  }
+}
+
+test "each button of the board is in sight when Tab reaches it" {
+  set_time_limit(120s)
+  tab = open_small("village-1", each(0..windows.size))
+  tab.focus("How to play")
+  for _ in 0..tab.count(css(".tangle button")) {
+    tab.press("tab")
+    expect_in_sight(tab, css(".tangle :focus"))
+  }
+}
