@@ -93,8 +93,19 @@ section.index-card {
 }
 
 @media (width < 56rem) {
+  /* The controls and the tray lie over the foot of the window, so scrolling has to clear them. */
+  :root {
+    scroll-padding-bottom: calc(var(--dock) + var(--tray, 0rem));
+  }
+
   .toasts {
     --toasts-inset: auto 0.5rem calc(var(--dock) + 0.5rem) auto;
+  }
+}
+
+@media (width < 56rem) and (height < 47rem) {
+  :root:has(.tray) {
+    --tray: 3.2rem;
   }
 }
 

@@ -36,6 +36,14 @@ pub fn row_using(picked: Tile) -> Size? {
 
 pub fn pick_smudge(picked: Spot) { @pick = :smudge(picked) }
 
+// Picks a smudge that the player has gone to, and scrolls it clear of the tray that comes up.
+pub fn go_to(smudge: Spot) {
+  pick_smudge(smudge)
+  id = "smudge-{smudge.row}-{smudge.column}"
+  Window.focus(id)
+  Window.scroll_into_view(id)
+}
+
 pub fn let_go() {
   @pick = :nothing
   @carried = none
@@ -58,7 +66,7 @@ pub fn press_smudge(pressed: Spot) {
   if @tile is some(held) and held.column == pressed.column {
     write_and_let_go(pressed, held)
   } else if @spot != pressed {
-    pick_smudge(pressed)
+    go_to(pressed)
   } else if game.board.cell(pressed) == :smudged {
     let_go()
   } else {

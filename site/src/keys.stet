@@ -70,9 +70,7 @@ fn go(direction: Direction) {
     none => first_blank(game.board)
   }
 
-  spot = found else return
-  hand.pick_smudge(spot)
-  Window.focus("smudge-{spot.row}-{spot.column}")
+  if found is some(spot) { hand.go_to(spot) }
 }
 
 fn type_letter(spot: Spot, letter: Letter) {
