@@ -39,6 +39,15 @@ test "a hint's headings have their book's color, and its pointer stands under th
   expect (pointer.x + pointer.width / 2.0 - letter.x - letter.width / 2.0).abs() < 2.0
 }
 
+test "on a phone that's held sideways, a hint opens with both of its headings in sight" {
+  tab = open_tab("/?puzzle=city-3")
+  follow_hints(tab, 9)
+  tab.set_reduced_motion(true)
+  tab.resize(740, 360)
+  tab.click("Hint")
+  expect tab.bounding_boxes(css(".hint .line"))[0].y >= tab.bounding_box(css(".hint")).y
+}
+
 test "a smudge that loses a tie on each side shows its first and last spare letter" {
   tab = open_tab("/?puzzle=hamlet-3")
   follow_hints(tab, 11)
