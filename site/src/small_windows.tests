@@ -1,7 +1,7 @@
 // What the player is working on stays in sight, although the controls lie over the foot of the
 // page.
 import test_tabs { BrowserTab, css, open_tab }
-import ./player { smudge }
+import ./player { follow_hints, smudge }
 
 with test_tabs
 
@@ -51,5 +51,29 @@ test "each button of the board is in sight when Tab reaches it" {
   for _ in 0..tab.count(css(".tangle button")) {
     tab.press("tab")
     expect_in_sight(tab, css(".tangle :focus"))
+  }
+}
+
+// The card scrolls if it's too tall, so a part of it may be cut off, or be under its button.
+fn expect_on_card(tab: BrowserTab, target: Str) {
+  (box, card) = (tab.bounding_box(target), tab.bounding_box(css(".hint")))
+  button = tab.bounding_box(css(".hint .primary"))
+  expect box.y > card.y - 1.0 and box.y + box.height < button.y + 1.0
+  expect button.y + button.height < card.y + card.height
+}
+
+test "a hint shows its headings as it opens, and then its verdict, and always its button" {
+  set_time_limit(120s)
+  tab = open_small("city-3", each(0..windows.size))
+  follow_hints(tab, 1)
+
+  // These have pages that are out of order, squeezes, and a page with no room.
+  for _ in 0..9 {
+    tab.press("?")
+    expect_on_card(tab, css(".hint h2"))
+    if tab.count(css(".hint figure")) > 0 { expect_on_card(tab, css(".hint figure")) }
+    tab.press("enter")
+    expect_on_card(tab, css(".verdict"))
+    tab.press("enter")
   }
 }
