@@ -25,6 +25,7 @@ pub fn ask() {
   game.take_hint(hand.spot)
   fresh = game.advice?.hint else return
   @stage = :clue
+  Window.scroll_into_view("hint-title")
   if fresh.move() is :write(spot, _) { hand.pick_smudge(spot) } else { hand.let_go() }
 }
 
@@ -33,7 +34,10 @@ fn has_hint_for_pick(besides: Hint) -> Bool {
   fresh != besides and fresh.move() is :write(target, _) and target == hand.spot
 }
 
-pub fn tell_more() { @stage = :verdict }
+pub fn tell_more() {
+  @stage = :verdict
+  Window.scroll_into_view("verdict")
+}
 
 pub fn accept() {
   if @hint is some(showing) { game.play(showing.move()) }

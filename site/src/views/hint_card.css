@@ -116,10 +116,19 @@ figcaption {
     z-index: 1;
     gap: 0.45rem;
     max-height: calc(100dvh - var(--dock) - 1rem);
-    padding: 0.8rem 1rem;
+    padding: 0.8rem 1rem 0;
     overflow-y: auto;
+    scroll-padding-block: 0.8rem 3.2rem;
     box-shadow: 0 0 1.5rem #000;
     font-size: 0.875rem;
+  }
+
+  /* The button takes the focus, and would otherwise scroll the headings away. */
+  footer {
+    position: sticky;
+    bottom: 0;
+    padding-block: 0.3rem 0.7rem;
+    background: var(--paper);
   }
 
   figure {

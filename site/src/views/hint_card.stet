@@ -10,7 +10,7 @@ import ./icon_button { CloseButton }
 
 pub view HintCard(explanation: Explanation, move: Move) {
   <section class="index-card light hint" aria-label="Hint">
-    <h2>{explanation.title}</h2>
+    <h2 id="hint-title">{explanation.title}</h2>
     <CloseButton label="Close the hint" on.click={advice.dismiss()}/>
     if explanation.lineup is some(lineup) { <Headings lineup={lineup}/> }
     <div class="words" aria-live="polite">
@@ -19,7 +19,7 @@ pub view HintCard(explanation: Explanation, move: Move) {
         <Ruler rulings={explanation.rulings} shows_room={advice.is_revealed}/>
       }
       if advice.is_revealed {
-        <p class="verdict">{explanation.verdict}</p>
+        <p id="verdict" class="verdict">{explanation.verdict}</p>
         if not explanation.footnotes().is_empty() {
           <p class="footnotes">{explanation.footnotes().join(" ")}</p>
         }
