@@ -11,6 +11,12 @@ test "every puzzle has its level's size, and a smudge in each row for the keys t
   }
 }
 
+test "every puzzle's books are the same size, as the covers are once they've parted" {
+  for id in puzzles_of(each(:hamlet, :village, :town, Level.city)) {
+    expect 2 * id.load().red_on_top.rows_of(:red).size == id.level.height
+  }
+}
+
 test "trying everything finds one answer to each puzzle, and it's the setter's" {
   set_time_limit(120s)
   level = each(:hamlet, :village, :town, Level.city)
