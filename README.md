@@ -13,6 +13,19 @@ There are 96 puzzles in four sizes. The names are invented, and none of the puzz
 
 It's written in Stet, whose pages are experimental. It has only been tried in Chromium.
 
+## Questions for the owner
+
+The brief is silent on these, so they're as they were built.
+
+- **Should playing again be able to earn a star?** It does, so hints can be followed to the end and
+  the answer then repeated. The alternative is that only a first solve counts.
+- **Should Undo and the latest hint be saved?** They're dropped on a reload or on opening another
+  puzzle. Start over is then final, and the same hint counts again.
+- **Should a plain address change to that of the puzzle it opens?** It doesn't, so a bookmark always
+  leads to the latest puzzle. But a reload can then open one that another tab has played since.
+- **Should each puzzle be saved separately?** All 96 share one record, which is read at once, but
+  which has the limits under "What can be lost". Separate ones would take a moment to load.
+
 ## Playing
 
 - **File a page** with the arrows on either side of it. Press again to take it out.
@@ -75,8 +88,9 @@ top one may go in either book. Both ways round count as solved.
 - Writing a letter over its twin, or starting over on a blank board, changes nothing, not even what
   can be undone. Every other allowed move is made, until the board is solved.
 - A hint that's showing is about the board as it stands, and has been counted. Each new hint counts
-  once, and reopening the latest one is free. The count falls only on playing a solved puzzle again,
-  or on taking over different marks that another tab has saved, along with their count.
+  once, and reopening the latest one is free until the marks change or the puzzle is left. The count
+  falls only on playing a solved puzzle again, or on taking over different marks that another tab
+  has saved, along with their count.
 - A star is given exactly for a solved board whose count of hints is 0, both in this tab and as it
   was last saved. A best result never falls, and saving one puzzle never changes another's record.
   That the page saves after each change, with the right count, is only tested.
@@ -104,10 +118,18 @@ top one may go in either book. Both ways round count as solved.
   that missed another's save ends up as it would have if it had heard.
 - That the tile in hand is spare, which is checked after every event of every page test.
 - All that the page draws and does: pressing, dragging, keys, the hint's card, the circles, the
-  layout on a phone, and where the books end up. The animations were checked by eye.
+  layout on a phone, what stays in sight in a small window, and where the books end up. The
+  animations were checked by eye.
 
-Nothing protects what the browser itself loses. If its storage is full or is cleared, or two tabs
-save within a few milliseconds, a mark, a hint's count or a star can be forgotten.
+## What can be lost
+
+- If the browser's storage is cleared, everything goes. If one puzzle's entry is damaged so that it
+  can't be read, they're all set aside.
+- If a save fails, the page says so and tries again at the next change. But if another tab saves
+  first, this one saves nothing more until it's reloaded, and doesn't say so again.
+- If two tabs save within a few milliseconds, one change can go, even on different puzzles. Only a
+  press or a key leads to a save, so that takes a script.
+- A release from before saves moved to the area `:unsent` doesn't see what has been saved since.
 
 ## The code
 

@@ -11,7 +11,7 @@ import ./views/tangle { Tangle }
 import ./views/toolbar { Toolbar }
 import ./views/tray { Tray }
 
-// Nothing is saved except through the rules in progress.stet.
+// Only these two save anything. That they do it by the rules in progress.stet is only tested.
 claim never uses Storage.set except [game.save, game.play_again]
 
 view Page() {

@@ -27,8 +27,9 @@ pub type Sitting {
   // The count of hints falls only when the puzzle is played again, here or in another tab.
   claim every method except [play_again, follow] { @hints >= old @hints }
 
-  // What leaves the marks alone leaves Undo, Redo and the hint alone too. No claim can say what a
-  // History holds, so its own two methods are left out.
+  // What leaves the marks alone leaves Undo, Redo and the hint alone too. That leaves out taking a
+  // hint, another tab's count of them, and undo and redo, since no claim can say what History
+  // holds.
   claim every method except [undo, redo, go_to, take_hint, follow] {
     if is_marked_alike(@board, old @board) { identical(self, old self) }
   }
