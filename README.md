@@ -13,19 +13,6 @@ There are 96 puzzles in four sizes. The names are invented, and none of the puzz
 
 It's written in Stet, whose pages are experimental. It has only been tried in Chromium.
 
-## Questions for the owner
-
-The brief is silent on these, so they're as they were built.
-
-- **Should playing again be able to earn a star?** It does, so hints can be followed to the end and
-  the answer then repeated. The alternative is that only a first solve counts.
-- **Should Undo and the latest hint be saved?** They're dropped on a reload or on opening another
-  puzzle. Start over is then final, and the same hint counts again.
-- **Should a plain address change to that of the puzzle it opens?** It doesn't, so a bookmark always
-  leads to the latest puzzle. But a reload can then open one that another tab has played since.
-- **Should each puzzle be saved separately?** All 96 share one record, which is read at once, but
-  which has the limits under "What can be lost". Separate ones would take a moment to load.
-
 ## Playing
 
 - **File a page** with the arrows on either side of it. Press again to take it out.
@@ -37,7 +24,13 @@ The brief is silent on these, so they're as they were built.
   most room, or as a range such as N–R if it's pressed from both sides.
 - Your marks are kept in the browser, and each puzzle has an address, such as `?puzzle=town-12`.
   A puzzle that's solved without hints earns a star. Starting over keeps the count of hints, and
-  playing a solved puzzle again resets it.
+  playing a solved puzzle again resets it, so that can earn a star too.
+- Undo and the latest hint last until you reload or open another puzzle. Start over is then final,
+  and the same hint counts again.
+
+## Saving
+
+- What any earlier release saved still opens, and marks outlast a browser that's killed.
 
 ## The rules
 
