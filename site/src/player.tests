@@ -60,3 +60,7 @@ pub fn follow_hints(tab: BrowserTab, count: Int) {
     tab.click(css(".hint .primary"))
   }
 }
+
+pub fn says_unsaved(tab: BrowserTab) -> Bool {
+  tab.has_text(css("body"), "Your changes couldn't be saved on this device.")
+}
