@@ -2,7 +2,7 @@
 // game.
 import random { Rng }
 import test_tabs { BrowserTab, css, open_tab }
-import ./player { choose, file, headings, pages_in, smudge, title }
+import ./player { choose, file, headings, pages_in, says_unsaved, smudge, title }
 
 with test_tabs
 
@@ -26,7 +26,13 @@ data Seat {
   has_hint: Bool = false,
 }
 
-data Model { records: List<Record>, seats: List<Seat> }
+// Each seat has its own records, which differ from the saved ones only after storage has been full.
+data Model {
+  saved: List<Record>,
+  records: List<List<Record>>,
+  seats: List<Seat> = [Seat {}, Seat {}],
+  is_full: Bool = false,
+}
 
 type Action =
   | file(row: u8, is_red: Bool)
@@ -75,7 +81,7 @@ fn blanks(sample: Sample) -> List<(Int, Int)> {
   found
 }
 
-fn Model.record(self, seat: Int) -> edit Record { @records[Int(@seats[seat].open)] }
+fn Model.record(self, seat: Int) -> edit Record { @records[seat][Int(@seats[seat].open)] }
 
 fn Model.is_finished(self, seat: Int) -> Bool {
   (marks, books) = (@record(seat).marks, @seats[seat].open.books)
@@ -84,13 +90,33 @@ fn Model.is_finished(self, seat: Int) -> Bool {
   (filed == books.bytes or filed == swapped) and marks.all(row => row[1..].all(it => it < 'a'))
 }
 
-// Puts new marks on a seat's puzzle. The other seat loses its undoing if it has the same one open.
-fn Model.set(edit self, seat: Int, take marks: Marks) {
-  open = @seats[seat].open
-  if @seats[1 - seat].open == open and marks != @record(seat).marks {
-    @seats[1 - seat] = Seat { open }
-  }
+// Saves every puzzle that a seat has changed. Those marks win over the other seat's, which loses
+// its undoing with them, but no star and no hint that it had yet to save.
+fn Model.save(edit self, seat: Int) {
+  other = 1 - seat
+  for at, sample in Sample.all {
+    (ours, theirs) = (copy @records[seat][at], copy @records[other][at])
+    if ours == @saved[at] { continue }
+    if @seats[other].open == sample and theirs.marks != ours.marks {
+      @seats[other] = Seat { open: sample }
+    }
 
+    @records[other][at] = Record {
+      marks: ours.marks,
+      hints: if theirs.hints == @saved[at].hints {
+        ours.hints
+      } else {
+        max(ours.hints, theirs.hints)
+      },
+      is_solved: ours.is_solved or theirs.is_solved,
+      has_star: ours.has_star or theirs.has_star,
+    }
+
+    @saved[at] = ours
+  }
+}
+
+fn Model.set(edit self, seat: Int, take marks: Marks) {
   @seats[seat].has_hint = false
   @record(seat).marks = marks
   if @is_finished(seat) {
@@ -129,6 +155,7 @@ fn Model.act(edit self, seat: Int, tab: BrowserTab, action: Action) {
     }
     :reload => {
       tab.reload()
+      @records[seat] = @saved
       @seats[seat] = Seat { open }
     }
     // Nothing else can be done with a solved puzzle.
@@ -176,6 +203,19 @@ fn Model.act(edit self, seat: Int, tab: BrowserTab, action: Action) {
   }
 }
 
+// A change is either saved, or the player is told that it isn't.
+fn Model.take_turn(edit self, seat: Int, tab: BrowserTab, action: Action) {
+  before = copy @records[seat]
+  @act(seat, tab, action)
+  has_changed = action != :reload and @records[seat] != before
+  if @is_full {
+    if has_changed and @records[seat] != @saved { expect says_unsaved(tab) }
+  } else if has_changed or action is :open(_) | :hint {
+    @save(seat)
+    expect not says_unsaved(tab)
+  }
+}
+
 fn Model.check_board(self, seat: Int, tab: BrowserTab) {
   (open, record) = (@seats[seat].open, @record(seat))
   expect title(tab) == "{open.level} {open.number}"
@@ -197,10 +237,10 @@ fn Model.check_board(self, seat: Int, tab: BrowserTab) {
   }
 }
 
-fn Model.check_keypad(self, tab: BrowserTab) {
+fn Model.check_keypad(self, seat: Int, tab: BrowserTab) {
   tab.click(css("#choose"))
   for sample in Sample.all {
-    record = @records[Int(sample)]
+    record = @records[seat][Int(sample)]
     state = if record.has_star {
       "solved without hints"
     } else if record.is_solved {
@@ -218,28 +258,41 @@ fn Model.check_keypad(self, tab: BrowserTab) {
   tab.click("Close")
 }
 
-test "two tabs agree with a plain model of the marks, the undoing, the hints and the stars" {
-  set_time_limit(120s)
+// At each step, storage fills up or gets room again with the chance that's given.
+fn play_game(seed: Int, storage_chance: F64) {
   tabs = [open_tab("/?puzzle=hamlet-1"), open_tab("/?puzzle=hamlet-1")]
-  var model = Model {
-    records: Sample.all.map(it => Record { marks: blank_marks(it) }),
-    seats: [Seat {}, Seat {}],
-  }
-
-  var rng = random.new(each(0..games)), acting = 0
+  blank = Sample.all.map(it => Record { marks: blank_marks(it) })
+  var model = Model { saved: blank, records: [blank, blank] }
+  var rng = random.new(seed), mishaps = random.stream(seed, 1), acting = 0
   for _ in 0..steps_in_a_game {
+    if mishaps.chance(storage_chance) {
+      model.is_full = not model.is_full
+      for tab in tabs { tab.set_storage_full(model.is_full) }
+    }
+
     if rng.chance(0.25) { acting = 1 - acting }
-    model.act(acting, tabs[acting], draw_action(edit rng))
+    model.take_turn(acting, tabs[acting], draw_action(edit rng))
+    if says_unsaved(tabs[acting]) and mishaps.chance(0.5) { tabs[acting].click("Dismiss") }
     for seat, tab in tabs { model.check_board(seat, tab) }
   }
 
   // Finishing each puzzle brings its count of hints into sight.
-  model.check_keypad(tabs[0])
-  for sample in Sample.all.filter(it => model.records[Int(it)].hints > 0) {
-    model.act(0, tabs[0], :open(sample))
-    if not model.is_finished(0) { model.act(0, tabs[0], :finish) }
+  model.check_keypad(0, tabs[0])
+  for sample in Sample.all.filter(it => model.records[0][Int(it)].hints > 0) {
+    model.take_turn(0, tabs[0], :open(sample))
+    if not model.is_finished(0) { model.take_turn(0, tabs[0], :finish) }
     model.check_board(0, tabs[0])
   }
 
-  model.check_keypad(tabs[1])
+  model.check_keypad(1, tabs[1])
+}
+
+test "two tabs agree with a plain model of the marks, the undoing, the hints and the stars" {
+  set_time_limit(120s)
+  play_game(each(0..games), 0.0)
+}
+
+test "they agree with it while storage fills up and empties, and say what isn't saved" {
+  set_time_limit(120s)
+  play_game(each(0..2 * games), 0.25)
 }
