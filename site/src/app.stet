@@ -3,6 +3,7 @@ import widgets/tooltips
 import ./advice
 import ./game
 import ./keys
+import ./saving
 import ./views/cards { RulesCard, SolvedCard }
 import ./views/hint_card { HintCard }
 import ./views/masthead { Masthead }
@@ -11,8 +12,8 @@ import ./views/tangle { Tangle }
 import ./views/toolbar { Toolbar }
 import ./views/tray { Tray }
 
-// Only these two save anything. That they do it by the rules in progress.stet is only tested.
-claim never uses Storage.set except [game.save, game.play_again]
+// Only this saves anything, and it tells the player if it can't.
+claim never uses Storage.set except [saving.write]
 
 view Page() {
   <div class="desk" on.keydown={keys.press(event)}>

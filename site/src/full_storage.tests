@@ -1,6 +1,6 @@
 // A change is either saved, or the player is told that it isn't.
-import test_tabs { open_tab }
-import ./player { file, pages_in, says_unsaved }
+import test_tabs { css, open_tab, wait }
+import ./player { file, pages_in, says_unsaved, solve }
 
 with test_tabs
 
@@ -29,4 +29,45 @@ test "once there's room, the next change saves all of a puzzle's marks, and keep
   for tab in [first, second] { tab.reload() }
   expect pages_in(first, "red") == "1 2" and pages_in(first, "blue") == "3"
   expect pages_in(second, "blue") == "1"
+}
+
+test "there's one notice however many changes fail, and it goes once they're saved" {
+  tab = open_tab("/")
+  tab.set_storage_full(true)
+  solve(tab)
+  wait(10m)
+  expect says_unsaved(tab) and tab.count(css(".toast")) == 1
+  tab.click("On to Hamlet 2")
+  tab.set_storage_full(false)
+  file(tab, 1, "red")
+  expect not says_unsaved(tab)
+  tab.reload()
+  tab.click(css("#choose"))
+  expect tab.is_visible("Hamlet 1, solved without hints") and tab.is_visible("Hamlet 2, begun")
+}
+
+test "another tab's marks win on the same puzzle, but a hint that wasn't saved still counts" {
+  first = open_tab("/")
+  first.set_storage_full(true)
+  first.click("Hint")
+  file(first, 1, "red")
+  first.set_storage_full(false)
+  file(open_tab("/"), 2, "red")
+  file(first, 3, "red")
+  first.reload()
+  expect pages_in(first, "red") == "2 3"
+  solve(first)
+  expect first.texts(css(".tally")) == ["You parted them with 1 hint."]
+}
+
+test "marks that weren't saved outlast making room by clearing the storage" {
+  tab = open_tab("/")
+  file(tab, 1, "red")
+  tab.set_storage_full(true)
+  file(tab, 4, "red")
+  tab.set_storage_full(false)
+  tab.store(:unsent, "progress", none, is_heard: each(true, false))
+  file(tab, 5, "red")
+  tab.reload()
+  expect pages_in(tab, "red") == "1 4 5"
 }

@@ -1,22 +1,16 @@
 // The puzzle that's open, and the marks that the player has made on it.
-import json
 import router
 import storage
 import ./hand
-import ./progress { Progress }
 import ./puzzles/catalog { PuzzleId, first_puzzle }
 import ./rules/board { Book, Move, Spot }
 import ./rules/clash
+import ./saving
 import ./sitting { Sitting }
 
-// The first releases saved in :local, which stands in until there's something newer.
-var inherited = json.try_decode<Progress>(Storage.get(:local, "progress") else "") else Progress()
+live other_tabs = storage.watch(saving.key, on.outside_change: catch_up())
 
-// :unsent is the one area that outlasts a browser that's killed.
-live saved =
-  storage.slot("progress", @inherited, area: :unsent, on.outside_change: follow_other_tab())
-
-pub live progress = @saved.value
+pub live progress = saving.progress
 
 var sitting = Sitting(first_to_open(), @progress)
 
@@ -36,19 +30,13 @@ fn first_to_open() -> PuzzleId {
     else first_puzzle
 }
 
-fn save() {
-  now = @sitting
-  (open_id, marked, hint_count) = (now.id, now.board, now.hints)
-  @saved.change(it => it.record(open_id, marked, hint_count))
-}
-
-fn follow_other_tab() {
-  if @sitting.follow(@progress) { hand.let_go() }
-}
+fn save() { saving.record(@sitting) }
 
 // A save replaces the whole board, so a change has to start from the newest one, even if this tab
 // hasn't been told of it yet.
-fn catch_up() { @saved.read_again() }
+fn catch_up() {
+  if saving.read_again() and @sitting.follow(@progress) { hand.let_go() }
+}
 
 pub fn open(chosen: PuzzleId) {
   catch_up()
@@ -82,8 +70,7 @@ pub fn play_again() {
   catch_up()
   if not @sitting.play_again() { return }
   hand.let_go()
-  open_id = @id
-  @saved.change(it => it.begin_again(open_id))
+  saving.begin_again(@id)
 }
 
 pub fn take_hint(picked: Spot?) {

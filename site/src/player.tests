@@ -62,5 +62,5 @@ pub fn follow_hints(tab: BrowserTab, count: Int) {
 }
 
 pub fn says_unsaved(tab: BrowserTab) -> Bool {
-  tab.has_text(css("body"), "Your changes couldn't be saved on this device.")
+  tab.has_text(css(".toasts"), "Your changes couldn't be saved on this device.")
 }

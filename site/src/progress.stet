@@ -27,7 +27,7 @@ pub type Progress { pub readonly latest: Text = "", attempts: Map<Text, Attempt>
 
 Outcome is Json
 Attempt is Json
-pub Progress is Json
+pub Progress is Json { is_saved = true }
 
 pub fn Progress.new() -> Progress {
   claim every id: PuzzleId {
@@ -37,7 +37,9 @@ pub fn Progress.new() -> Progress {
   Progress {}
 }
 
-pub fn Progress.attempt(self, id: PuzzleId) -> Attempt { @attempts.get(id.slug()) else Attempt {} }
+pub fn Progress.attempt(self, id: PuzzleId) -> Attempt { @entry(id.slug()) }
+
+fn Progress.entry(self, slug: Str) -> Attempt { @attempts.get(slug) else Attempt {} }
 
 // Whether every puzzle but this one has the record that it had before.
 spec fn Progress.differs_only_on(self, id: PuzzleId, before: Progress) -> Bool {
@@ -67,8 +69,7 @@ pub fn Progress.record(edit self, id: PuzzleId, board: Board, hints_seen: Size) 
     :unaided
   }
 
-  earlier = @attempt(id).best
-  best = if Int(outcome) > Int(earlier) { outcome } else { earlier }
+  best = better(outcome, @attempt(id).best)
   @attempts[id.slug()] = Attempt { pages: pages_of(board), hints, best }
   @latest = id.slug()
 }
@@ -81,6 +82,71 @@ pub fn Progress.begin_again(edit self, id: PuzzleId) {
   proof slugs_are_unique()  // So this is no other puzzle's entry.
   @attempts[id.slug()] = Attempt { best: @attempt(id).best }
   @latest = id.slug()
+}
+
+// Joins another tab's save with this tab's changes, which are how `ours` differs from `base`.
+pub fn merge(base: Progress, ours: Progress, theirs: Progress) -> Progress {
+  // A puzzle that only one tab has changed is as that tab has it.
+  claim every id: PuzzleId {
+    if ours.attempt(id) == base.attempt(id) { result.attempt(id) == theirs.attempt(id) }
+  }
+
+  claim every id: PuzzleId {
+    if theirs.attempt(id) == base.attempt(id) { result.attempt(id) == ours.attempt(id) }
+  }
+
+  // The marks that the other tab has saved win.
+  claim every id: PuzzleId {
+    if theirs.attempts.get(id.slug()) is some(saved) and saved != base.attempt(id) {
+      result.attempt(id).pages == saved.pages
+    }
+  }
+
+  // Neither tab loses a result that it has earned, or is let off a hint that it has taken.
+  claim every id: PuzzleId {
+    result.attempt(id).keeps_gains(base.attempt(id), ours.attempt(id))
+  }
+
+  claim every id: PuzzleId {
+    result.attempt(id).keeps_gains(base.attempt(id), theirs.attempt(id))
+  }
+
+  var merged = copy theirs
+  slugs = ours.attempts.keys() + base.attempts.keys()
+  for at, slug in slugs {
+    invariant every other: Text {
+      merged.entry(other)
+        == if slugs[..at].has(other) {
+          settle(other, base, ours, theirs)
+        } else {
+          theirs.entry(other)
+        }
+    }
+
+    settled = settle(slug, base, ours, theirs)
+    if settled != theirs.entry(slug) { merged.attempts[slug] = settled }
+  }
+
+  merged
+}
+
+spec fn Attempt.keeps_gains(self, before: Attempt, after: Attempt) -> Bool {
+  (if Int(after.best) > Int(before.best) { Int(@best) >= Int(after.best) })
+    and (if after.hints > before.hints { @hints >= after.hints })
+}
+
+fn settle(slug: Str, base: Progress, ours: Progress, theirs: Progress) -> Attempt {
+  (was, own, saved) = (base.entry(slug), ours.entry(slug), theirs.entry(slug))
+  if own == was { return saved }
+
+  // No save removes an entry, so one that has gone was cleared or damaged.
+  if saved == was or not theirs.attempts.has(slug) { return own }
+  hints = if own.hints == was.hints { saved.hints } else { max(own.hints, saved.hints) }
+  Attempt { pages: saved.pages, hints, best: better(own.best, saved.best) }
+}
+
+fn better(first: Outcome, second: Outcome) -> Outcome {
+  if Int(first) > Int(second) { first } else { second }
 }
 
 // A board with no marks has no lines, so that it doesn't count as begun.

@@ -127,18 +127,19 @@ pub fn Sitting.take_hint(edit self, picked: Spot?) {
 }
 
 // Takes in what another tab has saved. Returns false if that leaves the marks as they are, as play
-// on a different puzzle does, and then nothing is disturbed.
+// on a different puzzle does, and then nothing is disturbed. `progress` has this tab's unsaved
+// hints too, so a lower count means that the puzzle has been played again.
 pub fn Sitting.follow(edit self, progress: Progress) -> Bool {
   claim is_marked_alike(@board, progress.attempt(@id).replay(@puzzle.start))
-  claim @hints >= progress.attempt(@id).hints
+  claim @hints == progress.attempt(@id).hints
   claim if not result {
     @board == old @board and @advice == old @advice and @hints >= old @hints
   }
 
   attempt = progress.attempt(@id)
   saved = attempt.replay(@puzzle.start)
-  if saved.has_same_marks_as(@board) {
-    @hints = max(@hints, attempt.hints)
+  if saved.has_same_marks_as(@board) and attempt.hints >= @hints {
+    @hints = attempt.hints
     return false
   }
 

@@ -1,3 +1,4 @@
+import ./progress { merge }
 import ./puzzles/catalog { first_puzzle }
 import ./rules/helpers { marks_on }
 
@@ -28,9 +29,19 @@ test "a hint in one tab costs the star in another, whenever that one hears of it
 }
 
 test "a hint that couldn't be saved still counts after another tab saves" {
+  var ours = Progress(), theirs = Progress(), sitting = Sitting(first_puzzle, ours)
+  sitting.take_hint(none)
+  save(sitting, edit ours)
+  save(Sitting(first_puzzle.next(), theirs), edit theirs)
+  expect not sitting.follow(merge(Progress(), ours, theirs))
+  expect sitting.hints == 1
+}
+
+test "hints are counted afresh once another tab has played again, even if its solve wasn't seen" {
   var progress = Progress(), sitting = Sitting(first_puzzle, progress)
   sitting.take_hint(none)
-  save(Sitting(first_puzzle.next(), progress), edit progress)
-  expect not sitting.follow(progress)
-  expect sitting.hints == 1
+  save(sitting, edit progress)
+  progress.begin_again(first_puzzle)
+  expect sitting.follow(progress)
+  expect sitting.hints == 0
 }
