@@ -4,7 +4,7 @@
 //
 //     1 WIlI  red     3 LEno  blue    5 wuLE  red
 //     2 lENi  blue    4 WivE  red     6 LeNu  blue
-import test_tabs { BrowserTab, css }
+import test_tabs { BrowserTab, TabStorageArea, css, open_tab }
 
 pub fn smudge(page: Int, letter: Int) -> Text { css("#smudge-{page - 1}-{letter - 1}") }
 
@@ -63,4 +63,16 @@ pub fn follow_hints(tab: BrowserTab, count: Int) {
 
 pub fn says_unsaved(tab: BrowserTab) -> Bool {
   tab.has_text(css(".toasts"), "Your changes couldn't be saved on this device.")
+}
+
+pub fn says_unread(tab: BrowserTab) -> Bool {
+  tab.has_text(css(".toasts"), "Some of your saved progress couldn’t be read.")
+}
+
+// Opens an address in a browser that already has this progress.
+pub fn open_with(saved: Str, address: Str, area: TabStorageArea = :unsent) -> BrowserTab {
+  tab = open_tab("/")
+  tab.store(area, "progress", saved, is_heard: false)
+  tab.visit(address)
+  tab
 }
