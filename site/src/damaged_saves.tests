@@ -33,3 +33,34 @@ test "a count of hints that can't be read costs only its own puzzle, and the pag
   expect_keys(tab, stars)
   expect not says_unread(tab) and pages_in(tab, "blue") == "2"
 }
+
+// Each is a part of an entry, and what it's turned into.
+const injuries: List<(Str, Str)> = [
+  (":0", ":-1"), (":0", ":1.5"), (":0", ":null"), (":0", ":99999999999999999999"), (":0", ":x"),
+  (":0", `:{}`), ("unaided", "gold"), ("best", "bets"), (`"rMUMA"`, "7"), ("rMUMA", "gMUMA"),
+  ("rMUMA", "rMUQA"), (`"rMUMA"`, `"rMUMA`), ("]", ""), (`{`, ""), (`}`, ""), (`}`, `}}`),
+  (hamlet_2, "null"), (hamlet_2, ""),
+]
+
+type Timing = before_opening | heard | missed
+
+test "however and whenever an entry is damaged, the page says so, and the others stay whole" {
+  (part, injury) = injuries[each(0..injuries.size)]
+  timing = each(Timing.before_opening, :heard, :missed)
+  hamlet_3 = `{"pages":["rNIRA","-??RU","-NI??","-N??I","-?E?U","-?EB?"],"hints":2,"best":"solved"}`
+  tab = open_with(saved_text([hamlet_1, hamlet_2, hamlet_3]), "/?puzzle=town-1")
+  expect not says_unread(tab)
+
+  damaged = saved_text([hamlet_1, hamlet_2.replace(part, injury), hamlet_3])
+  tab.store(:unsent, "progress", damaged, is_heard: timing == :heard)
+  if timing == :before_opening { tab.reload() }
+  if timing != :missed { expect says_unread(tab) }
+  file(tab, 1, "red")
+  expect says_unread(tab)
+
+  tab.reload()
+  expect not says_unread(tab) and pages_in(tab, "red") == "1"
+  saved = tab.stored(:unsent, "progress") else panic("a page was filed")
+  expect saved.contains("\"hamlet-1\":{hamlet_1}") and saved.contains("\"hamlet-3\":{hamlet_3}")
+  expect tab.stored(:unsent, "progress.unread") == damaged
+}
