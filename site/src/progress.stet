@@ -1,8 +1,11 @@
 // What the browser remembers between visits.
 import json { Json }
-import ./puzzles/catalog { PuzzleId, slugs_are_unique }
+import ./puzzles/catalog { PuzzleId, puzzles_of, slugs_are_unique }
 import ./rules/board { Board, Spot }
 import ./rules/column { Letter }
+import ./rules/level { Level }
+
+part salvage
 
 // In order, from the worst to the best.
 pub type Outcome = unsolved | solved | unaided
@@ -152,10 +155,12 @@ fn better(first: Outcome, second: Outcome) -> Outcome {
 // A board with no marks has no lines, so that it doesn't count as begun.
 fn pages_of(board: Board) -> List<Text> {
   if board.is_untouched() { return [] }
-  List.filled_by(board.height(), row => {
-    book = board.books[row].map(it => it.name.first_bytes(1)) else "-"
-    "{book}{board.heading(row).utf8_lossy()}"
-  })
+  List.filled_by(board.height(), row => line_of(board, row))
+}
+
+fn line_of(board: Board, row: Size) -> Text {
+  book = board.books[row].map(it => it.name.first_bytes(1)) else "-"
+  "{book}{board.heading(row).utf8_lossy()}"
 }
 
 // Makes the saved marks as ordinary moves, so damaged text can't break a rule.

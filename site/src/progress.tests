@@ -17,6 +17,7 @@ test "any marks come back as they were saved" (id: PuzzleId, marks: [Mark]) {
   var progress = Progress {}
   progress.record(id, board, 0)
   expect progress.attempt(id).replay(start).has_same_marks_as(board)
+  expect salvage(json.encode(progress)) == Salvage { progress, is_damaged: false }
 }
 
 test "saved text that makes no sense is passed over" {
@@ -52,4 +53,44 @@ test "progress that the first release saved is still read" {
   progress = json.decode<Progress>(saved)
   expect progress.latest == "town-2"
   expect progress.attempt(first_puzzle) == Attempt { pages: ["rWI?I"], hints: 2, best: :solved }
+}
+
+const neighbors: List<PuzzleId> = [1, 12, 3].map(number => PuzzleId { level: :hamlet, number })
+
+fn all_solved(ids: [PuzzleId]) -> Progress {
+  var progress = Progress {}
+  for hints, id in ids { progress.record(id, id.load().red_on_top, hints) }
+  progress
+}
+
+test "whatever becomes of one byte of an entry, the entries on each side are read as they were" {
+  set_time_limit(120s)
+  whole = all_solved(neighbors)
+  text = json.encode(whole)
+  (from, to) = (text.cut_text(`"hamlet-12":`).0.size, text.cut_text(`"hamlet-3":`).0.size)
+  injury = each("", "x", "3", `"`, `\`, `{`, `}`, "[", ",", ":", "é")
+  for at in from..to {
+    found = salvage(text[..at] + injury + text[at + 1..])
+    expect found.progress.latest == "hamlet-3"
+    for id in [neighbors[0], neighbors[2]] {
+      expect found.progress.attempt(id) == whole.attempt(id)
+    }
+
+    if found.progress.attempt(neighbors[1]).best != :solved { expect found.is_damaged }
+  }
+}
+
+test "text that's cut short keeps the entries before the cut, and an older save has the rest" {
+  whole = all_solved(neighbors)
+  text = json.encode(whole)
+  found = salvage(text.cut_text(`"hints":1`).0, older: text)
+  expect found.is_damaged
+  expect neighbors.map(id => found.progress.attempt(id).best) == [:unaided, :unsolved, :solved]
+  expect salvage("[not json", older: text).progress == whole
+}
+
+test "a save of every puzzle isn't taken for a damaged one" {
+  set_time_limit(120s)
+  whole = all_solved(Level.all.flat_map(puzzles_of))
+  expect salvage(json.encode(whole)) == Salvage { progress: whole, is_damaged: false }
 }

@@ -2,33 +2,39 @@
 // neither takes in another tab's save nor saves over it.
 import json
 import widgets/toasts
-import ./progress { Progress, merge }
+import ./progress { Progress, Salvage, merge, salvage }
 import ./puzzles/catalog { PuzzleId }
 import ./sitting { Sitting }
 
 pub const key = "progress"
 
-// What storage held when this tab last read or wrote it.
-var stored = newest_text()
+// What storage held when this tab last read or wrote it, and what could be made of that.
+var stored_text = newest_text()
+var stored = decode(@stored_text)
 
 // That, with any changes that couldn't be saved yet.
-pub var progress = decode(@stored)
+pub var progress = @stored.progress
+
+task report_on_opening {
+  if @stored.is_damaged { warn_unread() }
+}
 
 // :unsent is the one area that outlasts a browser that's killed. The first releases saved in
 // :local, which stands in until there's something newer.
 fn newest_text() -> Text? { Storage.get(:unsent, key) else Storage.get(:local, key) }
 
-fn decode(text: Str?) -> Progress {
-  json.try_decode<Progress>(text else "")
-    else json.try_decode<Progress>(Storage.get(:local, key) else "")
-    else Progress()
+fn decode(text: Str?) -> Salvage {
+  salvage(text else `{}`, older: Storage.get(:local, key) else "")
 }
 
 // Takes in what another tab has saved. Returns false if there's nothing new.
 pub fn read_again() -> Bool {
-  newest = newest_text()
-  if newest == @stored { return false }
-  @progress = merge(base: decode(@stored), ours: @progress, theirs: decode(newest))
+  text = newest_text()
+  if text == @stored_text { return false }
+  newest = decode(text)
+  if newest.is_damaged { warn_unread() }
+  @progress = merge(base: @stored.progress, ours: @progress, theirs: newest.progress)
+  @stored_text = text
   @stored = newest
   true
 }
@@ -45,15 +51,28 @@ pub fn begin_again(id: PuzzleId) {
 
 fn write() {
   text = json.encode(@progress)
-  if text != @stored and not Storage.set(:unsent, key, text) { return warn_unsaved() }
-  @stored = text
+  if text != @stored_text and not Storage.set(:unsent, key, text) { return warn_unsaved() }
+
+  // Damaged text is kept if there's room, in case someone can mend it by hand.
+  if @stored.is_damaged { _ = Storage.set(:unsent, "{key}.unread", @stored_text) }
+  @stored_text = text
+  @stored = Salvage { progress: @progress, is_damaged: false }
   warn_unsaved.stop()
 }
 
-// Only a toast with a button can be waited for, and so be shown once or taken away.
 action warn_unsaved() {
   skip if running
 
-  text = "Your changes couldn't be saved on this device."
+  await warn("Your changes couldn't be saved on this device.")
+}
+
+action warn_unread() {
+  skip if running
+
+  await warn("Some of your saved progress couldn’t be read.")
+}
+
+// Only a toast with a button can be waited for, and so be shown once or taken away.
+fn warn(text: Str) {
   _ = await toasts.show_with_button(text, "OK", kind: :error, duration: 0s)
 }

@@ -1,4 +1,5 @@
 // The puzzles that come with the page. The setter wrote the files, which have one to a line.
+import ../rules/board { Board }
 import ../rules/level { Level }
 import ../rules/puzzle { Puzzle }
 
@@ -26,6 +27,12 @@ fn PuzzleId.line(self) -> Str { file_of(@level).lines()[@number - 1] }
 
 pub fn PuzzleId.load(self) -> Puzzle {
   Puzzle.parse(@line()) else panic("the tests load every puzzle in the catalog")
+}
+
+// The board with no marks. This is much quicker than `load`, which solves it.
+pub fn PuzzleId.start(self) -> Board {
+  Board.parse(@line().words().list().map(word => Text(word)))
+    else panic("the tests load every puzzle in the catalog")
 }
 
 // The name that a puzzle has in an address and in storage, such as "town-12".
