@@ -1,6 +1,6 @@
 // Damage to what's saved costs only the puzzle that it's in, and the player is told of it.
 import test_tabs { BrowserTab, css }
-import ./player { file, open_with, pages_in, says_unread, title }
+import ./player { file, follow_hints, open_with, pages_in, says_unread, title }
 
 with test_tabs
 
@@ -63,4 +63,15 @@ test "however and whenever an entry is damaged, the page says so, and the others
   saved = tab.stored(:unsent, "progress") else panic("a page was filed")
   expect saved.contains("\"hamlet-1\":{hamlet_1}") and saved.contains("\"hamlet-3\":{hamlet_3}")
   expect tab.stored(:unsent, "progress.unread") == damaged
+}
+
+test "with a saved count of 2^56, Hint still gives hints, and a solve earns no star" {
+  entry = `{"pages":["rNIR?"],"hints":72057594037927936,"best":"unsolved"}`
+  tab = open_with(saved_text([hamlet_1, hamlet_2, entry]), "/")
+  expect title(tab) == "Hamlet 3" and pages_in(tab, "red") == "1"
+  follow_hints(tab, 15)
+  expect tab.texts(css(".tally")) == ["You parted them with 72,057,594,037,927,936 hints."]
+  tab.reload()
+  expect_keys(tab, ["Hamlet 3, solved"])
+  expect not says_unread(tab)
 }
