@@ -61,6 +61,7 @@ pub fn Progress.record(edit self, id: PuzzleId, board: Board, hints_seen: Size) 
   claim (@attempt(id).best == :unaided)
     == (was.best == :unaided or (board.keeps_the_rules() and is_unaided))
   claim @differs_only_on(id, old self)
+  claim never panics
 
   proof slugs_are_unique()  // So this is no other puzzle's entry.
   hints = max(hints_seen, @attempt(id).hints)

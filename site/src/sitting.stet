@@ -1,4 +1,5 @@
 // One tab's play at one puzzle. It's a single record so that its parts can't get out of step.
+// Its marks and its count may come from any save, so what acts on them claims never to panic.
 import extra/undo
 import ./hints/wording { Advice, advise }
 import ./progress { Progress }
@@ -54,6 +55,7 @@ pub fn Sitting.play(edit self, move: Move) -> Bool {
   claim result == (not was.keeps_the_rules() and was.allows(move) and not was.follows(was, move))
   claim if result { @board.follows(was, move) } else { identical(self, old self) }
   claim @hints == old @hints
+  claim never panics
 
   var next = copy @board
   if @board.is_solved() or not next.play(move) or next.has_same_marks_as(@board) { return false }
@@ -94,6 +96,7 @@ pub fn Sitting.start_over(edit self) -> Bool {
   claim result == not (old @board.keeps_the_rules() or old @board.has_no_marks())
   claim if result { @board.has_no_marks() } else { identical(self, old self) }
   claim @hints == old @hints
+  claim never panics
 
   if @board.is_solved() or @board.has_same_marks_as(@puzzle.start) { return false }
   @history.record(replace(edit @board, @puzzle.start))
@@ -105,6 +108,7 @@ pub fn Sitting.start_over(edit self) -> Bool {
 pub fn Sitting.play_again(edit self) -> Bool {
   claim result == old @board.keeps_the_rules()
   claim if result { @board.has_no_marks() and @hints == 0 } else { identical(self, old self) }
+  claim never panics
 
   if not @board.is_solved() { return false }
   @history.clear()
@@ -120,6 +124,7 @@ pub fn Sitting.take_hint(edit self, picked: Spot?) {
   claim if fresh is some(hint) { @advice?.hint == hint }
   claim @hints == old @hints + Int(fresh is not none and fresh != old @advice?.hint)
   claim @board == old @board
+  claim never panics
 
   advice = advise(@puzzle, @board, picked) else return
   if @advice?.hint != advice.hint { @hints += 1 }
@@ -135,6 +140,7 @@ pub fn Sitting.follow(edit self, progress: Progress) -> Bool {
   claim if not result {
     @board == old @board and @advice == old @advice and @hints >= old @hints
   }
+  claim never panics
 
   attempt = progress.attempt(@id)
   saved = attempt.replay(@puzzle.start)
