@@ -69,7 +69,7 @@ test "with a saved count of 2^56, Hint still gives hints, and a solve earns no s
   entry = `{"pages":["rNIR?"],"hints":72057594037927936,"best":"unsolved"}`
   tab = open_with(saved_text([hamlet_1, hamlet_2, entry]), "/")
   expect title(tab) == "Hamlet 3" and pages_in(tab, "red") == "1"
-  follow_hints(tab, 15)
+  follow_hints(tab, 16)
   expect tab.texts(css(".tally")) == ["You parted them with 72,057,594,037,927,936 hints."]
   tab.reload()
   expect_keys(tab, ["Hamlet 3, solved"])

@@ -118,16 +118,18 @@ pub fn Sitting.play_again(edit self) -> Bool {
   true
 }
 
-// Looking at the same hint again is free.
+// Looking at the same hint again is free. A count that a save has put at the largest Size stays
+// there, since a larger one couldn't be read back.
 pub fn Sitting.take_hint(edit self, picked: Spot?) {
   spec fresh = hint_for(old @puzzle, old @board, picked)
+  spec is_new = fresh is not none and fresh != old @advice?.hint
   claim if fresh is some(hint) { @advice?.hint == hint }
-  claim @hints == old @hints + Int(fresh is not none and fresh != old @advice?.hint)
+  claim @hints == min(old @hints + Int(is_new), Size.largest())
   claim @board == old @board
   claim never panics
 
   advice = advise(@puzzle, @board, picked) else return
-  if @advice?.hint != advice.hint { @hints += 1 }
+  if @advice?.hint != advice.hint { @hints.increment_capped() }
   @advice = advice
 }
 
@@ -140,6 +142,7 @@ pub fn Sitting.follow(edit self, progress: Progress) -> Bool {
   claim if not result {
     @board == old @board and @advice == old @advice and @hints >= old @hints
   }
+
   claim never panics
 
   attempt = progress.attempt(@id)
