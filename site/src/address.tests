@@ -1,0 +1,21 @@
+// The address always names the open puzzle.
+import test_tabs { BrowserTab, css, open_tab }
+import ./player { file, title }
+
+with test_tabs
+
+fn says_no_such_puzzle(tab: BrowserTab) -> Bool {
+  tab.has_text(css(".toasts"), "There’s no such puzzle")
+}
+
+test "a reload keeps the puzzle that the plain address led to, and a bad address is reported" {
+  file(open_tab("/?puzzle=town-1"), 1, "red")
+  plain = open_tab("/")
+  file(open_tab("/?puzzle=city-2"), 1, "red")
+  plain.reload()
+  expect title(plain) == "Town 1" and plain.address() == "/?puzzle=town-1"
+
+  lost = open_tab("/?puzzle=town-99")
+  expect says_no_such_puzzle(lost)
+  expect title(lost) == "City 2" and lost.address() == "/?puzzle=city-2"
+}
