@@ -19,3 +19,22 @@ test "a reload keeps the puzzle that the plain address led to, and a bad address
   expect says_no_such_puzzle(lost)
   expect title(lost) == "City 2" and lost.address() == "/?puzzle=city-2"
 }
+
+test "any address becomes that of the puzzle that it opens, and adds no step to Back" {
+  (address, slug, is_bad) = each(
+    ("/", "town-1", false),
+    ("/?from=friend", "town-1", false),
+    ("/?puzzle=city-24", "city-24", false),
+    ("/?puzzle=city-02", "city-2", false),
+    ("/?puzzle=city-25", "town-1", true),
+    ("/?puzzle=moon", "town-1", true),
+    ("/?puzzle=", "town-1", true),
+  )
+  file(open_tab("/?puzzle=town-1"), 1, "red")
+  tab = open_tab("/?puzzle=village-3")
+  tab.visit(address)
+  expect tab.address() == "/?puzzle={slug}" and title(tab).lower_ascii() == slug.replace("-", " ")
+  expect says_no_such_puzzle(tab) == is_bad
+  tab.back()
+  expect tab.address() == "/?puzzle=village-3" and title(tab) == "Village 3"
+}

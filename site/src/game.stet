@@ -24,6 +24,9 @@ pub live can_undo = @sitting.can_undo()
 pub live can_redo = @sitting.can_redo()
 pub live clashes = clash.clashes(@board)
 
+// A reload never changes the puzzle.
+tested claim router.query("puzzle") == @id.slug()
+
 fn first_to_open() -> PuzzleId {
   PuzzleId.parse(router.query("puzzle") else "")
     else PuzzleId.parse(@progress.latest)
