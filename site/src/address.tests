@@ -1,6 +1,6 @@
 // The address always names the open puzzle.
 import test_tabs { BrowserTab, css, open_tab }
-import ./player { file, title }
+import ./player { choose, file, title }
 
 with test_tabs
 
@@ -37,4 +37,12 @@ test "any address becomes that of the puzzle that it opens, and adds no step to 
   expect says_no_such_puzzle(tab) == is_bad
   tab.back()
   expect tab.address() == "/?puzzle=village-3" and title(tab) == "Village 3"
+}
+
+test "the address still names the open puzzle after going Back over a fragment" {
+  tab = open_tab("/?puzzle=town-1")
+  tab.visit("/?puzzle=town-1#top")
+  choose(tab, "Hamlet", 2)
+  tab.back()
+  expect tab.address() == "/?puzzle=hamlet-2" and title(tab) == "Hamlet 2"
 }

@@ -1,6 +1,7 @@
 // The puzzle that's open, and the marks that the player has made on it.
 import router
 import storage
+import widgets/toasts
 import ./hand
 import ./puzzles/catalog { PuzzleId, first_puzzle }
 import ./rules/board { Book, Move, Spot }
@@ -33,6 +34,18 @@ fn first_to_open() -> PuzzleId {
     else first_puzzle
 }
 
+task keep_address {
+  restart on @id, router.url
+
+  asked = router.query("puzzle")
+  if asked is some(slug) and PuzzleId.parse(slug) is none {
+    text = "There’s no such puzzle, so {@id.title()} was opened instead."
+    toasts.show(text, kind: :warning, duration: 0s)
+  }
+
+  if asked != @id.slug() { router.replace("?puzzle={@id.slug()}") }
+}
+
 fn save() { saving.record(@sitting) }
 
 // A save replaces the whole board, so a change has to start from the newest one, even if this tab
@@ -46,7 +59,6 @@ pub fn open(chosen: PuzzleId) {
   hand.let_go()
   if chosen != @id { @sitting = Sitting(chosen, @progress) }
   save()
-  router.replace("?puzzle={chosen.slug()}")
 }
 
 pub fn play(move: Move) {
