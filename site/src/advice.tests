@@ -23,10 +23,22 @@ test "a hint shows the two headings that squeeze a letter, and where they first 
   expect text_of(tab, ".hint i") == "I | U"
   expect text_of(tab, ".pointer") == "letter 4"
   expect text_of(tab, ".clue")
-    == "In the blue book, it has to come after page 2 and before page 6. At best, those two first differ at letter 4."
+    == "You need letter 4 of page 3. In the blue book, that page has to come after page 2 and before page 6. At best, those two first differ at letter 4."
   expect text_of(tab, ".leaf:not(.faded) .folio") == "2 | 3 | 6"
   expect tab.count(css(".cell.decisive:nth-child(4)")) == 3
     and tab.count(css(".cell.decisive")) == 3
+}
+
+test "a squeeze says which letter is wanted, though its pointer is on another" {
+  tab = open_tab("/")
+  follow_hints(tab, 10)
+  tab.click("Hint")
+  expect text_of(tab, ".hint .line") == "page 2 L E N I | page 3 L E ? | page 6 L E N U"
+  expect text_of(tab, ".clue").starts_with("You need letter 3 of page 3. ")
+  expect text_of(tab, ".pointer") == "letter 4"
+  expect not text_of(tab, ".clue").has('N') and tab.count(css(".verdict, .fits")) == 0
+  tab.click("Tell me more")
+  expect tab.is_visible("Write N")
 }
 
 test "a hint's headings have their book's color, and its pointer stands under the right letter" {

@@ -78,6 +78,10 @@ pub fn check_explanation(board: Board, answer: Board, move: Move, explanation: E
     }
   }
 
+  if skeptic.lines.any(line => line.glyphs.has(:asked)) {
+    expect explanation.clue.contains("letter {skeptic.asked_column() + 1} of page {move.row() + 1}.")
+  }
+
   for text in [explanation.title, explanation.clue, explanation.verdict] + explanation.footnotes() {
     for part in text.split('.') {
       if not part.is_blank() { skeptic.check_sentence(read_sentence(part.trim_suffix("?"))) }
@@ -137,7 +141,7 @@ fn letters_from(first: u8, last: u8) -> List<u8> {
 fn Skeptic.check_sentence(self, sentence: Sentence) {
   Sentence { shape, numbers, letters, books } = sentence
   row = @move.row()
-  if shape.contains("it has to come") or shape.contains("it would have to come") {
+  if shape.contains("that page has to come") or shape.contains("it would have to come") {
     return @check_neighbors(sentence)
   }
 
@@ -148,6 +152,10 @@ fn Skeptic.check_sentence(self, sentence: Sentence) {
     "Which book has page #" => expect @move is :file(_, _) and numbers == [row]
     "@ squeeze on page #" =>
       expect numbers == [row] and @move is :write(spot, _) and spot.column == @asked_column()
+    "You need letter # of page #" | "Try the spares for letter # of page #" => {
+      expect numbers == [@asked_column(), row]
+      expect shape.starts_with("You need") == (@move is :write(_, _))
+    }
     "Compare pages # and #" =>
       expect numbers == @lines.map(line => Int(line.row)) and numbers[0] < numbers[1]
     "At best they don’t differ at all" =>

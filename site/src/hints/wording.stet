@@ -123,7 +123,7 @@ fn no_room(board: Board, spot: Spot, book: Book) -> Explanation {
   all = rulings(board, spot, book)
   Explanation {
     title: "Which book has page {spot.row + 1}?",
-    clue: "If it were {book.name}, it would have to come {hemmed_in(lineup, all, spot)}",
+    clue: "Try the spares for {place_of(spot)}. If that page were {book.name}, it would have to come {hemmed_in(lineup, all, spot)}",
     verdict: "{room_left(all, spot)} {turned_away(all)}, so page {spot.row + 1} is {book.other().name}.",
     lineup,
     rulings: all,
@@ -137,7 +137,7 @@ fn squeezed(board: Board, spot: Spot, book: Book, letter: u8) -> Explanation {
   all = rulings(board, spot, book)
   Explanation {
     title: "A squeeze on page {spot.row + 1}",
-    clue: "In the {book.name} book, it has to come {hemmed_in(lineup, all, spot)}",
+    clue: "You need {place_of(spot)}. In the {book.name} book, that page has to come {hemmed_in(lineup, all, spot)}",
     verdict: "{room_left(all, spot)} {turned_away(all)}, which leaves {Char(letter)}.",
     lineup,
     rulings: all,
@@ -151,6 +151,8 @@ fn last_letter(spot: Spot, letter: u8) -> Explanation {
     verdict: "There’s only {Char(letter)}, so that goes on page {spot.row + 1}.",
   }
 }
+
+fn place_of(spot: Spot) -> Text { "letter {spot.column + 1} of page {spot.row + 1}" }
 
 // Where letters have been supposed, the real headings may differ sooner than the lineup shows.
 fn hedged(lineup: Lineup, subject: Str) -> Text {

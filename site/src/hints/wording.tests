@@ -13,7 +13,7 @@ fn said(board: Board) -> (Text, Text) {
 test "a squeeze names its two headings, where they differ, and the letters that it turns away" {
   (clue, verdict) = said(board_of("BEN BiN BOG CaT CuP DeN", books: "RRR..."))
   expect clue
-    == "In the red book, it has to come after page 1 and before page 3. Those two first differ at letter 2."
+    == "You need letter 2 of page 2. In the red book, that page has to come after page 1 and before page 3. Those two first differ at letter 2."
   expect verdict
     == "So letter 2 must be from F to N. Of the spares, A and E are too early and U is too late, which leaves I."
 }
@@ -41,7 +41,7 @@ test "a squeeze past the first difference names the neighbor that begins alike" 
 test "a squeeze at the front of a book has one neighbor" {
   (clue, verdict) = said(board_of("BaD BET CoG", books: "BB."))
   expect clue
-    == "In the blue book, it has to come before page 2. The two can first differ at letter 2."
+    == "You need letter 2 of page 1. In the blue book, that page has to come before page 2. The two can first differ at letter 2."
   expect verdict
     == "So letter 2 must be E or earlier. Of the spares, O is too late, which leaves A."
 }
@@ -55,7 +55,9 @@ test "a page that's out of order is sent to the other book" {
 
 test "a page with no room is sent to the other book" {
   (clue, verdict) = said(board_of("BED BaN BIG CuP", books: "R.R."))
-  expect clue.starts_with("If it were red, it would have to come after page 1 and before page 3.")
+  expect clue.starts_with(
+    "Try the spares for letter 2 of page 2. If that page were red, it would have to come after page 1 and before page 3."
+  )
   expect verdict
     == "So letter 2 must be from E to H. Of the spares, A is too early and U is too late, so page 2 is blue."
 }
