@@ -65,8 +65,28 @@ test "a smudge that loses a tie on each side shows its first and last spare lett
   follow_hints(tab, 11)
   for target in ["Hint", "Tell me more"] { tab.click(target) }
   expect text_of(tab, ".hint .line") == "page 2 F E R U | page 5 ? E N–R U | page 6 N E B U"
+  expect text_of(tab, "i.earliest") == "F | E" and text_of(tab, "i.latest") == "N"
+  expect text_of(tab, "figcaption")
+    == [
+      "Page 2’s dotted F and E are the earliest spares that letters 1 and 2 can be.",
+      "Page 5’s dotted N–R is the earliest and the latest spare that letter 3 can be.",
+      "Page 6’s dotted N is the latest spare that letter 1 can be.",
+    ].join(" ")
+  expect tab.is_visible("Write H")
   expect text_of(tab, ".footnotes")
     == "With F it would at best repeat page 2. With N it’s a tie, which is lost at letter 3."
+}
+
+test "a dotted letter that makes the answer look out of order is shown to be only the earliest" {
+  tab = open_tab("/?puzzle=town-13")
+  follow_hints(tab, 12)
+  tab.click("Hint")
+  expect text_of(tab, ".hint .line") == "page 2 P O | page 4 ? E R O | page 6 S A M O K"
+  expect text_of(tab, "i.earliest") == "E"
+  expect text_of(tab, "figcaption")
+    == "Page 4’s dotted E is the earliest spare that letter 2 can be."
+  tab.click("Tell me more")
+  expect tab.is_visible("Write P")
 }
 
 test "a hint keeps its answer back until it's asked for, and then can write it" {

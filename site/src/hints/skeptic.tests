@@ -2,8 +2,8 @@
 // against the picture, the board and its answer. This shares no reasoning with the hints.
 import ../rules/board { Board, Book, Move, Spot }
 import ../rules/squeeze { Fit }
-import ./lineup { Line }
-import ./wording { Explanation }
+import ./lineup { Glyph, Line }
+import ./wording { Explanation, captions }
 
 // A sentence with # for each number, @ for each letter and % for each book, and what stood there.
 // The numbers count from 0.
@@ -66,6 +66,7 @@ pub fn check_explanation(board: Board, answer: Board, move: Move, explanation: E
   }
 
   for line in skeptic.lines { skeptic.check_line(line) }
+  if explanation.lineup is some(lineup) { skeptic.check_captions(captions(lineup)) }
   for ruling in explanation.rulings {
     expect ruling.fit == skeptic.fit(ruling.letter)
     expect ruling.is_spare == skeptic.spares().has(ruling.letter)
@@ -98,6 +99,34 @@ fn Skeptic.check_line(self, line: Line) {
     if glyph is :at_least(letter) | :between(letter, _) { expect spare.min() == letter }
     if glyph is :at_most(letter) | :between(_, letter) { expect spare.max() == letter }
   }
+}
+
+// The captions alone are enough to draw every dotted letter, and no other.
+fn Skeptic.check_captions(self, sentences: [Text]) {
+  var told = Map<Spot, Glyph>()
+  for text in sentences {
+    Sentence { shape, numbers, letters, .. } = read_sentence(text.replace("’s", "").replace("–", " "))
+    expect shape.starts_with("Page # dotted @") and shape.ends_with("# can be.")
+    rank = (shape.cut_text(" the ").1 else "").cut_text(" spare").0
+    for at, column in numbers[1..] {
+      told[Spot { row: numbers[0], column }] = match rank {
+        "earliest" => :at_least(letters[at])
+        "latest" => :at_most(letters[at])
+        "only" => :between(letters[at], letters[at])
+        "earliest and the latest" => :between(letters[2 * at], letters[2 * at + 1])
+        else => panic("the skeptic can't read: {shape}")
+      }
+    }
+  }
+
+  for line in @lines {
+    for column, glyph in line.glyphs {
+      if glyph is :known(_) | :unknown | :asked { continue }
+      expect told.swap_remove(Spot { row: line.row, column }) == glyph
+    }
+  }
+
+  expect told.size == 0
 }
 
 fn Skeptic.own_line(self) -> read Line {

@@ -5,7 +5,7 @@ import ../rules/deduction { Deduction }
 import ../rules/hint { Hint, hint_for }
 import ../rules/puzzle { Puzzle }
 import ../rules/squeeze { Fit }
-import ./lineup { Lineup, Ruling, is_squeeze, misfit_lineup, rulings, squeeze_lineup }
+import ./lineup { Glyph, Lineup, Ruling, is_squeeze, misfit_lineup, rulings, squeeze_lineup }
 import ./reading { demonstrates }
 
 pub data Explanation {
@@ -22,6 +22,45 @@ pub fn Explanation.footnotes(self) -> List<Text> {
     :lost_at(column) => "With {Char(it.letter)} it’s a tie, which is lost at letter {column + 1}."
     :repeats(row) => "With {Char(it.letter)} it would at best repeat page {row + 1}."
   })
+}
+
+// What a dotted letter is, among its column's spares.
+pub type Standing = earliest | latest | only | range
+
+pub fn dotted(glyph: Glyph) -> (Standing, Text)? {
+  match glyph {
+    :at_least(letter) => (:earliest, "{Char(letter)}")
+    :at_most(letter) => (:latest, "{Char(letter)}")
+    :between(first, last) if first == last => (:only, "{Char(first)}")
+    :between(first, last) => (:range, "{Char(first)}–{Char(last)}")
+    :known(_) | :unknown | :asked => none
+  }
+}
+
+// Says what each dotted letter stands for, in a sentence for each kind that a page has.
+pub fn captions(lineup: Lineup) -> List<Text> {
+  var sentences = List<Text>()
+  for line in lineup.lines {
+    for standing in Standing.all {
+      var letters = List<Text>(), places = List<Text>()
+      for column, glyph in line.glyphs {
+        if dotted(glyph) is some((found, letter)) and found == standing {
+          letters.push(letter)
+          places.push("{column + 1}")
+        }
+      }
+
+      if letters.is_empty() { continue }
+      (verb, plural) = if letters.size == 1 { ("is", "") } else { ("are", "s") }
+      rank = if standing == :range { "earliest and the latest" } else { standing.name }
+      subject = "Page {line.row + 1}’s dotted {listed(letters)}"
+      sentences.push(
+        "{subject} {verb} the {rank} spare{plural} that letter{plural} {listed(places)} can be."
+      )
+    }
+  }
+
+  sentences
 }
 
 pub data Advice { hint: Hint, explanation: Explanation }
@@ -200,9 +239,15 @@ fn turned_away(all: [Ruling]) -> Text {
     match letters {
       [] => continue
       [only] => clauses.push("{only} is {fault}")
-      [.., last] => clauses.push("{letters[..letters.size - 1].join(", ")} and {last} are {fault}")
+      else => clauses.push("{listed(letters)} are {fault}")
     }
   }
 
   "Of the spares, {clauses.join(" and ")}"
+}
+
+// Such as "A, B and C".
+fn listed(items: [Text]) -> Text {
+  if items.size < 2 { return items.join("") }
+  "{items[..items.size - 1].join(", ")} and {items[items.size - 1]}"
 }

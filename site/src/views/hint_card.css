@@ -4,6 +4,7 @@
 
 figure {
   --glyph: 2rem;
+  --line: 2rem;
   --label: 3.6rem;
   display: grid;
   justify-items: center;
@@ -37,8 +38,8 @@ figure {
   display: grid;
   place-items: center;
   width: var(--glyph);
-  height: var(--glyph);
-  font: 700 calc(var(--glyph) * 0.6) / 1 var(--font-heading);
+  height: var(--line);
+  font: 700 calc(var(--line) * 0.6) / 1 var(--font-heading);
 }
 
 .glyph.decisive {
@@ -50,6 +51,25 @@ figure {
   font-weight: 400;
   text-decoration: underline dotted;
 }
+
+/* A tag under the letter says which spare it is. The caption says the same to a screen reader. */
+.glyph i:not(.range) {
+  margin-bottom: 0.6rem;
+  font-size: 0.85em;
+}
+
+.glyph i::after {
+  position: absolute;
+  inset: auto 0 1px;
+  color: var(--ink);
+  font: 0.56rem / 1 var(--font-print);
+  letter-spacing: -0.02em;
+  text-align: center;
+}
+
+.glyph i.earliest::after { content: "earliest"; }
+.glyph i.latest::after { content: "latest"; }
+.glyph i.only::after { content: "only"; }
 
 .glyph i.range {
   font-size: 0.66em;
@@ -132,6 +152,6 @@ figcaption {
   }
 
   figure {
-    --glyph: 1.6rem;
+    --line: 1.7rem;
   }
 }

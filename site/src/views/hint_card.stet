@@ -2,7 +2,7 @@
 import ../advice
 import ../game
 import ../hints/lineup { Glyph, Lineup }
-import ../hints/wording { Explanation, offer }
+import ../hints/wording { Explanation, captions, dotted, offer }
 import ../rules/board { Move }
 import ./ruler { Ruler }
 import ./smudge { Smudge }
@@ -56,7 +56,7 @@ view Headings(lineup: Lineup) {
       <div class="pointer" style.--at={at} aria-hidden="true">"letter {at + 1}"</div>
     }
     if lineup.supposes_letters() {
-      <figcaption>"Dotted letters are the spares that leave most room."</figcaption>
+      <figcaption>{captions(lineup).join(" ")}</figcaption>
     }
   </figure>
 }
@@ -65,10 +65,11 @@ view GlyphBox(glyph: Glyph, seed: Int, is_decisive: Bool) {
   <span class="glyph" class.decisive={is_decisive}>
     match glyph {
       :known(letter) => "{Char(letter)}"
-      :between(first, last) if first != last => <i class="range">"{Char(first)}–{Char(last)}"</i>
-      :at_least(letter) | :at_most(letter) | :between(letter, _) => <i>{Char(letter)}</i>
       :unknown => <Smudge seed={seed}/>
       :asked => <b>"?"</b>
+      else => if dotted(glyph) is some((standing, letters)) {
+        <i class={standing.name}>{letters}</i>
+      }
     }
   </span>
 }
