@@ -23,7 +23,7 @@ test "a hint shows the two headings that squeeze a letter, and where they first 
   expect text_of(tab, ".hint i") == "I | U"
   expect text_of(tab, ".pointer") == "letter 4"
   expect text_of(tab, ".clue")
-    == "You need letter 4 of page 3. In the blue book, that page has to come after page 2 and before page 6. At best, those two first differ at letter 4."
+    == "You need letter 4 of page 3. In the blue book, that page has to come after page 2 and before page 6. Using the dotted letters, those two first differ at letter 4."
   expect text_of(tab, ".leaf:not(.faded) .folio") == "2 | 3 | 6"
   expect tab.count(css(".cell.decisive:nth-child(4)")) == 3
     and tab.count(css(".cell.decisive")) == 3
@@ -74,7 +74,10 @@ test "a smudge that loses a tie on each side shows its first and last spare lett
     ].join(" ")
   expect tab.is_visible("Write H")
   expect text_of(tab, ".footnotes")
-    == "With F it would at best repeat page 2. With N it’s a tie, which is lost at letter 3."
+    == [
+      "With F, page 5 would be FERU or earlier, and so repeat or come before page 2, which is FERU or later.",
+      "With N, page 5 would begin NEN or later, and so come after page 6, which begins NEB or earlier.",
+    ].join(" ")
 }
 
 test "a dotted letter that makes the answer look out of order is shown to be only the earliest" {
@@ -86,6 +89,8 @@ test "a dotted letter that makes the answer look out of order is shown to be onl
   expect text_of(tab, "figcaption")
     == "Page 4’s dotted E is the earliest spare that letter 2 can be."
   tab.click("Tell me more")
+  expect text_of(tab, ".footnotes")
+    == "With S, page 4 would begin SE or later, and so come after page 6, SAMOK."
   expect tab.is_visible("Write P")
 }
 
@@ -98,7 +103,10 @@ test "a hint keeps its answer back until it's asked for, and then can write it" 
   expect text_of(tab, ".verdict")
     == "So letter 4 must be from J to T. Of the spares, I is too early and U is too late, which leaves O."
   expect text_of(tab, ".footnotes")
-    == "With I it would at best repeat page 2. With U it would at best repeat page 6."
+    == [
+      "With I, page 3 would be LENI, and so repeat or come before page 2, which is LENI or later.",
+      "With U, page 3 would be LENU, and so repeat or come after page 6, which is LENU or earlier.",
+    ].join(" ")
   expect tab.texts(css(".fits .mark")).join("") == "JKLMNOPQRST"
   expect text_of(tab, ".spare") == "I | O | U" and text_of(tab, ".fits .spare") == "O"
   tab.click("Write O")

@@ -24,8 +24,8 @@ pub data Lineup { lines: List<Line>, position: Size? }
 
 pub fn Lineup.has_row(self, row: Size) -> Bool { @lines.any(line => line.row == row) }
 
-pub fn Lineup.supposes_letters(self) -> Bool {
-  @lines.any(line => line.glyphs.any(glyph => glyph is :at_least(_) | :at_most(_) | :between(_, _)))
+pub fn Line.has_dots(self) -> Bool {
+  @glyphs.any(glyph => glyph is :at_least(_) | :at_most(_) | :between(_, _))
 }
 
 // The smudges before `early_depth` are shown at their earliest, and those before `late_depth` at
@@ -161,17 +161,39 @@ pub fn squeeze_lineup(board: Board, spot: Spot, book: Book) -> Lineup {
   Lineup { lines, position }
 }
 
+// How a heading begins, with the spares that leave the most room. It's exact if no others would
+// spell it differently.
+pub data Opening { row: Size, letters: Text, is_whole: Bool, is_exact: Bool }
+
 // A letter that matches a neighbor's is turned away by a later letter, or because the whole heading
-// would then be the same.
-pub type Tie = lost_at(column: Size) | repeats(row: Size)
+// would then be the same. These are the two headings, at least as far as it takes to see that.
+pub data Tie { own: Opening, neighbor: Opening }
 
 // How a letter would fare in a smudge.
 pub data Ruling { key letter: u8, fit: Fit, is_spare: Bool, tie: Tie? }
 
-fn tie_at(column: Size, gap: Gap, span: Span) -> Tie? {
+fn opening(row: Size, span: Span, letters: [u8]) -> Opening {
+  require letters.size <= span.earliest.size
+
+  Opening {
+    row,
+    letters: letters.utf8_lossy(),
+    is_whole: letters.size == span.earliest.size,
+    is_exact: span.earliest[..letters.size] == span.latest[..letters.size],
+  }
+}
+
+fn tie_at(board: Board, spot: Spot, gap: Gap, span: Span) -> Tie? {
   (neighbor, spelling) = try obstacle(gap, span)
-  at = first_difference(neighbor.spelling, spelling) else return :repeats(neighbor.row)
-  if at > column { :lost_at(at) } else { none }
+  if first_difference(neighbor.spelling, spelling) is some(at) and at <= spot.column { return none }
+  depth = depth_of(neighbor.spelling, spelling)
+
+  // A neighbor that has no smudges is easier to find by its whole name.
+  shown = if board.heading(neighbor.row).has('?') { depth } else { board.width() }
+  Tie {
+    own: opening(spot.row, span, spelling[..depth]),
+    neighbor: opening(neighbor.row, span_of(board, neighbor.row), neighbor.spelling[..shown]),
+  }
 }
 
 // Gives a ruling for each letter from A to Z.
@@ -186,7 +208,7 @@ pub fn rulings(board: Board, spot: Spot, book: Book) -> List<Ruling> {
       letter,
       fit: gap.fit(tried),
       is_spare,
-      tie: tie_at(spot.column, gap, tried),
+      tie: tie_at(board, spot, gap, tried),
     })
   }
 

@@ -5,12 +5,13 @@ import ../rules/squeeze { Fit }
 import ./lineup { Glyph, Line }
 import ./wording { Explanation, captions }
 
-// A sentence with # for each number, @ for each letter and % for each book, and what stood there.
-// The numbers count from 0.
-data Sentence { shape: Text, numbers: List<Int>, letters: List<u8>, books: List<Book> }
+// A sentence with # for each number, @ for each letter, % for each book and $ for each spelling,
+// and what stood there. The numbers count from 0.
+data Sentence { shape: Text, numbers: List<Int>, letters: List<u8>, books: List<Book>, spellings: List<Text> }
 
 fn read_sentence(text: Str) -> Sentence {
   var shape = List<Text>(), numbers = List<Int>(), letters = List<u8>(), books = List<Book>()
+  var spellings = List<Text>()
   for word in text.replace(",", "").replace("A book", "a book").words() {
     if word.to_int() is some(number) {
       shape.push("#")
@@ -18,6 +19,9 @@ fn read_sentence(text: Str) -> Sentence {
     } else if word.size == 1 and word[0] is 'A'..='Z' {
       shape.push("@")
       letters.push(word[0])
+    } else if word.bytes.all(it => it is 'A'..='Z') {
+      shape.push("$")
+      spellings.push(word)
     } else if Book.from_name(word) is some(book) {
       shape.push("%")
       books.push(book)
@@ -26,7 +30,7 @@ fn read_sentence(text: Str) -> Sentence {
     }
   }
 
-  Sentence { shape: shape.join(" "), numbers, letters, books }
+  Sentence { shape: shape.join(" "), numbers, letters, books, spellings }
 }
 
 // What a line allows at the earliest, with `tried` in place of its question mark.
@@ -74,7 +78,7 @@ pub fn check_explanation(board: Board, answer: Board, move: Move, explanation: E
     // A spare letter that matches a neighbor's, and is turned away all the same, needs a word.
     if ruling.is_spare and skeptic.contest(ruling.fit, ruling.letter) is some((upper, lower)) {
       has_footnote =
-        explanation.footnotes().any(it => it.starts_with("With {Char(ruling.letter)} "))
+        explanation.footnotes().any(it => it.starts_with("With {Char(ruling.letter)}, "))
       expect has_footnote == (shared(upper, lower) > skeptic.asked_column())
     }
   }
@@ -168,13 +172,14 @@ fn letters_from(first: u8, last: u8) -> List<u8> {
 }
 
 fn Skeptic.check_sentence(self, sentence: Sentence) {
-  Sentence { shape, numbers, letters, books } = sentence
+  Sentence { shape, numbers, letters, books, .. } = sentence
   row = @move.row()
   if shape.contains("that page has to come") or shape.contains("it would have to come") {
     return @check_neighbors(sentence)
   }
 
   if shape.contains("first differ at letter #") { return @check_difference(sentence) }
+  if shape.starts_with("With @ page # would") { return @check_tie(sentence) }
   if shape.starts_with("Of the spares") { return @check_spares(sentence) }
   if shape.starts_with("So letter # must be") { expect numbers == [@asked_column()] }
   match shape {
@@ -187,11 +192,13 @@ fn Skeptic.check_sentence(self, sentence: Sentence) {
     }
     "Compare pages # and #" =>
       expect numbers == @lines.map(line => Int(line.row)) and numbers[0] < numbers[1]
-    "At best they don’t differ at all" =>
+    "They don’t differ at all" | "Using the dotted letters they don’t differ at all" => {
       expect @position is none and earliest(@lines[0]) == latest(@lines[1])
-    "They’re out of order so they can’t share a book" =>
+      @check_hedge(shape, @board.width())
+    }
+    "They’re out of order so they can’t share a book" | "Whichever spares they get they’re out of order so they can’t share a book" =>
       expect earliest(@lines[0]) > latest(@lines[1])
-    "a book can’t repeat a heading so they can’t share a book" =>
+    "a book can’t repeat a heading so they can’t share a book" | "Whichever spares they get they’re the same or out of order so they can’t share a book" =>
       expect earliest(@lines[0]) == latest(@lines[1])
     "Page # is % which makes page # %" => {
       expect numbers.sorted() == @lines.map(line => Int(line.row)) and books[0] != books[1]
@@ -202,15 +209,6 @@ fn Skeptic.check_sentence(self, sentence: Sentence) {
     "So letter # must be @ or later" => expect @room() == letters_from(letters[0], 'Z')
     "So letter # must be from @ to @" => expect @room() == letters_from(letters[0], letters[1])
     "That leaves no room at letter #" => expect @room().is_empty() and numbers == [@asked_column()]
-    "With @ it’s a tie which is lost at letter #" => {
-      (upper, lower) = @contest(@fit(letters[0]), letters[0]) else panic("it isn't lost")
-      expect shared(upper, lower) == numbers[0] and numbers[0] > @asked_column()
-    }
-    "With @ it would at best repeat page #" => {
-      (upper, lower) = @contest(@fit(letters[0]), letters[0]) else panic("it isn't lost")
-      neighbor = if @fit(letters[0]) == :too_early { @above() } else { @below() }
-      expect upper == lower and neighbor?.row == numbers[0]
-    }
     "Nothing else left" => expect @move is :write(_, _)
     "Look at what’s still spare below column #" =>
       expect @move is :write(spot, _) and numbers == [spot.column]
@@ -248,11 +246,7 @@ fn Skeptic.check_difference(self, sentence: Sentence) {
 
   expect shared(earliest(upper), latest(lower)) == at
   for line in [upper, lower] { expect not line.glyphs[..=at].has(:unknown) }
-
-  // Without an "at best", it has to be so of the real headings.
-  if not shape.starts_with("At best") {
-    expect shared(@answer.heading(upper.row), @answer.heading(lower.row)) == at
-  }
+  @check_hedge(shape, at)
 
   match shape.cut_text("first differ at letter #").1 else "" {
     "" => expect @lines.size == 2 or at == @asked_column()
@@ -265,6 +259,60 @@ fn Skeptic.check_difference(self, sentence: Sentence) {
     }
     else => panic("the skeptic can't read: {shape}")
   }
+}
+
+// Unless it's said of the dotted letters, what two headings share has to be so of the real ones.
+fn Skeptic.check_hedge(self, shape: Str, count: Int) {
+  (upper, lower) = (@lines[0], @lines[@lines.size - 1])
+  if shape.starts_with("Using the dotted letters") {
+    expect (upper.glyphs + lower.glyphs).any(it => it is :at_least(_) | :at_most(_))
+  } else {
+    expect shared(@answer.heading(upper.row), @answer.heading(lower.row)) == count
+  }
+}
+
+// Every way that a page could begin, with `tried` in the smudge that's asked about.
+fn Skeptic.openings(self, row: Size, count: Size, tried: u8) -> List<Text> {
+  var found: List<Text> = [""]
+  for at, column in @board.columns[..count] {
+    var choices = column.spare.map(it => u8(it))
+    if column.cells[row].letter() is some(letter) { choices = [letter] }
+    if row == @move.row() and at == @asked_column() { choices = [tried] }
+    found = found.flat_map(start => choices.map(letter => "{start}{Char(letter)}"))
+  }
+
+  Set.of(found).keys().sorted()
+}
+
+// A tie names the page that turns its letter away, and both spellings are the furthest that the
+// spares allow. They're what the picture shows, and they're long enough to show the fault.
+fn Skeptic.check_tie(self, sentence: Sentence) {
+  (tried, own, theirs) = (sentence.letters[0], sentence.spellings[0], sentence.spellings[1])
+  (upper, lower) = @contest(@fit(tried), tried) else panic("it isn't turned away")
+  is_early = @fit(tried) == :too_early
+  row = (if is_early { @above() } else { @below() })?.row else panic("no page is there")
+  expect sentence.numbers == [@move.row(), row]
+  expect own.size == min(shared(upper, lower) + 1, @board.width()) and theirs.size >= own.size
+
+  (owns, others) = (@openings(@move.row(), own.size, tried), @openings(row, theirs.size, tried))
+  if is_early {
+    expect owns.last() == own and others.first() == theirs
+    expect lower.starts_with(own) and upper.starts_with(theirs)
+  } else {
+    expect owns.first() == own and others.last() == theirs
+    expect upper.starts_with(own) and lower.starts_with(theirs)
+  }
+
+  (cause, some(rest)) = sentence.shape.cut_text(" and so ") else panic("it doesn't say why")
+  (fault, some(neighbor)) = rest.cut_text(" page # ") else panic("it names no page")
+  expect cause.contains("begin") == (own.size < @board.width())
+  expect neighbor.contains("begins") == (theirs.size < @board.width())
+  for (phrase, choices, is_latest) in [(cause, owns.size, is_early), (neighbor, others.size, not is_early)] {
+    expect phrase.ends_with(if choices == 1 { "$" } else if is_latest { "$ or earlier" } else { "$ or later" })
+  }
+
+  expect fault.starts_with("repeat") == (own == theirs)
+  expect fault.ends_with(if owns == others { "repeat" } else if is_early { "come before" } else { "come after" })
 }
 
 // Every spare letter is accounted for, and what's left is the move that's offered.

@@ -5,7 +5,9 @@ import ../rules/deduction { Deduction }
 import ../rules/hint { Hint, hint_for }
 import ../rules/puzzle { Puzzle }
 import ../rules/squeeze { Fit }
-import ./lineup { Glyph, Lineup, Ruling, is_squeeze, misfit_lineup, rulings, squeeze_lineup }
+import ./lineup {
+  Glyph, Line, Lineup, Opening, Ruling, Tie, is_squeeze, misfit_lineup, rulings, squeeze_lineup,
+}
 import ./reading { demonstrates }
 
 pub data Explanation {
@@ -18,10 +20,40 @@ pub data Explanation {
 
 // Says why a spare letter was turned away although it matches a neighbor's.
 pub fn Explanation.footnotes(self) -> List<Text> {
-  @rulings.filter(it => it.is_spare).filter_map(it => match try it.tie {
-    :lost_at(column) => "With {Char(it.letter)} it’s a tie, which is lost at letter {column + 1}."
-    :repeats(row) => "With {Char(it.letter)} it would at best repeat page {row + 1}."
-  })
+  @rulings.filter(it => it.is_spare).filter_map(it => footnote(it, try it.tie))
+}
+
+fn footnote(ruling: Ruling, tie: Tie) -> Text {
+  Tie { own, neighbor } = tie
+  (side, own_leeway, their_leeway) = if ruling.fit == :too_early {
+    ("before", "earlier", "later")
+  } else {
+    ("after", "later", "earlier")
+  }
+
+  fault = if own.letters != neighbor.letters {
+    "come {side}"
+  } else if own.is_exact and neighbor.is_exact {
+    "repeat"
+  } else {
+    "repeat or come {side}"
+  }
+
+  ours = "{if own.is_whole { "be" } else { "begin" }} {spelled_out(own, own_leeway)}"
+  link = if not neighbor.is_whole {
+    "which begins "
+  } else if neighbor.is_exact {
+    ""
+  } else {
+    "which is "
+  }
+
+  theirs = "page {neighbor.row + 1}, {link}{spelled_out(neighbor, their_leeway)}"
+  "With {Char(ruling.letter)}, page {own.row + 1} would {ours}, and so {fault} {theirs}."
+}
+
+fn spelled_out(opening: Opening, leeway: Str) -> Text {
+  if opening.is_exact { opening.letters } else { "{opening.letters} or {leeway}" }
 }
 
 // What a dotted letter is, among its column's spares.
@@ -140,19 +172,26 @@ fn out_of_order(board: Board, row: Size, book: Book) -> Explanation {
   lineup = misfit_lineup(board, row, book)
   (upper, lower) = (lineup.lines[0].row, lineup.lines[1].row)
   filed = if upper == row { lower } else { upper }
-  (place, fault) = match lineup.position {
-    some(at) =>
-      ("{hedged(lineup, "They")} first differ at letter {at + 1}.", "They’re out of order")
-    none => ("At best, they don’t differ at all.", "A book can’t repeat a heading")
+  place = match lineup.position {
+    some(at) => "first differ at letter {at + 1}"
+    none => "don’t differ at all"
   }
 
+  fault = misfit(lineup.position is none, lineup.lines.any(line => line.has_dots()))
   conclusion = "Page {filed + 1} is {book.name}, which makes page {row + 1} {book.other().name}."
   Explanation {
     title: "Which book has page {row + 1}?",
-    clue: "Compare pages {upper + 1} and {lower + 1}. {place}",
+    clue: "Compare pages {upper + 1} and {lower + 1}. {hedged(lineup.lines, "They")} {place}.",
     verdict: "{fault}, so they can’t share a book. {conclusion}",
     lineup,
   }
+}
+
+table misfit(is_alike: Bool, has_dots: Bool) -> Str {
+  false | false => "They’re out of order"
+  false | true  => "Whichever spares they get, they’re out of order"
+  true  | false => "A book can’t repeat a heading"
+  true  | true  => "Whichever spares they get, they’re the same or out of order"
 }
 
 fn no_room(board: Board, spot: Spot, book: Book) -> Explanation {
@@ -194,8 +233,12 @@ fn last_letter(spot: Spot, letter: u8) -> Explanation {
 fn place_of(spot: Spot) -> Text { "letter {spot.column + 1} of page {spot.row + 1}" }
 
 // Where letters have been supposed, the real headings may differ sooner than the lineup shows.
-fn hedged(lineup: Lineup, subject: Str) -> Text {
-  if lineup.supposes_letters() { "At best, {subject.lower_ascii()}" } else { subject }
+fn hedged(lines: [Line], subject: Str) -> Text {
+  if lines.any(line => line.has_dots()) {
+    "Using the dotted letters, {subject.lower_ascii()}"
+  } else {
+    subject
+  }
 }
 
 fn hemmed_in(lineup: Lineup, all: [Ruling], spot: Spot) -> Text {
@@ -208,7 +251,7 @@ fn hemmed_in(lineup: Lineup, all: [Ruling], spot: Spot) -> Text {
     return "{bounds}. The two can first differ at letter {at + 1}."
   }
 
-  clue = "{bounds}. {hedged(lineup, "Those two")} first differ at letter {at + 1}"
+  clue = "{bounds}. {hedged(neighbors, "Those two")} first differ at letter {at + 1}"
   if at == spot.column { return "{clue}." }
   if at > spot.column {
     return "{clue}, and until then page {spot.row + 1} has to match them both."

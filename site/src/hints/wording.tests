@@ -21,8 +21,10 @@ test "a squeeze names its two headings, where they differ, and the letters that 
 test "a letter that ties with a neighbor's gets a footnote" {
   board = board_of("BEN BiN BOG CoT DeN CaP", books: "RRR...")
   explanation = explain(board, :step(:squeezed(Spot { row: 1, column: 1 }, :red, 'I')))
-  expect explanation.footnotes()
-    == ["With E it would at best repeat page 1.", "With O it’s a tie, which is lost at letter 3."]
+  expect explanation.footnotes() == [
+    "With E, page 2 would be BEN, and so repeat page 1, BEN.",
+    "With O, page 2 would be BON, and so come after page 3, BOG.",
+  ]
 }
 
 test "a squeeze before the first difference says that all three begin alike" {
@@ -51,6 +53,12 @@ test "a page that's out of order is sent to the other book" {
   expect clue == "Compare pages 1 and 2. They first differ at letter 2."
   expect verdict
     == "They’re out of order, so they can’t share a book. Page 2 is blue, which makes page 1 red."
+}
+
+test "pages that are out of order by their dotted letters are so with any spares" {
+  (clue, verdict) = said(board_of("BoG BOG CuT", books: ".BB"))
+  expect clue == "Compare pages 1 and 2. Using the dotted letters, they don’t differ at all."
+  expect verdict.starts_with("Whichever spares they get, they’re the same or out of order, so")
 }
 
 test "a page with no room is sent to the other book" {

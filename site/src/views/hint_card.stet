@@ -55,7 +55,7 @@ view Headings(lineup: Lineup) {
     if lineup.position is some(at) {
       <div class="pointer" style.--at={at} aria-hidden="true">"letter {at + 1}"</div>
     }
-    if lineup.supposes_letters() {
+    if lineup.lines.any(line => line.has_dots()) {
       <figcaption>{captions(lineup).join(" ")}</figcaption>
     }
   </figure>
