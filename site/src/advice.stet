@@ -1,12 +1,16 @@
 // The hint that's showing. It gives a clue first, and the answer only when that's asked for too.
 import ./game
 import ./hand
+import ./rules/board { Spot }
 import ./rules/hint { Hint, hint_for }
 
 // How much of the game's latest hint is showing. Any change to the board puts that hint away.
 type Stage = closed | clue | verdict
 
 var stage = Stage.closed
+
+// The smudge that the player asked about, if this hint has to come first.
+pub var put_off: Spot? = none
 
 live current = if @stage == :closed { none } else { game.advice }
 
@@ -18,6 +22,7 @@ pub live explanation = @current?.explanation
 // another smudge that there's a hint for.
 pub fn ask() {
   if @hint is some(showing) and not has_hint_for_pick(besides: showing) {
+    @put_off = pick_put_off_by(showing) else @put_off
     tell_more()
     return
   }
@@ -25,8 +30,14 @@ pub fn ask() {
   game.take_hint(hand.spot)
   fresh = game.advice?.hint else return
   @stage = :clue
+  @put_off = pick_put_off_by(fresh)
   Window.scroll_into_view("hint-title")
   if fresh.move() is :write(spot, _) { hand.pick_smudge(spot) } else { hand.let_go() }
+}
+
+fn pick_put_off_by(given: Hint) -> Spot? {
+  picked = try hand.spot
+  if given.puts_off(picked, game.board) { picked } else { none }
 }
 
 fn has_hint_for_pick(besides: Hint) -> Bool {

@@ -1,5 +1,5 @@
 import test_tabs { BrowserTab, css, open_tab }
-import ./player { file, follow_hints, headings, pages_in, smudge, status, write }
+import ./player { file, follow_hints, headings, pages_in, smudge, solve, status, write }
 
 with test_tabs
 
@@ -121,9 +121,37 @@ test "picking another smudge gets a hint about that one, if it can be worked out
   tab.click(smudge(5, 1))
   tab.click("Hint")
   expect text_of(tab, ".clue") == "Look at what’s still spare below column 1."
+  expect tab.count(css(".not-yet")) == 0
   tab.click(smudge(1, 3))
   tab.click("Hint")
   expect text_of(tab, ".verdict") == "There’s only W, so that goes on page 5."
+  expect tab.has_text(css(".not-yet"), "(letter 3 of page 1)")
+}
+
+test "a hint that isn't about the picked smudge says why, and counts once" {
+  tab = open_tab("/")
+  file(tab, 1, "red")
+  for target in [smudge(6, 4), "Hint"] { tab.click(target) }
+  reason = "Other things must be worked out before that smudge (letter 4 of page 6)."
+  expect tab.is_visible(reason) and tab.is_visible("Which book has page 3?")
+  expect tab.count(css(".verdict")) == 0
+  tab.click("Hint")
+  expect tab.is_visible(reason) and tab.is_visible("File it in blue")
+  for target in ["Close the hint", "Hint"] { tab.click(target) }
+  expect not tab.is_visible(reason)
+  tab.click("Start over")
+  solve(tab)
+  expect text_of(tab, ".tally") == "You parted them with 1 hint."
+}
+
+test "no smudge is said to wait for a mistake, or once it has been filled" {
+  tab = open_tab("/")
+  write(tab, 1, 3, "L")
+  tab.click("Hint")
+  expect tab.is_visible("Start at the top") and tab.count(css(".not-yet")) == 0
+  write(tab, 4, 2, "U")
+  for target in [smudge(6, 4), "Hint"] { tab.click(target) }
+  expect tab.is_visible("Something’s snagged") and tab.count(css(".not-yet")) == 0
 }
 
 test "a hint goes away when the board changes, or when it's closed" {

@@ -144,6 +144,11 @@ pub fn offer(move: Move) -> Text {
   }
 }
 
+// Why a hint isn't about the smudge that was picked.
+pub fn not_yet(picked: Spot) -> Text {
+  "Other things must be worked out before that smudge ({place_of(picked)})."
+}
+
 fn mistake(row: Size, verdict: Str) -> Explanation {
   Explanation {
     title: "Something’s snagged",

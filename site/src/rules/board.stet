@@ -24,6 +24,8 @@ pub fn Move.row(self) -> Size {
   }
 }
 
+pub fn Move.writes_in(self, spot: Spot) -> Bool { self is :write(target, _) and target == spot }
+
 // `books` says which book each row has been filed in, if any.
 pub type Board { pub readonly columns: List<Column>, pub readonly books: List<Book?> }
   claim every column in @columns { column.cells.size == @books.size }

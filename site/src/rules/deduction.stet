@@ -107,6 +107,10 @@ pub fn deduce_letter(board: Board, spot: Spot) -> Deduction? {
   require board.contains(spot)
   claim if result is some(deduction) { is_forced(board, deduction.move()) }
   claim if result is some(deduction) { deduction.has_grounds_in(board) }
+  claim if result is some(deduction) { deduction.move().writes_in(spot) }
+  claim every other: Deduction {
+    if other.move().writes_in(spot) and other.has_grounds_in(board) { result is not none }
+  }
 
   if board.cell(spot) != :smudged { return none }
   if only_letter(board.columns[spot.column].spare) is some(letter) {

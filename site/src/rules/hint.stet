@@ -23,7 +23,16 @@ pub fn Hint.move(self) -> Move {
   }
 }
 
-pub spec fn Hint.is_mistake(self) -> Bool { self is :wrong_book(_) | :wrong_letter(_) }
+pub fn Hint.is_mistake(self) -> Bool { self is :wrong_book(_) | :wrong_letter(_) }
+
+// Whether the player has picked a smudge that has to wait for this. A pick stays on a letter once
+// that's written, and then asks for nothing.
+pub fn Hint.puts_off(self, picked: Spot, board: Board) -> Bool {
+  board.contains(picked)
+    and board.cell(picked) == :smudged
+    and not @is_mistake()
+    and not @move().writes_in(picked)
+}
 
 // Whether what a hint says of a board is so. `start` is that board without its marks.
 pub spec fn Hint.is_true_of(self, board: Board, start: Board) -> Bool {
@@ -240,6 +249,11 @@ pub fn hint_for(puzzle: Puzzle, board: Board, picked: Spot?) -> Hint? {
 
   // A player who can't finish is always told of a mistake, and one who can never is.
   claim (result is some(hint) and hint.is_mistake()) == not can_be_finished(board)
+
+  // A smudge is put off only if no deduction gives its letter yet.
+  claim if result is some(hint) and picked is some(spot) and hint.puts_off(spot, board) {
+    every other: Deduction { not (other.move().writes_in(spot) and other.has_grounds_in(board)) }
+  }
 
   // The hint's button never does nothing.
   claim if result is some(hint) { board.allows(hint.move()) } by {

@@ -2,6 +2,14 @@
   animation: deal 0.25s ease-out;
 }
 
+.not-yet {
+  padding: 0.25rem 0.5rem;
+  border-left: 3px solid var(--gold);
+  background: #f0e4c0;
+  font-size: 0.9em;
+  line-height: 1.3;
+}
+
 figure {
   --glyph: 2rem;
   --line: 2rem;

@@ -2,7 +2,7 @@
 import ../advice
 import ../game
 import ../hints/lineup { Glyph, Lineup }
-import ../hints/wording { Explanation, captions, dotted, offer }
+import ../hints/wording { Explanation, captions, dotted, not_yet, offer }
 import ../rules/board { Move }
 import ./ruler { Ruler }
 import ./smudge { Smudge }
@@ -12,6 +12,7 @@ pub view HintCard(explanation: Explanation, move: Move) {
   <section class="index-card light hint" aria-label="Hint">
     <h2 id="hint-title">{explanation.title}</h2>
     <CloseButton label="Close the hint" on.click={advice.dismiss()}/>
+    if advice.put_off is some(spot) { <p class="not-yet" role="alert">{not_yet(spot)}</p> }
     if explanation.lineup is some(lineup) { <Headings lineup={lineup}/> }
     <div class="words" aria-live="polite">
       <p class="clue">{explanation.clue}</p>
