@@ -101,6 +101,11 @@ section.index-card {
   .toasts {
     --toasts-inset: auto 0.5rem calc(var(--dock) + 0.5rem) auto;
   }
+
+  /* A hint's card is there too, and a notice stays until it's dismissed. */
+  :root:has(.hint) .toasts {
+    --toasts-inset: 0.25rem 0.5rem auto auto;
+  }
 }
 
 @media (width < 56rem) and (height < 47rem) {

@@ -31,6 +31,9 @@ pub fn ask() {
   fresh = game.advice?.hint else return
   @stage = :clue
   @put_off = pick_put_off_by(fresh)
+
+  // The title comes last, so that it wins if they don't both fit.
+  Window.scroll_into_view("hint-words")
   Window.scroll_into_view("hint-title")
   if fresh.move() is :write(spot, _) { hand.pick_smudge(spot) } else { hand.let_go() }
 }
@@ -47,7 +50,7 @@ fn has_hint_for_pick(besides: Hint) -> Bool {
 
 pub fn tell_more() {
   @stage = :verdict
-  Window.scroll_into_view("verdict")
+  Window.scroll_into_view("answer")
 }
 
 pub fn accept() {

@@ -55,10 +55,12 @@ test "each button of the board is in sight when Tab reaches it" {
 }
 
 // The card scrolls if it's too tall, so a part of it may be cut off, or be under its button.
+// Only what's beside the button can reach lower.
 fn expect_on_card(tab: BrowserTab, target: Str) {
   (box, card) = (tab.bounding_box(target), tab.bounding_box(css(".hint")))
   button = tab.bounding_box(css(".hint .primary"))
-  expect box.y > card.y - 1.0 and box.y + box.height < button.y + 1.0
+  floor = if box.x + box.width < button.x { card.y + card.height } else { button.y }
+  expect box.y > card.y - 1.0 and box.y + box.height < floor + 1.0
   expect button.y + button.height < card.y + card.height
 }
 
@@ -72,8 +74,47 @@ test "a hint shows its headings as it opens, and then its verdict, and always it
     tab.press("?")
     expect_on_card(tab, css(".hint h2"))
     if tab.count(css(".hint figure")) > 0 { expect_on_card(tab, css(".hint figure")) }
+    expect_on_card(tab, css(".clue"))
     tab.press("enter")
-    expect_on_card(tab, css(".verdict"))
+    expect_on_card(tab, css("#answer"))
     tab.press("enter")
   }
+}
+
+test "all of each part of the wordiest hints is in sight, with the reason that a pick has to wait" {
+  set_time_limit(120s)
+
+  // Following hints alone, these have the longest captions and footnotes, and the longest clue.
+  (slug, earlier_hints, picked) =
+    each(("hamlet-3", 11, smudge(5, 3)), ("city-14", 19, smudge(12, 3)))
+  tab = open_small(slug, each(0..windows.size))
+  follow_hints(tab, earlier_hints)
+  tab.press_in(picked, "?")
+  for part in ["h2", ".not-yet", "figure", ".clue"] { expect_on_card(tab, css(".hint {part}")) }
+  tab.press("enter")
+  for part in [".not-yet", "#answer"] { expect_on_card(tab, css(part)) }
+  expect not tab.bounding_box(css(".not-yet")).overlaps(tab.bounding_box(css("#answer")))
+}
+
+test "beside the board too, a hint's button stays in the window, below its newest part" {
+  set_time_limit(120s)
+  tab = open_small("hamlet-3", 0)
+  (width, height) = each((915, 412), (1280, 720))
+  tab.resize(width, height)
+  follow_hints(tab, 11)
+  for part in [".clue", "#answer"] {
+    tab.press("?")
+    (box, button) = (tab.bounding_box(css(part)), tab.bounding_box(css(".hint .primary")))
+    expect box.y > 0.0 and box.y + box.height < button.y and button.y + button.height < F64(height)
+  }
+}
+
+test "the notice that a hint wasn't saved doesn't cover its clue or its button" {
+  tab = open_small("hamlet-1", each(0..windows.size))
+  follow_hints(tab, 1)
+  tab.set_storage_full(true)
+  tab.click("Hint")
+  notice = tab.bounding_box(css(".toast"))
+  expect not tab.bounding_boxes(css(".hint :is(figure, .clue, .primary)"))
+    .any(it => it.overlaps(notice))
 }

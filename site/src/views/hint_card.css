@@ -1,4 +1,5 @@
-.hint {
+section.hint.index-card {
+  padding-bottom: 0.55rem;
   animation: deal 0.25s ease-out;
 }
 
@@ -115,12 +116,14 @@ figure {
 figcaption {
   color: var(--faint-ink);
   font-size: 0.75rem;
+  line-height: 1.3;
   text-align: center;
 }
 
 .words {
   display: grid;
   gap: 0.5rem;
+  scroll-margin-bottom: 3.2rem;
 }
 
 .verdict {
@@ -132,8 +135,27 @@ figcaption {
   font-size: 0.85em;
 }
 
+/* The button takes the focus, and would otherwise scroll the headings away. */
+footer {
+  position: sticky;
+  bottom: 0;
+  padding-block: 0.3rem 0.7rem;
+  background: var(--paper);
+}
+
 @keyframes deal {
   from { opacity: 0; translate: 0 0.6rem; }
+}
+
+@media (width < 56rem) or (height < 32rem) {
+  section.hint.index-card {
+    gap: 0.45rem;
+    font-size: 0.875rem;
+  }
+
+  figure {
+    --line: 1.7rem;
+  }
 }
 
 /* With no room beside the board, the card lies over the foot of it. */
@@ -142,24 +164,42 @@ figcaption {
     position: fixed;
     inset: auto max(0.5rem, 50% - 14rem) calc(var(--dock) + 0.3rem);
     z-index: 1;
-    gap: 0.45rem;
     max-height: calc(100dvh - var(--dock) - 1rem);
     padding: 0.8rem 1rem 0;
     overflow-y: auto;
-    scroll-padding-block: 0.8rem 3.2rem;
+    scroll-padding-top: 0.8rem;
     box-shadow: 0 0 1.5rem #000;
-    font-size: 0.875rem;
   }
 
-  /* The button takes the focus, and would otherwise scroll the headings away. */
-  footer {
+  .not-yet {
     position: sticky;
-    bottom: 0;
-    padding-block: 0.3rem 0.7rem;
-    background: var(--paper);
+    top: -0.8rem;
+    z-index: 1;
+  }
+}
+
+/* In a window that's too short for both, the headings stay beside the words. */
+@media (35rem <= width < 56rem) and (height < 32rem) {
+  section.hint.index-card:has(figure) {
+    inset-inline: max(0.5rem, 50% - 24rem);
+    grid-template-columns: 17rem minmax(0, 1fr);
+    grid-template-rows: auto auto auto 1fr;
+    gap: 0 1rem;
+    line-height: 1.3;
+  }
+
+  .hint:has(figure) > :is(h2, .not-yet, .words, footer) {
+    grid-column: 2;
+  }
+
+  .hint:has(figure) > :is(h2, .not-yet) {
+    margin-bottom: 0.4rem;
   }
 
   figure {
-    --line: 1.7rem;
+    position: sticky;
+    top: 0;
+    grid-area: 1 / 1 / span 4;
+    align-self: start;
   }
 }

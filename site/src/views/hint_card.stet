@@ -14,16 +14,18 @@ pub view HintCard(explanation: Explanation, move: Move) {
     <CloseButton label="Close the hint" on.click={advice.dismiss()}/>
     if advice.put_off is some(spot) { <p class="not-yet" role="alert">{not_yet(spot)}</p> }
     if explanation.lineup is some(lineup) { <Headings lineup={lineup}/> }
-    <div class="words" aria-live="polite">
+    <div id="hint-words" class="words" aria-live="polite">
       <p class="clue">{explanation.clue}</p>
       if not explanation.rulings.is_empty() {
         <Ruler rulings={explanation.rulings} shows_room={advice.is_revealed}/>
       }
       if advice.is_revealed {
-        <p id="verdict" class="verdict">{explanation.verdict}</p>
-        if not explanation.footnotes().is_empty() {
-          <p class="footnotes">{explanation.footnotes().join(" ")}</p>
-        }
+        <div id="answer" class="words">
+          <p class="verdict">{explanation.verdict}</p>
+          if not explanation.footnotes().is_empty() {
+            <p class="footnotes">{explanation.footnotes().join(" ")}</p>
+          }
+        </div>
       }
     </div>
     <footer>
