@@ -96,14 +96,11 @@ section.index-card {
   /* The controls and the tray lie over the foot of the window, so scrolling has to clear them. */
   :root {
     scroll-padding-bottom: calc(var(--dock) + var(--tray, 0rem));
-  }
-
-  .toasts {
     --toasts-inset: auto 0.5rem calc(var(--dock) + 0.5rem) auto;
   }
 
   /* A hint's card is there too, and a notice stays until it's dismissed. */
-  :root:has(.hint) .toasts {
+  :root:has(.hint) {
     --toasts-inset: 0.25rem 0.5rem auto auto;
   }
 }
