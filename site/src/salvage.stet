@@ -20,7 +20,11 @@ pub fn salvage(text: Str, older: Str = "") -> Salvage {
 }
 
 fn read_whole(text: Str) -> Progress? {
-  progress = json.decode_saved<Progress>(text) catch _ { return none }
+  progress = try json.try_decode<Progress>(text)
+
+  // That passes over a misspelled name. json.decode_saved wouldn't, but adds 14 KB to the download.
+  kept = Set.of(quoted_in(json.encode(progress)))
+  if not quoted_in(text).all(it => kept.has(it)) { return none }
   if progress.latest != "" and PuzzleId.parse(progress.latest) is none { return none }
   for slug, attempt in progress.attempts {
     id = try PuzzleId.parse(slug)
@@ -28,6 +32,11 @@ fn read_whole(text: Str) -> Progress? {
   }
 
   progress
+}
+
+fn quoted_in(text: Str) -> List<Text> {
+  pieces = text.split('"').list()
+  List.filled_by(pieces.size / 2, at => Text(pieces[2 * at + 1]))
 }
 
 // Whether replaying this passes nothing over.
