@@ -19,18 +19,36 @@ It's written in Stet, whose pages are experimental. It has only been tried in Ch
 - **Write a letter** by pressing a smudge and a tile from below its column, by dragging the tile, or
   by typing. Press the letter again to rub it out. The help button lists the keys.
 - **Hint** shows the headings that squeeze a smudge or keep a page out of a book, and the letter
-  where they first differ. It gives the answer only if you ask for more. If you've made a mistake,
-  it points to that first. A smudge that matters is shown dotted, as the spare letter that leaves the
-  most room, or as a range such as N–R if it's pressed from both sides.
-- Your marks are kept in the browser, and each puzzle has an address, such as `?puzzle=town-12`.
-  A puzzle that's solved without hints earns a star. Starting over keeps the count of hints, and
+  where they first differ. A squeeze says which letter of which page it's about. It gives the answer
+  only if you ask for more. If you've made a mistake, it points to that first.
+  - A smudge that matters is shown dotted, as its column's earliest or latest spare, or as a range
+    such as N–R if it's pressed from both sides. A tag and a caption say which.
+  - If a spare matches a neighbor's letter and still won't do, the answer names that page, and spells
+    out both headings as far as it takes to see why.
+  - If you've picked an open smudge and the hint is about something else, it says that other things
+    must be worked out first, unless it's about a mistake.
+- The address always names the open puzzle, as in `?puzzle=town-12`, and adds no step to Back. The
+  plain address leads to the puzzle that was last played or chosen. So does one that names no puzzle,
+  and the page says so.
+- A puzzle that's solved without hints earns a star. Starting over keeps the count of hints, and
   playing a solved puzzle again resets it, so that can earn a star too.
 - Undo and the latest hint last until you reload or open another puzzle. Start over is then final,
   and the same hint counts again.
 
 ## Saving
 
-- What any earlier release saved still opens, and marks outlast a browser that's killed.
+- Progress is kept in the browser. What any earlier release saved still opens, and marks outlast a
+  browser that's killed.
+- **A change is either saved, or you're told that it isn't,** even if you've dismissed the notice
+  before. Once there's room, the next change saves all that's waiting, in every puzzle.
+- What another tab has saved meanwhile is kept. If it changed the same puzzle, even by a hint, its
+  marks win. A hint that you took or a star that you earned still counts.
+- **Trouble with one puzzle's saved progress never costs another its marks, hints or star.** A puzzle
+  whose entry can't be read starts afresh. If only some of its marks make no sense, it loses just
+  those. Either way the page says so. The next save replaces the damaged text, and keeps a copy
+  under "progress.unread" if there's room.
+- Nothing that's saved makes a control fail. A count of hints stops at 2^56, the most that can be
+  saved.
 
 ## The rules
 
@@ -71,6 +89,8 @@ top one may go in either book. Both ways round count as solved.
   neighbor, it's at the smudge, and the two lines are alike until then.
 - The picture is enough. Reading only what it shows rules out the book, or every spare letter but the
   one that's offered. (A column's last letter needs no picture.)
+- A picked smudge has to wait only if no deduction gives its letter yet. That the card then says so
+  is only tested.
 - The move that's offered can be made, and choosing and explaining a hint never panics.
 - None of this says that there's always a hint to give. That's only tested.
 
@@ -81,12 +101,16 @@ top one may go in either book. Both ways round count as solved.
 - Writing a letter over its twin, or starting over on a blank board, changes nothing, not even what
   can be undone. Every other allowed move is made, until the board is solved.
 - A hint that's showing is about the board as it stands, and has been counted. Each new hint counts
-  once, and reopening the latest one is free until the marks change or the puzzle is left. The count
-  falls only on playing a solved puzzle again, or on taking over different marks that another tab
-  has saved, along with their count.
+  once, up to 2^56, and reopening the latest one is free until the marks change or the puzzle is left.
+  The count falls only on playing a solved puzzle again, or on taking over what another tab has saved.
 - A star is given exactly for a solved board whose count of hints is 0, both in this tab and as it
   was last saved. A best result never falls, and saving one puzzle never changes another's record.
   That the page saves after each change, with the right count, is only tested.
+- When unsaved changes are joined with another tab's save, a puzzle that only one tab has changed is
+  as that tab has it. Where both have, the saved marks win. Neither tab loses a better result or a
+  higher count of hints that it has reached.
+- Whatever marks and count were loaded, nothing panics in making a move, taking a hint, starting over,
+  playing again, taking over another tab's board or recording one's own.
 
 ## What's checked as it runs
 
@@ -101,25 +125,27 @@ top one may go in either book. Both ways round count as solved.
   hints alone lead to the answer from boards with random right and wrong marks.
 - A hint's sentences and its ruler. A skeptic, which shares no reasoning with the hints, checks each
   sentence of each deduction against the picture and the answer. It plays all 96 in a random order
-  with each book on top, and small random books that are full of ties. The words for a mistake and
-  for the top page have only examples.
+  with each book on top, and small random books that are full of ties. The words for a mistake, for
+  the top page and for a pick that has to wait have only examples.
 - A search that tries everything, and shares no code with the rules, finds one answer to each puzzle
   with its top page in the first book.
 - Reading a puzzle's line into a grid, and that saved marks come back as they were, including those
   of the first releases. That they outlast a browser that's killed was tried by hand.
-- Two tabs that play at random agree with a plain model of the marks, undo, hints and stars. A tab
-  that missed another's save ends up as it would have if it had heard.
-- That the tile in hand is spare, which is checked after every event of every page test.
+- Reading damaged text. An entry is damaged in many ways, and at each of its bytes in turn, and the
+  entries on each side come back as they were.
+- Two tabs that play at random agree with a plain model of the marks, undo, hints and stars, also
+  while storage fills up and empties, and then each change is saved or brings the notice. A tab that
+  missed another's save ends up as it would have if it had heard.
+- That the tile in hand is spare, and that the address names the open puzzle. Both are checked after
+  every event of every page test.
 - All that the page draws and does: pressing, dragging, keys, the hint's card, the circles, the
   layout on a phone, what stays in sight in a small window, and where the books end up. The
   animations were checked by eye.
 
 ## What can be lost
 
-- If the browser's storage is cleared, everything goes. If one puzzle's entry is damaged so that it
-  can't be read, they're all set aside.
-- If a save fails, the page says so and tries again at the next change. But if another tab saves
-  first, this one saves nothing more until it's reloaded, and doesn't say so again.
+- If the browser's storage is cleared, everything that was saved goes.
+- Changes that couldn't be saved go when their tab is closed or reloaded.
 - If two tabs save within a few milliseconds, one change can go, even on different puzzles. Only a
   press or a key leads to a save, so that takes a script.
 - A release from before saves moved to the area `:unsent` doesn't see what has been saved since.
@@ -131,7 +157,7 @@ top one may go in either book. Both ways round count as solved.
 | site/src/rules | The board, the deductions and the choice of a hint, with their claims |
 | site/src/hints | The headings and the words that explain a hint. reading.stet says what a picture has to show |
 | site/src/puzzles | The puzzles, one to a line, with small letters for the smudges |
-| site/src | The page's state, whose rules are in sitting.stet and progress.stet, and what's picked and pressed |
+| site/src | The page's state, whose rules are in sitting.stet and progress.stet, its saving, and what's picked and pressed |
 | site/src/views | The views, each beside its style sheet |
 | setter | The program that wrote the puzzles |
 
@@ -145,4 +171,5 @@ marks go by a puzzle's number, so don't replace the puzzles of a page that peopl
 The page uses Stet's look, icons, dialogs, tabs, toasts, tooltips, shortcuts, undo and dragging. It
 leaves out three parts that might seem to fit. extra/data_table is for records to sort and filter,
 and extra/sortable's lists are for reordering, but here the rows never move. widgets/list_keys
-follows one line of items, where the arrows here move among smudges in two dimensions.
+follows one line of items, where the arrows here move among smudges in two dimensions. It doesn't use
+storage.slot either, which after a failed save can neither take in another tab's save nor add to it.
