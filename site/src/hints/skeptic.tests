@@ -7,7 +7,13 @@ import ./wording { Explanation, captions }
 
 // A sentence with # for each number, @ for each letter, % for each book and $ for each spelling,
 // and what stood there. The numbers count from 0.
-data Sentence { shape: Text, numbers: List<Int>, letters: List<u8>, books: List<Book>, spellings: List<Text> }
+data Sentence {
+  shape: Text,
+  numbers: List<Int>,
+  letters: List<u8>,
+  books: List<Book>,
+  spellings: List<Text>,
+}
 
 fn read_sentence(text: Str) -> Sentence {
   var shape = List<Text>(), numbers = List<Int>(), letters = List<u8>(), books = List<Book>()
@@ -84,7 +90,9 @@ pub fn check_explanation(board: Board, answer: Board, move: Move, explanation: E
   }
 
   if skeptic.lines.any(line => line.glyphs.has(:asked)) {
-    expect explanation.clue.contains("letter {skeptic.asked_column() + 1} of page {move.row() + 1}.")
+    expect explanation.clue.contains(
+      "letter {skeptic.asked_column() + 1} of page {move.row() + 1}."
+    )
   }
 
   for text in [explanation.title, explanation.clue, explanation.verdict] + explanation.footnotes() {
@@ -109,7 +117,8 @@ fn Skeptic.check_line(self, line: Line) {
 fn Skeptic.check_captions(self, sentences: [Text]) {
   var told = Map<Spot, Glyph>()
   for text in sentences {
-    Sentence { shape, numbers, letters, .. } = read_sentence(text.replace("’s", "").replace("–", " "))
+    Sentence { shape, numbers, letters, .. } =
+      read_sentence(text.replace("’s", "").replace("–", " "))
     expect shape.starts_with("Page # dotted @") and shape.ends_with("# can be.")
     rank = (shape.cut_text(" the ").1 else "").cut_text(" spare").0
     for at, column in numbers[1..] {
@@ -196,10 +205,12 @@ fn Skeptic.check_sentence(self, sentence: Sentence) {
       expect @position is none and earliest(@lines[0]) == latest(@lines[1])
       @check_hedge(shape, @board.width())
     }
-    "They’re out of order so they can’t share a book" | "Whichever spares they get they’re out of order so they can’t share a book" =>
-      expect earliest(@lines[0]) > latest(@lines[1])
-    "a book can’t repeat a heading so they can’t share a book" | "Whichever spares they get they’re the same or out of order so they can’t share a book" =>
-      expect earliest(@lines[0]) == latest(@lines[1])
+    "They’re out of order so they can’t share a book"
+      | "Whichever spares they get they’re out of order so they can’t share a book" =>
+        expect earliest(@lines[0]) > latest(@lines[1])
+    "a book can’t repeat a heading so they can’t share a book"
+      | "Whichever spares they get they’re the same or out of order so they can’t share a book" =>
+        expect earliest(@lines[0]) == latest(@lines[1])
     "Page # is % which makes page # %" => {
       expect numbers.sorted() == @lines.map(line => Int(line.row)) and books[0] != books[1]
       expect @board.books[numbers[0]] == books[0] and @move == :file(numbers[1], books[1])
@@ -307,12 +318,19 @@ fn Skeptic.check_tie(self, sentence: Sentence) {
   (fault, some(neighbor)) = rest.cut_text(" page # ") else panic("it names no page")
   expect cause.contains("begin") == (own.size < @board.width())
   expect neighbor.contains("begins") == (theirs.size < @board.width())
-  for (phrase, choices, is_latest) in [(cause, owns.size, is_early), (neighbor, others.size, not is_early)] {
-    expect phrase.ends_with(if choices == 1 { "$" } else if is_latest { "$ or earlier" } else { "$ or later" })
+  for (phrase, choices, is_latest) in [
+    (cause, owns.size, is_early),
+    (neighbor, others.size, not is_early),
+  ] {
+    expect phrase.ends_with(
+      if choices == 1 { "$" } else if is_latest { "$ or earlier" } else { "$ or later" }
+    )
   }
 
   expect fault.starts_with("repeat") == (own == theirs)
-  expect fault.ends_with(if owns == others { "repeat" } else if is_early { "come before" } else { "come after" })
+  expect fault.ends_with(
+    if owns == others { "repeat" } else if is_early { "come before" } else { "come after" }
+  )
 }
 
 // Every spare letter is accounted for, and what's left is the move that's offered.

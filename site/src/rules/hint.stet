@@ -252,7 +252,9 @@ pub fn hint_for(puzzle: Puzzle, board: Board, picked: Spot?) -> Hint? {
 
   // A smudge is put off only if no deduction gives its letter yet.
   claim if result is some(hint) and picked is some(spot) and hint.puts_off(spot, board) {
-    every other: Deduction { not (other.move().writes_in(spot) and other.has_grounds_in(board)) }
+    every other: Deduction {
+      not (other.move().writes_in(spot) and other.has_grounds_in(board))
+    }
   }
 
   // The hint's button never does nothing.
