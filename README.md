@@ -27,6 +27,7 @@ It's written in Stet, whose pages are experimental. It has only been tried in Ch
     out both headings as far as it takes to see why.
   - If you've picked an open smudge and the hint is about something else, it says that other things
     must be worked out first, unless it's about a mistake.
+  - As each part of a hint is given, the page that it's about is scrolled into sight on the board.
 - The address always names the open puzzle, as in `?puzzle=town-12`, and adds no step to Back. The
   plain address leads to the puzzle that was last played or chosen. So does one that names no puzzle,
   and the page says so.
@@ -35,10 +36,32 @@ It's written in Stet, whose pages are experimental. It has only been tried in Ch
 - Undo and the latest hint last until you reload or open another puzzle. Start over is then final,
   and the same hint counts again.
 
+## Notes and trials
+
+- **While Pencil is on,** pressing, dragging or typing a letter for an open smudge adds that note, or
+  removes it. Any letter that's listed for the column will do, even one in use. No press and no
+  letter key writes or rubs out a letter then, but filing pages, a hint's button and the rub-out key
+  work as ever. Pencil is off whenever a puzzle is opened or played again.
+- Notes show once each, in alphabetical order, and are struck through while their column has no spare
+  copy. A written letter hides them until it's rubbed out. The rub-out key clears an open smudge's
+  notes, whether or not Pencil is on.
+- **Notes never affect the tiles, the clashes, the hint that's given or whether a puzzle is solved.**
+- **Try something** begins a trial, and there's one at a time. Each book or letter that differs from
+  when it began is flagged. **Keep** ends it, and so does solving the puzzle.
+- **Go back restores exactly the books and letters that the trial began with,** whatever was played,
+  undone, reloaded or done in another tab meanwhile. Notes stay, and no hint is refunded.
+- Each change of notes, and beginning, keeping or going back from a trial, is one step for Undo. A
+  step that changes no book and no letter, here or in another tab, leaves the latest hint showing and
+  free to reopen. Hint still goes by the smudge that's picked.
+- Start over also clears the notes and ends the trial. Playing again begins with neither. Neither
+  costs the star, and a puzzle that has only notes or an open trial counts as begun.
+
 ## Saving
 
 - Progress is kept in the browser. What any earlier release saved still opens, and marks outlast a
   browser that's killed.
+- Notes and an open trial are saved with the marks, and all that's said of marks here goes for them.
+  So a damaged mark in the board that a trial began with is lost alone, and the trial stays open.
 - **A change is either saved, or you're told that it isn't,** even if you've dismissed the notice
   before. Once there's room, the next change saves all that's waiting, in every puzzle.
 - What another tab has saved meanwhile is kept. If it changed the same puzzle, even by a hint, its
