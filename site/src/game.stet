@@ -17,7 +17,8 @@ var sitting = Sitting(first_to_open(), @progress)
 
 pub live id = @sitting.id
 pub live puzzle = @sitting.puzzle
-pub live board = @sitting.board
+pub live sheet = @sitting.sheet
+pub live board = @sitting.sheet.board
 pub live hints = @sitting.hints
 pub live advice = @sitting.advice
 pub live is_solved = @board.is_solved()

@@ -5,6 +5,7 @@ import ./player { choose, file, headings, pages_in, smudge, solve }
 import ./progress { Progress }
 import ./puzzles/catalog { first_puzzle }
 import ./rules/helpers { marks_on }
+import ./rules/worksheet { Worksheet }
 
 with test_tabs
 
@@ -17,7 +18,7 @@ fn saved_after(count: Int) -> Text {
   puzzle = first_puzzle.load()
   var board = copy puzzle.start, progress = Progress()
   for mark in marks_on(puzzle.blue_on_top)[..count] { board.play(mark) }
-  progress.record(first_puzzle, board, 1)
+  progress.record(first_puzzle, Worksheet(board), 1)
   json.encode(progress)
 }
 

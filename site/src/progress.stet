@@ -4,6 +4,7 @@ import ./puzzles/catalog { PuzzleId, puzzles_of, slugs_are_unique }
 import ./rules/board { Board, Spot }
 import ./rules/column { Letter }
 import ./rules/level { Level }
+import ./rules/worksheet { Note, Worksheet }
 
 part salvage
 
@@ -11,8 +12,15 @@ part salvage
 pub type Outcome = unsolved | solved | unaided
 
 // `pages` has a line for each row, such as "rWI?I": its book's initial or a dash, then its letters.
+// `notes` has a line for each smudge that has any, such as "1:3:LV" for page 1, letter 3. It's none
+// otherwise, which leaves the entry as earlier releases wrote it.
 // `best` outlasts playing the puzzle again.
-pub data Attempt { pages: List<Text> = [], hints: Size = 0, best: Outcome = :unsolved }
+pub data Attempt {
+  pages: List<Text> = [],
+  hints: Size = 0,
+  best: Outcome = :unsolved,
+  notes: List<Text>? = none,
+}
 
 // `latest` and the keys of `attempts` are puzzles' slugs.
 pub type Progress { pub readonly latest: Text = "", attempts: Map<Text, Attempt> = Map() }
@@ -50,8 +58,9 @@ spec fn Progress.differs_only_on(self, id: PuzzleId, before: Progress) -> Bool {
 }
 
 // `hints_seen` is one tab's count, and that tab may not have heard yet of another's hints.
-pub fn Progress.record(edit self, id: PuzzleId, board: Board, hints_seen: Size) {
-  proved require board.is_same_puzzle_as(id.load().start)
+pub fn Progress.record(edit self, id: PuzzleId, sheet: Worksheet, hints_seen: Size) {
+  proved require sheet.board.is_same_puzzle_as(id.load().start)
+  spec board = sheet.board
   spec was = (old self).attempt(id)
   spec is_unaided = hints_seen == 0 and was.hints == 0
   claim @attempt(id).hints == max(hints_seen, was.hints)
@@ -65,7 +74,7 @@ pub fn Progress.record(edit self, id: PuzzleId, board: Board, hints_seen: Size) 
 
   proof slugs_are_unique()  // So this is no other puzzle's entry.
   hints = max(hints_seen, @attempt(id).hints)
-  outcome: Outcome = if not board.is_solved() {
+  outcome: Outcome = if not sheet.board.is_solved() {
     :unsolved
   } else if hints > 0 {
     :solved
@@ -74,13 +83,13 @@ pub fn Progress.record(edit self, id: PuzzleId, board: Board, hints_seen: Size) 
   }
 
   best = better(outcome, @attempt(id).best)
-  @attempts[id.slug()] = Attempt { pages: pages_of(board), hints, best }
+  @attempts[id.slug()] = attempt_of(sheet, hints, best)
   @latest = id.slug()
 }
 
-// Forgets a puzzle's marks and hints, but not its best result.
+// Forgets a puzzle's marks, notes and hints, but not its best result.
 pub fn Progress.begin_again(edit self, id: PuzzleId) {
-  claim @attempt(id).hints == 0 and @attempt(id).pages.is_empty()
+  claim @attempt(id) == Attempt { pages: [], hints: 0, best: @attempt(id).best, notes: none }
   claim @differs_only_on(id, old self)
 
   proof slugs_are_unique()  // So this is no other puzzle's entry.
@@ -99,10 +108,10 @@ pub fn merge(base: Progress, ours: Progress, theirs: Progress) -> Progress {
     if theirs.attempt(id) == base.attempt(id) { result.attempt(id) == ours.attempt(id) }
   }
 
-  // The marks that the other tab has saved win.
+  // The marks that the other tab has saved win, and its notes with them.
   claim every id: PuzzleId {
     if theirs.attempts.get(id.slug()) is some(saved) and saved != base.attempt(id) {
-      result.attempt(id).pages == saved.pages
+      result.attempt(id).pages == saved.pages and result.attempt(id).notes == saved.notes
     }
   }
 
@@ -146,31 +155,65 @@ fn settle(slug: Str, base: Progress, ours: Progress, theirs: Progress) -> Attemp
   // No save removes an entry, so one that has gone was cleared or damaged.
   if saved == was or not theirs.attempts.has(slug) { return own }
   hints = if own.hints == was.hints { saved.hints } else { max(own.hints, saved.hints) }
-  Attempt { pages: saved.pages, hints, best: better(own.best, saved.best) }
+  Attempt { ..saved, hints, best: better(own.best, saved.best) }
 }
 
 fn better(first: Outcome, second: Outcome) -> Outcome {
   if Int(first) > Int(second) { first } else { second }
 }
 
-// A board with no marks has no lines, so that it doesn't count as begun.
+// A blank sheet has no lines, so that it doesn't count as begun.
+fn attempt_of(sheet: Worksheet, hints: Size, best: Outcome) -> Attempt {
+  if sheet.is_blank() { return Attempt { hints, best } }
+  Attempt { pages: pages_of(sheet.board), hints, best, notes: notes_of(sheet) }
+}
+
 fn pages_of(board: Board) -> List<Text> {
-  if board.is_untouched() { return [] }
   List.filled_by(board.height(), row => line_of(board, row))
 }
+
+fn notes_of(sheet: Worksheet) -> List<Text>? {
+  if sheet.notes.is_empty() { return none }
+  var lines = List<Text>()
+  for row in 0..sheet.board.height() {
+    for column in 0..sheet.board.width() {
+      letters = sheet.notes_at(Spot { row, column }).map(letter => "{Char(letter)}")
+      if not letters.is_empty() { lines.push("{row + 1}:{column + 1}:{letters.join("")}") }
+    }
+  }
+
+  lines
+}
+
+fn notes_in(line: Str) -> List<Note>? {
+  [page, place, letters] = line.split(':').list() else return none
+  spot = Spot { row: try index_of(page), column: try index_of(place) }
+  letters.bytes.filter_map(it => Note { spot, letter: try Letter.of(it) })
+}
+
+fn index_of(number: Str) -> Size? { Size.of(try (try number.to_int()).checked_sub(1)) }
 
 fn line_of(board: Board, row: Size) -> Text {
   book = board.books[row].map(it => it.name.first_bytes(1)) else "-"
   "{book}{board.heading(row).utf8_lossy()}"
 }
 
+// `start` is the puzzle's board with no marks.
+pub fn Attempt.restore(self, start: Board) -> Worksheet {
+  claim result.board.is_same_puzzle_as(start)
+  claim never panics
+  claim terminates
+
+  Worksheet(replay(@pages, start), notes: (@notes else []).flat_map(line => notes_in(line) else []))
+}
+
 // Makes the saved marks as ordinary moves, so damaged text can't break a rule.
-pub fn Attempt.replay(self, take board: Board) -> Board {
+fn replay(pages: [Text], take board: Board) -> Board {
   claim result.is_same_puzzle_as(old board)
   claim never panics
   claim terminates
 
-  for row, page in @pages {
+  for row, page in pages {
     if page.starts_with("r") { board.play(:file(row, :red)) }
     if page.starts_with("b") { board.play(:file(row, :blue)) }
     for at in 1..page.size {

@@ -1,48 +1,82 @@
 import ./puzzles/catalog { first_puzzle }
-import ./rules/helpers { write }
 
 data Mark { row: u8, column: u8, choice: u8 }
 
-test "any marks come back as they were saved" (id: PuzzleId, marks: [Mark]) {
-  start = id.load().start
-  var board = copy start
-  for mark in marks {
-    (row, column) = (mark.row % board.height(), mark.column % board.width())
-    listed = board.columns[column].listed
-    if not board.play(write(row, column, listed[mark.choice % listed.size])) {
-      board.play(:file(row, if mark.choice % 2 == 0 { :red } else { :blue }))
-    }
+fn Mark.aim(self, board: Board) -> Note {
+  spot = Spot { row: @row % board.height(), column: @column % board.width() }
+  listed = board.columns[spot.column].listed
+  Note { spot, letter: listed[@choice % listed.size] }
+}
+
+fn Mark.make(self, edit sheet: Worksheet) {
+  Note { spot, letter } = @aim(sheet.board)
+  if not sheet.play(:write(spot, letter)) {
+    expect sheet.play(:file(spot.row, if @choice % 2 == 0 { :red } else { :blue }))
   }
+}
+
+test "any marks and notes come back as they were saved" (
+  id: PuzzleId,
+  marks: [Mark],
+  notes: [Mark],
+) {
+  start = id.load().start
+  var sheet = Worksheet(start, notes: notes.map(it => it.aim(start)))
+  for mark in marks { mark.make(edit sheet) }
 
   var progress = Progress {}
-  progress.record(id, board, 0)
-  expect progress.attempt(id).replay(start).has_same_marks_as(board)
+  progress.record(id, sheet, 0)
+  expect progress.attempt(id).restore(start).is_like(sheet)
   expect salvage(json.encode(progress)) == Salvage { progress, is_damaged: false }
 }
 
 test "saved text that makes no sense is passed over" {
   attempt = Attempt { pages: ["bZZZZZZZZ", "", "é", "-?U", "-?U", "", "rEXTRA"] }
-  board = attempt.replay(first_puzzle.load().start)
+  board = attempt.restore(first_puzzle.load().start).board
   expect board.rows_of(:blue) == [0] and board.rows_of(:red).is_empty()
   expect board.heading(3) == "WU?E".bytes and board.heading(4) == "??LE".bytes
+}
+
+test "a saved note that makes no sense is lost alone, and that's noticed" {
+  nonsense = each(
+    "1:3:Z",
+    "1:3:l",
+    "1:1:W",
+    "7:3:L",
+    "1:5:L",
+    "0:3:L",
+    "-9223372036854775808:3:L",
+    "1:3",
+    "",
+  )
+  saved = json.fill(
+    `{"attempts":{"hamlet-1":{"pages":["r"],"best":"unaided","notes":["1:3:NéV",?,"6:4:U"]}}}`,
+    nonsense,
+  )
+  for text in [saved, saved.replace("é", "")] {
+    found = salvage(text)
+    attempt = found.progress.attempt(first_puzzle)
+    expect found.is_damaged and attempt.best == :unaided and attempt.pages[0] == "rWI?I"
+    expect attempt.notes == ["1:3:NV", "6:4:U"]
+  }
 }
 
 test "the best outcome is kept" {
   puzzle = first_puzzle.load()
   var progress = Progress {}
-  progress.record(first_puzzle, puzzle.red_on_top, 1)
+  progress.record(first_puzzle, Worksheet(puzzle.red_on_top), 1)
   expect progress.attempt(first_puzzle).best == :solved
   progress.begin_again(first_puzzle)
-  progress.record(first_puzzle, puzzle.red_on_top, 0)
-  progress.record(first_puzzle, puzzle.start, 3)
+  progress.record(first_puzzle, Worksheet(puzzle.red_on_top), 0)
+  progress.record(first_puzzle, Worksheet(puzzle.start), 3)
   expect progress.attempt(first_puzzle) == Attempt { hints: 3, best: :unaided }
 }
 
 test "a tab that hasn't heard of another's hint can't earn a star" {
   puzzle = first_puzzle.load()
   var progress = Progress {}
-  progress.record(first_puzzle, puzzle.start, 1)
-  progress.record(first_puzzle, puzzle.red_on_top, 0)
+  progress.record(first_puzzle, Worksheet(puzzle.start), 1)
+  progress.record(first_puzzle, Worksheet(puzzle.red_on_top), 0)
   expect progress.attempt(first_puzzle).best == :solved
   expect progress.attempt(first_puzzle).hints == 1
 }
@@ -59,7 +93,7 @@ const neighbors: List<PuzzleId> = [1, 12, 3].map(number => PuzzleId { level: :ha
 
 fn all_solved(ids: [PuzzleId]) -> Progress {
   var progress = Progress {}
-  for hints, id in ids { progress.record(id, id.load().red_on_top, hints) }
+  for hints, id in ids { progress.record(id, Worksheet(id.load().red_on_top), hints) }
   progress
 }
 

@@ -13,7 +13,7 @@ pub fn salvage(text: Str, older: Str = "") -> Salvage {
   for id in Level.all.flat_map(puzzles_of) {
     source = if values_named(id.slug(), text).is_empty() { older } else { text }
     found = entry_in(source, id) else continue
-    progress.attempts[id.slug()] = Attempt { ..found, pages: pages_of(found.replay(id.start())) }
+    progress.attempts[id.slug()] = attempt_of(found.restore(id.start()), found.hints, found.best)
   }
 
   Salvage { progress, is_damaged: true }
@@ -39,10 +39,14 @@ fn quoted_in(text: Str) -> List<Text> {
   List.filled_by(pieces.size / 2, at => Text(pieces[2 * at + 1]))
 }
 
-// Whether replaying this passes nothing over.
+// Whether restoring this passes nothing over.
 fn Attempt.fits(self, start: Board) -> Bool {
-  board = @replay(start)
-  @pages.size <= board.height() and every row, page in @pages {
+  sheet = @restore(start)
+  are_all_on(sheet.board, @pages) and @notes == notes_of(sheet)
+}
+
+fn are_all_on(board: Board, pages: [Text]) -> Bool {
+  pages.size <= board.height() and every row, page in pages {
     line = line_of(board, row)
     page.size <= line.size
       and every at, mark in page.bytes { mark == line[at] or (at > 0 and mark == '?') }

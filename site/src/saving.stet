@@ -40,7 +40,7 @@ pub fn read_again() -> Bool {
 }
 
 pub fn record(sitting: Sitting) {
-  @progress.record(sitting.id, sitting.board, sitting.hints)
+  @progress.record(sitting.id, sitting.sheet, sitting.hints)
   write()
 }
 

@@ -5,69 +5,88 @@ import ./hints/wording { Advice, advise }
 import ./progress { Progress }
 import ./puzzles/catalog { PuzzleId }
 import ./rules/answers { is_marked_alike }
-import ./rules/board { Board, Move, Spot }
+import ./rules/board { Move, Spot }
 import ./rules/hint { hint_for }
 import ./rules/puzzle { Puzzle }
+import ./rules/worksheet { Step, Worksheet }
 
-// `advice` is the latest hint, until the board changes.
+// `advice` is the latest hint, until a book or a letter changes.
 pub type Sitting {
   pub readonly id: PuzzleId,
   pub readonly puzzle: Puzzle,
-  pub readonly board: Board,
+  pub readonly sheet: Worksheet,
   pub readonly hints: Size,
   pub readonly advice: Advice? = none,
-  history: undo.History<Board> = undo.History<Board>.new(),
+  history: undo.History<Worksheet> = undo.History<Worksheet>.new(),
 }
   // The board is always a board of the open puzzle.
-  claim @puzzle == @id.load() and @board.is_same_puzzle_as(@puzzle.start)
+  claim @puzzle == @id.load() and @sheet.board.is_same_puzzle_as(@puzzle.start)
   claim every method { @id == old @id }
 
   // A hint is always about the board as it stands, and has always been counted.
-  claim if @advice is some(advice) { advice.suits(@board, @puzzle.start) and @hints > 0 }
+  claim if @advice is some(advice) { advice.suits(@sheet.board, @puzzle.start) and @hints > 0 }
 
   // The count of hints falls only when the puzzle is played again, here or in another tab.
   claim every method except [play_again, follow] { @hints >= old @hints }
 
-  // What leaves the marks alone leaves Undo, Redo and the hint alone too. That leaves out taking a
+  // What changes no book and no letter leaves the hint as it is, and the board that it's chosen by.
+  claim every method except [take_hint, follow] {
+    if is_marked_alike(@sheet.board, old @sheet.board) {
+      @advice == old @advice and @sheet.board == old @sheet.board
+    }
+  }
+
+  // What leaves the whole sheet alone leaves Undo and Redo alone too. That leaves out taking a
   // hint, another tab's count of them, and undo and redo, since no claim can say what History
   // holds.
-  claim every method except [undo, redo, go_to, take_hint, follow] {
-    if is_marked_alike(@board, old @board) { identical(self, old self) }
+  claim every method except [undo, redo, go_to, advance_to, take_hint, follow] {
+    if @sheet.is_like(old @sheet) { identical(self, old self) }
   }
 
 // Takes a puzzle up where it was left.
 pub fn Sitting.new(id: PuzzleId, progress: Progress) -> Sitting {
   claim result.id == id and result.hints == progress.attempt(id).hints and result.advice is none
-  claim result.board == progress.attempt(id).replay(id.load().start)
+  claim result.sheet == progress.attempt(id).restore(id.load().start)
 
   puzzle = id.load()
   attempt = progress.attempt(id)
-  Sitting { id, board: attempt.replay(puzzle.start), puzzle, hints: attempt.hints }
+  Sitting { id, sheet: attempt.restore(puzzle.start), puzzle, hints: attempt.hints }
 }
 
-pub fn Sitting.can_undo(self) -> Bool { @history.can_undo() and not @board.is_solved() }
+pub fn Sitting.can_undo(self) -> Bool { @history.can_undo() and not @sheet.board.is_solved() }
 
 pub fn Sitting.can_redo(self) -> Bool { @history.can_redo() }
 
 // A solved board takes no more moves, and a mark that's already there isn't made again.
 pub fn Sitting.play(edit self, move: Move) -> Bool {
-  spec was = old @board
+  spec was = old @sheet.board
   claim result == (not was.keeps_the_rules() and was.allows(move) and not was.follows(was, move))
-  claim if result { @board.follows(was, move) } else { identical(self, old self) }
+  claim if result { @sheet.board.follows(was, move) } else { identical(self, old self) }
+  claim @hints == old @hints and @sheet.notes == old @sheet.notes
+  claim never panics
+
+  var next = copy @sheet
+  if @sheet.board.is_solved() or not next.play(move) or next.is_like(@sheet) { return false }
+  @advance_to(next)
+  true
+}
+
+pub fn Sitting.take_step(edit self, step: Step) -> Bool {
+  claim result == (old @sheet).allows(step)
+  claim if result { @sheet.follows(old @sheet, step) } else { identical(self, old self) }
   claim @hints == old @hints
   claim never panics
 
-  var next = copy @board
-  if @board.is_solved() or not next.play(move) or next.has_same_marks_as(@board) { return false }
-  @history.record(replace(edit @board, next))
-  @advice = none
+  var next = copy @sheet
+  if not next.take_step(step) { return false }
+  @advance_to(next)
   true
 }
 
 pub fn Sitting.undo(edit self) -> Bool {
   claim @hints == old @hints
 
-  var earlier = copy @board
+  var earlier = copy @sheet
   if not @can_undo() or not @history.undo(edit earlier) { return false }
   @go_to(earlier)
   true
@@ -76,43 +95,50 @@ pub fn Sitting.undo(edit self) -> Bool {
 pub fn Sitting.redo(edit self) -> Bool {
   claim @hints == old @hints
 
-  var later = copy @board
+  var later = copy @sheet
   if not @history.redo(edit later) { return false }
   @go_to(later)
   true
 }
 
-// No claim can say what a History holds, so a board that comes out of one is checked.
-fn Sitting.go_to(edit self, take board: Board) {
-  require board.is_same_puzzle_as(@puzzle.start)
+// Makes a change as one step for Undo.
+fn Sitting.advance_to(edit self, next: Worksheet) {
+  proved require next.board.is_same_puzzle_as(@puzzle.start)
 
-  @board = board
-  @advice = none
+  @history.record(copy @sheet)
+  @go_to(next)
+}
+
+// No claim can say what a History holds, so a board that comes out of one is checked.
+fn Sitting.go_to(edit self, sheet: Worksheet) {
+  require sheet.board.is_same_puzzle_as(@puzzle.start)
+
+  if @sheet.become(sheet) { @advice = none }
 }
 
 // This can be undone, so it needs no question first. The hints that were taken still count.
-// Returns false for a blank board, and for a solved one, which can only be played again.
+// Returns false for a blank sheet, and for a solved one, which can only be played again.
 pub fn Sitting.start_over(edit self) -> Bool {
-  claim result == not (old @board.keeps_the_rules() or old @board.has_no_marks())
-  claim if result { @board.has_no_marks() } else { identical(self, old self) }
+  claim result == not (old @sheet.board.keeps_the_rules() or old @sheet.has_nothing_on_it())
+  claim if result { @sheet.has_nothing_on_it() } else { identical(self, old self) }
   claim @hints == old @hints
   claim never panics
 
-  if @board.is_solved() or @board.has_same_marks_as(@puzzle.start) { return false }
-  @history.record(replace(edit @board, @puzzle.start))
-  @advice = none
+  blank = Worksheet(@puzzle.start)
+  if @sheet.board.is_solved() or @sheet.is_like(blank) { return false }
+  @advance_to(blank)
   true
 }
 
 // Begins a fresh attempt at a solved puzzle. Returns false if it isn't solved.
 pub fn Sitting.play_again(edit self) -> Bool {
-  claim result == old @board.keeps_the_rules()
-  claim if result { @board.has_no_marks() and @hints == 0 } else { identical(self, old self) }
+  claim result == old @sheet.board.keeps_the_rules()
+  claim if result { @sheet.has_nothing_on_it() and @hints == 0 } else { identical(self, old self) }
   claim never panics
 
-  if not @board.is_solved() { return false }
+  if not @sheet.board.is_solved() { return false }
   @history.clear()
-  @board = copy @puzzle.start
+  @sheet = Worksheet(@puzzle.start)
   @hints = 0
   @advice = none
   true
@@ -121,40 +147,34 @@ pub fn Sitting.play_again(edit self) -> Bool {
 // Looking at the same hint again is free. A count that a save has put at the largest Size stays
 // there, since a larger one couldn't be read back.
 pub fn Sitting.take_hint(edit self, picked: Spot?) {
-  spec fresh = hint_for(old @puzzle, old @board, picked)
+  spec fresh = hint_for(old @puzzle, old @sheet.board, picked)
   spec is_new = fresh is not none and fresh != old @advice?.hint
   claim if fresh is some(hint) { @advice?.hint == hint }
   claim @hints == min(old @hints + Int(is_new), Size.largest())
-  claim @board == old @board
+  claim @sheet == old @sheet
   claim never panics
 
-  advice = advise(@puzzle, @board, picked) else return
+  advice = advise(@puzzle, @sheet.board, picked) else return
   if @advice?.hint != advice.hint { @hints.increment_capped() }
   @advice = advice
 }
 
-// Takes in what another tab has saved. Returns false if that leaves the marks as they are, as play
-// on a different puzzle does, and then nothing is disturbed. `progress` has this tab's unsaved
-// hints too, so a lower count means that the puzzle has been played again.
+// Takes in what another tab has saved. Returns false if that leaves the books and letters as they
+// are, as play on a different puzzle does, and then the hint isn't disturbed. `progress` has this
+// tab's unsaved hints too, so a lower count means that the puzzle has been played again.
 pub fn Sitting.follow(edit self, progress: Progress) -> Bool {
-  claim is_marked_alike(@board, progress.attempt(@id).replay(@puzzle.start))
+  claim @sheet.is_like(progress.attempt(@id).restore(@puzzle.start))
   claim @hints == progress.attempt(@id).hints
-  claim if not result {
-    @board == old @board and @advice == old @advice and @hints >= old @hints
-  }
-
+  claim result == (not is_marked_alike(@sheet.board, old @sheet.board) or @hints < old @hints)
+  claim if not result { @sheet.board == old @sheet.board and @advice == old @advice }
   claim never panics
 
   attempt = progress.attempt(@id)
-  saved = attempt.replay(@puzzle.start)
-  if saved.has_same_marks_as(@board) and attempt.hints >= @hints {
-    @hints = attempt.hints
-    return false
-  }
-
-  @history.clear()
-  @board = saved
+  saved = attempt.restore(@puzzle.start)
+  is_afresh = attempt.hints < @hints
+  if is_afresh or not saved.is_like(@sheet) { @history.clear() }
+  is_disturbed = @sheet.become(saved) or is_afresh
+  if is_disturbed { @advice = none }
   @hints = attempt.hints
-  @advice = none
-  true
+  is_disturbed
 }

@@ -1,9 +1,10 @@
 import ./progress { merge }
 import ./puzzles/catalog { first_puzzle }
 import ./rules/helpers { marks_on }
+import ./rules/worksheet { Note }
 
 fn save(sitting: Sitting, edit progress: Progress) {
-  progress.record(sitting.id, sitting.board, sitting.hints)
+  progress.record(sitting.id, sitting.sheet, sitting.hints)
 }
 
 test "a hint in one tab costs the star in another, whenever that one hears of it" {
@@ -44,4 +45,25 @@ test "hints are counted afresh once another tab has played again, even if its so
   progress.begin_again(first_puzzle)
   expect sitting.follow(progress)
   expect sitting.hints == 0
+}
+
+const spot = Spot { row: 0, column: 2 }
+
+test "a change of notes is a step for Undo that leaves the hint, even if it's another tab's" {
+  var progress = Progress(), sitting = Sitting(first_puzzle, progress)
+  sitting.take_hint(none)
+  given = sitting.advice else panic("a blank board has a hint")
+  expect sitting.take_step(:toggle_note(Note { spot, letter: 'V' }))
+  expect sitting.start_over() and sitting.sheet.is_blank()
+  expect sitting.undo() and sitting.sheet.notes_at(spot) == "V".bytes
+  save(sitting, edit progress)
+
+  var other = Sitting(first_puzzle, progress)
+  expect other.take_step(:clear_notes(spot))
+  save(other, edit progress)
+  expect not sitting.follow(progress)
+  expect sitting.sheet.is_blank() and not sitting.can_undo() and not sitting.can_redo()
+  expect sitting.advice == given
+  sitting.take_hint(none)
+  expect sitting.hints == 1
 }

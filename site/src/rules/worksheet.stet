@@ -51,6 +51,10 @@ pub fn Worksheet.notes_at(self, spot: Spot) -> List<Letter> {
   letters
 }
 
+pub spec fn Worksheet.has_nothing_on_it(self) -> Bool {
+  @board.has_no_marks() and @notes.is_empty()
+}
+
 pub fn Worksheet.is_blank(self) -> Bool { @board.is_untouched() and @notes.is_empty() }
 
 pub fn Worksheet.is_like(self, other: Worksheet) -> Bool {
