@@ -14,6 +14,7 @@
   --ink: #27221c;
   --faint-ink: #6a6051;
   --pen: #14603f;
+  --graphite: #34383f;
   --gold: #efc561;
   --highlighter: #ffe14dcc;
   --alarm: #c81e1e;
@@ -105,7 +106,14 @@ section.index-card {
   }
 }
 
-@media (width < 56rem) and (height < 47rem) {
+/* The controls take two lines here. */
+@media (width < 40rem) {
+  :root {
+    --dock: 6.1rem;
+  }
+}
+
+@media (width < 56rem) and (height < 47rem), (width < 40rem) and (height < 49.5rem) {
   :root:has(.tray) {
     --tray: 3.2rem;
   }

@@ -27,15 +27,22 @@ aside, .controls {
     position: fixed;
     inset: auto 0 0;
     z-index: 2;
-    grid-template-columns: minmax(0, 1fr) auto;
+    grid-template-columns: minmax(0, 1fr) auto auto;
+    place-content: center;
     align-items: center;
-    gap: 0.4rem;
+    gap: 0.3rem 0.4rem;
     height: var(--dock);
-    padding-inline: max(0.5rem, 50% - 19.5rem);
+    padding-inline: max(0.5rem, 50% - 26rem);
     background: #141e1c;
   }
 
   main {
     grid-template-columns: minmax(0, 1fr);
+  }
+}
+
+@media (width < 40rem) {
+  .docked {
+    grid-template-columns: minmax(0, 1fr) auto;
   }
 }

@@ -11,6 +11,7 @@ import ./views/status { Status }
 import ./views/tangle { Tangle }
 import ./views/toolbar { Toolbar }
 import ./views/tray { Tray }
+import ./views/workbench { Workbench }
 
 // Only this saves anything, and it tells the player if it can't.
 claim never uses Storage.set except [saving.write]
@@ -23,7 +24,10 @@ view Page() {
       <aside>
         <div class="controls" class.docked={not game.is_solved}>
           <Status/>
-          if not game.is_solved { <Toolbar/> }
+          if not game.is_solved {
+            <Workbench/>
+            <Toolbar/>
+          }
         </div>
         if game.is_solved {
           <SolvedCard/>

@@ -6,6 +6,7 @@ import ./hand
 import ./puzzles/catalog { PuzzleId, first_puzzle }
 import ./rules/board { Book, Move, Spot }
 import ./rules/clash
+import ./rules/worksheet { Step }
 import ./saving
 import ./sitting { Sitting }
 
@@ -57,7 +58,7 @@ fn catch_up() {
 
 pub fn open(chosen: PuzzleId) {
   catch_up()
-  hand.let_go()
+  hand.start_afresh()
   if chosen != @id { @sitting = Sitting(chosen, @progress) }
   save()
 }
@@ -65,6 +66,17 @@ pub fn open(chosen: PuzzleId) {
 pub fn play(move: Move) {
   catch_up()
   if @sitting.play(move) { save() }
+}
+
+pub fn take_step(step: Step) {
+  catch_up()
+  if @sitting.take_step(step) { save() }
+}
+
+// Rubs out a smudge's letter, or its notes if it has no letter.
+pub fn rub_out(spot: Spot) {
+  catch_up()
+  if @sitting.play(:erase(spot)) or @sitting.take_step(:clear_notes(spot)) { save() }
 }
 
 pub fn undo_move() {
@@ -85,7 +97,7 @@ pub fn start_over() {
 pub fn play_again() {
   catch_up()
   if not @sitting.play_again() { return }
-  hand.let_go()
+  hand.start_afresh()
   saving.begin_again(@id)
 }
 

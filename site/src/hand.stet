@@ -1,7 +1,9 @@
 // What the player has picked. A letter is written by picking a smudge and a tile, in either order.
+// While Pencil is on, that notes the letter instead.
 import ./game
 import ./rules/board { Spot }
 import ./rules/column { Letter }
+import ./rules/worksheet { Note }
 
 // A tile is one place in a column's list of letters.
 pub data Tile { column: Size, place: Size }
@@ -10,19 +12,22 @@ type Pick = nothing | smudge(Spot) | tile(Tile)
 
 var pick = Pick.nothing
 
+pub var is_penciling = false
+
+// The smudge whose notes a screen reader is told of.
+pub var last_noted: Spot? = none
+
 // A drag leaves the pick alone, so that a press with a shaky hand still works as a press.
 pub var carried: Tile? = none
 
 pub live spot: Spot? = if @pick is :smudge(picked) and not game.is_solved { picked } else { none }
 
-pub live tile: Tile? = if @pick is :tile(picked) and row_using(picked) is none {
-  picked
-} else {
-  none
-}
+pub live tile: Tile? = if @pick is :tile(picked) and can_hold(picked) { picked } else { none }
 
-// A tile that's in hand can always be put down.
-tested claim if @tile is some(held) { game.board.columns[held.column].spare.has(letter_on(held)) }
+// A tile that's in hand can always be put down. A note needs no spare one.
+tested claim if @tile is some(held) and not @is_penciling {
+  game.board.columns[held.column].spare.has(letter_on(held))
+}
 
 // The column whose smudges could take the tile that's in hand.
 pub live offered_column = @carried?.column else @tile?.column
@@ -33,6 +38,15 @@ pub fn letter_on(picked: Tile) -> Letter { game.board.columns[picked.column].lis
 pub fn row_using(picked: Tile) -> Size? {
   game.board.columns[picked.column].row_using(picked.place)
 }
+
+pub fn can_hold(picked: Tile) -> Bool { @is_penciling or row_using(picked) is none }
+
+// Whether a letter from this column could be written or noted in a smudge.
+pub fn can_put(column: Size, target: Spot) -> Bool {
+  column == target.column and (not @is_penciling or game.sheet.is_open(target))
+}
+
+pub fn toggle_pencil() { @is_penciling = not @is_penciling }
 
 pub fn pick_smudge(picked: Spot) { @pick = :smudge(picked) }
 
@@ -49,25 +63,43 @@ pub fn let_go() {
   @carried = none
 }
 
+pub fn start_afresh() {
+  let_go()
+  @is_penciling = false
+  @last_noted = none
+}
+
 pub fn carry(lifted: Tile) { @carried = lifted }
 
 // Ends a drag, over a smudge or over nothing.
 pub fn drop_on(target: Spot?) {
   dropped = @carried.take() else return
-  if target is some(spot) { write_and_let_go(spot, dropped) }
+  if target is some(spot) { put_down(dropped, spot) }
 }
 
-fn write_and_let_go(target: Spot, held: Tile) {
-  game.play(:write(target, letter_on(held)))
-  let_go()
+pub fn put(letter: Letter, target: Spot) {
+  if not @is_penciling { return game.play(:write(target, letter)) }
+  game.take_step(:toggle_note(Note { spot: target, letter }))
+  @last_noted = target
+}
+
+pub fn rub_out(target: Spot) {
+  if game.sheet.is_open(target) { @last_noted = target }
+  game.rub_out(target)
+}
+
+// A note leaves a picked smudge alone, since the latest hint may have been chosen for it.
+fn put_down(held: Tile, target: Spot) {
+  put(letter_on(held), target)
+  if not @is_penciling or @spot is none { let_go() }
 }
 
 pub fn press_smudge(pressed: Spot) {
-  if @tile is some(held) and held.column == pressed.column {
-    write_and_let_go(pressed, held)
+  if @tile is some(held) and can_put(held.column, pressed) {
+    put_down(held, pressed)
   } else if @spot != pressed {
     go_to(pressed)
-  } else if game.board.cell(pressed) == :smudged {
+  } else if @is_penciling or game.board.cell(pressed) == :smudged {
     let_go()
   } else {
     game.play(:erase(pressed))
@@ -75,10 +107,10 @@ pub fn press_smudge(pressed: Spot) {
 }
 
 pub fn press_tile(pressed: Tile) {
-  if row_using(pressed) is some(row) {
+  if not @is_penciling and row_using(pressed) is some(row) {
     game.play(:erase(Spot { row, column: pressed.column }))
-  } else if @spot is some(picked) and picked.column == pressed.column {
-    game.play(:write(picked, letter_on(pressed)))
+  } else if @spot is some(picked) and can_put(pressed.column, picked) {
+    put(letter_on(pressed), picked)
   } else {
     @pick = if @tile == pressed { :nothing } else { :tile(pressed) }
   }

@@ -8,13 +8,14 @@ import ./rules/board { Book, Spot }
 import ./rules/column { Letter }
 import ./rules/walk { Direction, first_blank, next_blank }
 
-pub type Deed = go(Direction) | file(Book) | erase | hint | undo | redo | cancel
+pub type Deed = go(Direction) | file(Book) | erase | pencil | hint | undo | redo | cancel
 
 // The help lists these.
 pub const commands: List<Command<Deed>> = [
   Command { id: :file(:red), label: "File the page in red", keys: "shift+left" },
   Command { id: :file(:blue), label: "File the page in blue", keys: "shift+right" },
-  Command { id: :erase, label: "Rub out a letter", keys: "backspace" },
+  Command { id: :erase, label: "Rub out a letter, or clear notes", keys: "backspace" },
+  Command { id: :pencil, label: "Turn Pencil on or off", keys: "." },
   Command { id: :hint, label: "Hint", keys: "?" },
   Command { id: :undo, label: "Undo", keys: "mod+z" },
   Command { id: :redo, label: "Redo", keys: "mod+shift+z" },
@@ -25,7 +26,7 @@ const plain_commands: List<Command<Deed>> = [
   Command { id: :go(:down), label: "Down", keys: "down" },
   Command { id: :go(:left), label: "Left", keys: "left" },
   Command { id: :go(:right), label: "Right", keys: "right" },
-  Command { id: :erase, label: "Rub out a letter", keys: "delete" },
+  Command { id: :erase, label: "Rub out a letter, or clear notes", keys: "delete" },
   Command { id: :cancel, label: "Let go", keys: "escape" },
 ]
 
@@ -34,10 +35,15 @@ var listener = shortcuts.Listener()
 pub fn press(event: KeyEvent) {
   if game.is_solved { return }
   if @listener.press(event, commands + plain_commands) is some(deed) {
-    carry_out(deed)
+    // A key that's held down would go on to clear the notes under a letter, or flick Pencil.
+    if not (event.repeat and deed is :erase | :pencil) { carry_out(deed) }
   } else if letter_of(event) is some(letter) and hand.spot is some(spot) {
     event.prevent_default()
-    type_letter(spot, letter)
+    if not hand.is_penciling {
+      type_letter(spot, letter)
+    } else if not event.repeat {
+      type_note(spot, letter)
+    }
   }
 }
 
@@ -56,7 +62,8 @@ fn carry_out(deed: Deed) {
   match deed {
     :go(direction) => go(direction)
     :file(book) => if hand.spot is some(spot) { game.toggle_book(spot.row, book) }
-    :erase => if hand.spot is some(spot) { game.play(:erase(spot)) }
+    :erase => if hand.spot is some(spot) { hand.rub_out(spot) }
+    :pencil => hand.toggle_pencil()
     :hint => advice.ask()
     :undo => game.undo_move()
     :redo => game.redo_move()
@@ -85,6 +92,20 @@ fn type_letter(spot: Spot, letter: Letter) {
       duration: 3s,
     )
   } else {
-    toasts.show("There’s no {Char(letter)} below column {spot.column + 1}.", duration: 3s)
+    say_unlisted(spot, letter)
   }
+}
+
+fn type_note(spot: Spot, letter: Letter) {
+  if not game.sheet.is_open(spot) {
+    toasts.show("Pencil is on, and notes go only in open smudges.", duration: 3s)
+  } else if game.board.columns[spot.column].listed.has(letter) {
+    hand.put(letter, spot)
+  } else {
+    say_unlisted(spot, letter)
+  }
+}
+
+fn say_unlisted(spot: Spot, letter: Letter) {
+  toasts.show("There’s no {Char(letter)} below column {spot.column + 1}.", duration: 3s)
 }

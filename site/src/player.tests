@@ -15,9 +15,34 @@ pub fn write(tab: BrowserTab, page: Int, column: Int, letter: Str) {
   tab.click("Spare {letter} for column {column}")
 }
 
-// The letters on each page, leaving out the smudges that are still open.
+// The letters on each page, leaving out the smudges that are still open, and their notes.
 pub fn headings(tab: BrowserTab) -> Text {
-  tab.texts(css(".letters")).map(text => text.replace(" ", "")).join(" ")
+  pieces = tab.texts(css(".folio, .cell:not(:has(.noted))"))
+  pieces[1..].map(it => if it.to_int() is none { it } else { " " }).join("")
+}
+
+pub fn is_penciling(tab: BrowserTab) -> Bool { tab.attribute("Pencil", "aria-checked") == "true" }
+
+// Types letters with Pencil on, and leaves it as it was.
+pub fn note(tab: BrowserTab, page: Int, column: Int, letters: Str) {
+  was_on = is_penciling(tab)
+  if not was_on { tab.click("Pencil") }
+  for letter in letters.lower_ascii().chars { tab.press_in(smudge(page, column), "{letter}") }
+  if not was_on { tab.click("Pencil") }
+}
+
+// The notes that a smudge shows, with a small letter for one that's struck through.
+pub fn notes_at(tab: BrowserTab, page: Int, column: Int) -> Text {
+  within = "#smudge-{page - 1}-{column - 1}"
+  struck = tab.texts(css("{within} .struck"))
+  tab.texts(css("{within} .note")).map(it => if struck.has(it) { it.lower_ascii() } else { it }).join("")
+}
+
+pub fn is_listed_as(tab: BrowserTab, label: Str) -> Bool {
+  tab.click(css("#choose"))
+  is_listed = tab.is_visible(label)
+  tab.click("Close")
+  is_listed
 }
 
 pub fn pages_in(tab: BrowserTab, book: Str) -> Text {

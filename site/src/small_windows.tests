@@ -1,7 +1,7 @@
 // What the player is working on stays in sight, although the controls lie over the foot of the
 // page.
-import test_tabs { BrowserTab, css, open_tab }
-import ./player { follow_hints, smudge }
+import test_tabs { BrowserTab, css, open_blank_tab, open_tab }
+import ./player { follow_hints, notes_at, smudge }
 
 with test_tabs
 
@@ -117,4 +117,40 @@ test "the notice that a hint wasn't saved doesn't cover its clue or its button" 
   notice = tab.bounding_box(css(".toast"))
   expect not tab.bounding_boxes(css(".hint :is(figure, .clue, .primary)"))
     .any(it => it.overlaps(notice))
+}
+
+fn open_phone(slug: Str, size: (Int, Int)) -> BrowserTab {
+  tab = open_blank_tab()
+  tab.add_touch_screen()
+  tab.set_reduced_motion(true)
+  tab.resize(size.0, size.1)
+  tab.visit("/?puzzle={slug}")
+  tab
+}
+
+test "five notes are made by touch, and each can be read inside its own smudge" {
+  tab = open_phone("city-2", each((390, 700), (844, 390)))
+  for target in ["Pencil", smudge(1, 3)] { tab.tap(target) }
+  for letter in ["S", "D", "R", "L", "M"] { tab.tap(css(".tray button", text: letter)) }
+  expect notes_at(tab, 1, 3) == "DLMRS" and tab.count(css(".tray [aria-pressed=true]")) == 5
+  expect_in_sight(tab, smudge(1, 3))
+
+  (cell, notes) = (tab.bounding_box(smudge(1, 3)), tab.bounding_boxes(css(".note")))
+  for at, box in notes {
+    expect box.width >= 10.0 and box.height >= 13.0
+    expect cell.x <= box.x and box.x + box.width <= cell.x + cell.width
+    expect cell.y <= box.y and box.y + box.height <= cell.y + cell.height
+    expect not notes[..at].any(it => it.overlaps(box))
+  }
+}
+
+test "the tray offers a letter to note once, even if it's listed twice or in use" {
+  tab = open_phone("city-2", (390, 700))
+  for target in [smudge(2, 1), css(".tray button", text: "M"), "Pencil", smudge(4, 1)] {
+    tab.tap(target)
+  }
+
+  expect tab.texts(css(".tray button")) == ["M", "P", "R", "S"]
+  tab.tap(css(".tray button", text: "M"))
+  expect notes_at(tab, 4, 1) == "m"
 }

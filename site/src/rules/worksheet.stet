@@ -34,7 +34,7 @@ fn has_place_for(note: Note, board: Board) -> Bool {
     and board.columns[note.spot.column].listed.has(note.letter)
 }
 
-fn Worksheet.is_open(self, spot: Spot) -> Bool {
+pub fn Worksheet.is_open(self, spot: Spot) -> Bool {
   @board.contains(spot) and @board.cell(spot) == :smudged
 }
 
@@ -49,6 +49,19 @@ pub fn Worksheet.notes_at(self, spot: Spot) -> List<Letter> {
   }
 
   letters
+}
+
+// A smudge's notes as they're shown, each with whether it's struck through.
+pub fn Worksheet.notes_shown(self, spot: Spot) -> List<(Letter, Bool)> {
+  require @board.contains(spot)
+  spec column = @board.columns[spot.column]
+  claim result.map(it => it.0) == if @board.cell(spot) == :smudged { @notes_at(spot) } else { [] }
+  claim every (letter, is_struck) in result {
+    is_struck == (column.cells.count_of(:written(letter)) == column.listed.count_of(letter))
+  }
+
+  if not @is_open(spot) { return [] }
+  @notes_at(spot).map(letter => (letter, not @board.columns[spot.column].spare.has(letter)))
 }
 
 pub spec fn Worksheet.has_nothing_on_it(self) -> Bool {

@@ -175,6 +175,50 @@
   --smudge-strength: 0.16;
 }
 
+.noted {
+  --smudge-strength: 0.08;
+}
+
+/* This parts one smudge's notes from the next one's. */
+.noted::before {
+  content: "";
+  position: absolute;
+  inset: 2px 1px;
+  border-radius: 0.2em;
+  background: #2e2a3a1c;
+}
+
+/* Notes need all of their smudge, so its rings go outside. */
+.blank.noted {
+  outline-offset: 0;
+  scale: none;
+}
+
+.blank.noted[aria-pressed="true"] {
+  box-shadow: 0 0 0 2px #8a5b00;
+}
+
+/* Five notes take two lines. */
+.notes {
+  position: relative;
+  display: flex;
+  flex-wrap: wrap;
+  max-width: var(--cell);
+  color: var(--graphite);
+  font: 700 max(var(--cell) * 0.35, 10.5px) / 1.1 var(--font-print);
+}
+
+.note {
+  display: flex;
+  justify-content: center;
+  width: calc(var(--cell) * 0.3);
+}
+
+.struck {
+  font-weight: 400;
+  text-decoration: line-through var(--alarm) 0.1em;
+}
+
 .pen {
   position: relative;
   rotate: -5deg;

@@ -60,18 +60,39 @@ view GridCell(spot: Spot) {
 
 view SmudgeButton(spot: Spot) {
   live written = game.board.cell(spot).letter().map(letter => "{Char(letter)}")
+  live notes = game.sheet.notes_shown(spot)
 
   <button
     id="smudge-{spot.row}-{spot.column}"
     class="plain blank"
     class.written={@written is not none}
-    class.inviting={hand.offered_column == spot.column}
-    aria-label="Page {spot.row + 1}, letter {spot.column + 1}: {@written else "smudged"}"
+    class.noted={not @notes.is_empty()}
+    class.inviting={hand.offered_column is some(column) and hand.can_put(column, spot)}
+    aria-label={describe(spot)}
     aria-pressed={hand.spot == spot}
     on.click={hand.press_smudge(spot)}
     on.keydown={keys.press_on(spot, event)}
   >
     <Smudge seed={spot.row * 7 + spot.column + 100 * game.id.number}/>
     if @written is some(letter) { <span class="pen" key={letter}>{letter}</span> }
+    if not @notes.is_empty() {
+      <span class="notes">
+        for (letter, is_struck) in @notes key letter {
+          <span class="note" class.struck={is_struck}>{Char(letter)}</span>
+        }
+      </span>
+    }
   </button>
+}
+
+// What a screen reader says of a smudge.
+pub fn describe(spot: Spot) -> Text {
+  written = game.board.cell(spot).letter().map(letter => "{Char(letter)}")
+  var words = "Page {spot.row + 1}, letter {spot.column + 1}: {written else "smudged"}"
+  for at, (letter, is_struck) in game.sheet.notes_shown(spot) {
+    words.add(if at == 0 { ", noted {Char(letter)}" } else { ", {Char(letter)}" })
+    if is_struck { words.add(" (none spare)") }
+  }
+
+  words
 }

@@ -60,6 +60,22 @@
   cursor: pointer;
 }
 
+/* A note uses no tile, so one that's in use can still be picked up. */
+.penciling .tile {
+  color: var(--graphite);
+  font-family: var(--font-print);
+}
+
+.penciling .tile.used {
+  box-shadow: inset 0 0 0 1px #fff7;
+  color: var(--chalk);
+  cursor: grab;
+}
+
+.penciling .used[aria-pressed="true"] {
+  outline: 2px solid #f7d678;
+}
+
 .tile.carried {
   position: fixed;
   z-index: 3;

@@ -13,7 +13,7 @@ pub view Racks() {
     on.cancel: hand.drop_on(none),
   )
 
-  <div class="racks">
+  <div class="racks" class.penciling={hand.is_penciling}>
     for column in 0..game.board.width() {
       <div class="rack" class.inviting={hand.spot?.column == column}>
         <span class="rack-number" aria-hidden="true">{column + 1}</span>
@@ -48,6 +48,7 @@ view TileButton(tile: Tile, on.grab: EventHandle) {
   live letter = Char(hand.letter_on(tile))
   live row = hand.row_using(tile)
   live label = match @row {
+    some(_) if hand.is_penciling => "Used {@letter} for column {tile.column + 1}"
     some(used_on) => "Take {@letter} back from page {used_on + 1}, letter {tile.column + 1}"
     none => "Spare {@letter} for column {tile.column + 1}"
   }
@@ -58,7 +59,7 @@ view TileButton(tile: Tile, on.grab: EventHandle) {
     aria-label={@label}
     aria-pressed={hand.tile == tile}
     on.click={hand.press_tile(tile)}
-    on.pointerdown={if @row is none { on.grab(event.handle) }}
+    on.pointerdown={if hand.can_hold(tile) { on.grab(event.handle) }}
   >
     {@letter}
   </button>

@@ -1,5 +1,5 @@
 import test_tabs { BrowserTab, css, open_blank_tab, open_tab }
-import ../player { headings, smudge }
+import ../player { headings, notes_at, smudge, write }
 
 with test_tabs
 
@@ -61,4 +61,19 @@ test "a finger taps or drags a tile, and an interrupted drag writes nothing" {
   }
 
   expect headings(tab) == "WILI EN LE WVE LE LN"
+}
+
+test "with Pencil on, dragging a tile notes its letter or removes the note, even if it's in use" {
+  tab = open_tab("/")
+  write(tab, 1, 3, "L")
+  tab.click("Pencil")
+  for target in [smudge(4, 3), smudge(1, 3)] {
+    carry(tab, target)
+    tab.pointer_up()
+  }
+
+  for expected in ["lV", "V"] {
+    tab.drag("Used L for column 3", smudge(4, 3))
+    expect notes_at(tab, 4, 3) == expected and headings(tab) == "WILI EN LE WE LE LN"
+  }
 }

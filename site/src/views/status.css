@@ -13,7 +13,7 @@ p {
   color: #fff;
 }
 
-@media (width < 30rem) {
+@media (width < 30rem), (40rem <= width < 56rem) {
   p {
     padding: 0.25rem 0.4rem;
     font-size: 0.76rem;

@@ -15,7 +15,7 @@
   width: 3.2rem;
 }
 
-@media (width < 30rem) {
+@media (width < 30rem), (40rem <= width < 50rem) {
   .tools {
     gap: 0.25rem;
   }

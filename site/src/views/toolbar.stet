@@ -17,7 +17,7 @@ pub view Toolbar() {
     </DeskButton>
     <DeskButton
       label="Start over"
-      disabled={game.board.is_untouched()}
+      disabled={game.sheet.is_blank()}
       on.click={game.start_over()}
     >
       <Icon name={icons.eraser}/>

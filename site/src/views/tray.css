@@ -21,7 +21,17 @@
   text-align: center;
 }
 
-@media (width < 56rem) and (height < 47rem) {
+.tray > .penciled {
+  color: var(--graphite);
+  font-family: var(--font-print);
+}
+
+.tray > [aria-pressed="true"] {
+  background: #f7d678;
+  box-shadow: inset 0 0 0 3px #8a5b00;
+}
+
+@media (width < 56rem) and (height < 47rem), (width < 40rem) and (height < 49.5rem) {
   .tray {
     display: flex;
   }

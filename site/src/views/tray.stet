@@ -1,5 +1,5 @@
 // On a short phone, a large puzzle's tiles are out of sight. This brings up the ones that could go
-// in the smudge that's picked.
+// in the smudge that's picked, or be noted there.
 import ../game
 import ../hand
 
@@ -10,9 +10,26 @@ pub view Tray() {
 
   if game.board.height() <= most_rows_that_fit or game.board.cell(spot) != :smudged { return }
 
-  <div class="tray" role="group" aria-label="Spare letters">
-    for at, letter in game.board.columns[spot.column].spare.sorted() key at {
-      <button class="plain" on.click={game.play(:write(spot, letter))}>{Char(letter)}</button>
+  column = game.board.columns[spot.column]
+  <div
+    class="tray"
+    role="group"
+    aria-label={if hand.is_penciling { "Letters to note" } else { "Spare letters" }}
+  >
+    if hand.is_penciling {
+      for letter in Set.of(column.listed).keys() {
+        <button
+          class="plain penciled"
+          aria-pressed={game.sheet.notes_at(spot).has(letter)}
+          on.click={hand.put(letter, spot)}
+        >
+          {Char(letter)}
+        </button>
+      }
+    } else {
+      for at, letter in column.spare.sorted() key at {
+        <button class="plain" on.click={hand.put(letter, spot)}>{Char(letter)}</button>
+      }
     }
   </div>
 }
