@@ -12,14 +12,16 @@ part salvage
 pub type Outcome = unsolved | solved | unaided
 
 // `pages` has a line for each row, such as "rWI?I": its book's initial or a dash, then its letters.
-// `notes` has a line for each smudge that has any, such as "1:3:LV" for page 1, letter 3. It's none
-// otherwise, which leaves the entry as earlier releases wrote it.
 // `best` outlasts playing the puzzle again.
+// `notes` has a line for each smudge that has any, such as "1:3:LV" for page 1, letter 3, and
+// `trial` has the pages as the open trial found them. Without those, an entry is as earlier
+// releases wrote it.
 pub data Attempt {
   pages: List<Text> = [],
   hints: Size = 0,
   best: Outcome = :unsolved,
   notes: List<Text>? = none,
+  trial: List<Text>? = none,
 }
 
 // `latest` and the keys of `attempts` are puzzles' slugs.
@@ -87,9 +89,10 @@ pub fn Progress.record(edit self, id: PuzzleId, sheet: Worksheet, hints_seen: Si
   @latest = id.slug()
 }
 
-// Forgets a puzzle's marks, notes and hints, but not its best result.
+// Forgets a puzzle's marks, notes, trial and hints, but not its best result.
 pub fn Progress.begin_again(edit self, id: PuzzleId) {
-  claim @attempt(id) == Attempt { pages: [], hints: 0, best: @attempt(id).best, notes: none }
+  claim @attempt(id)
+    == Attempt { pages: [], hints: 0, best: @attempt(id).best, notes: none, trial: none }
   claim @differs_only_on(id, old self)
 
   proof slugs_are_unique()  // So this is no other puzzle's entry.
@@ -108,10 +111,12 @@ pub fn merge(base: Progress, ours: Progress, theirs: Progress) -> Progress {
     if theirs.attempt(id) == base.attempt(id) { result.attempt(id) == ours.attempt(id) }
   }
 
-  // The marks that the other tab has saved win, and its notes with them.
+  // The marks that the other tab has saved win, and its notes and trial with them.
   claim every id: PuzzleId {
     if theirs.attempts.get(id.slug()) is some(saved) and saved != base.attempt(id) {
-      result.attempt(id).pages == saved.pages and result.attempt(id).notes == saved.notes
+      result.attempt(id).pages == saved.pages
+        and result.attempt(id).notes == saved.notes
+        and result.attempt(id).trial == saved.trial
     }
   }
 
@@ -165,7 +170,13 @@ fn better(first: Outcome, second: Outcome) -> Outcome {
 // A blank sheet has no lines, so that it doesn't count as begun.
 fn attempt_of(sheet: Worksheet, hints: Size, best: Outcome) -> Attempt {
   if sheet.is_blank() { return Attempt { hints, best } }
-  Attempt { pages: pages_of(sheet.board), hints, best, notes: notes_of(sheet) }
+  Attempt {
+    pages: pages_of(sheet.board),
+    hints,
+    best,
+    notes: notes_of(sheet),
+    trial: sheet.trial.map(pages_of),
+  }
 }
 
 fn pages_of(board: Board) -> List<Text> {
@@ -204,7 +215,11 @@ pub fn Attempt.restore(self, start: Board) -> Worksheet {
   claim never panics
   claim terminates
 
-  Worksheet(replay(@pages, start), notes: (@notes else []).flat_map(line => notes_in(line) else []))
+  Worksheet(
+    replay(@pages, start),
+    notes: (@notes else []).flat_map(line => notes_in(line) else []),
+    trial: @trial.map(pages => replay(pages, start)),
+  )
 }
 
 // Makes the saved marks as ordinary moves, so damaged text can't break a rule.

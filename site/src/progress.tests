@@ -15,14 +15,18 @@ fn Mark.make(self, edit sheet: Worksheet) {
   }
 }
 
-test "any marks and notes come back as they were saved" (
+test "any marks, notes and trial come back as they were saved" (
   id: PuzzleId,
   marks: [Mark],
   notes: [Mark],
+  trial: List<Mark>?,
 ) {
   start = id.load().start
   var sheet = Worksheet(start, notes: notes.map(it => it.aim(start)))
   for mark in marks { mark.make(edit sheet) }
+  if trial is some(tried) and sheet.take_step(:begin_trial) {
+    for mark in tried { mark.make(edit sheet) }
+  }
 
   var progress = Progress {}
   progress.record(id, sheet, 0)
@@ -61,6 +65,15 @@ test "a saved note that makes no sense is lost alone, and that's noticed" {
   }
 }
 
+test "a trial's saved mark that makes no sense is lost alone, and that's noticed" {
+  found = salvage(
+    `{"attempts":{"hamlet-1":{"pages":["b"],"trial":["rWIZI","bLEN?","-LE??","-W??E","-??LE","-L?N?"]}}}`
+  )
+  attempt = found.progress.attempt(first_puzzle)
+  expect found.is_damaged and attempt.pages[0] == "bWI?I"
+  expect attempt.trial == ["rWI?I", "bLEN?", "-LE??", "-W??E", "-??LE", "-L?N?"]
+}
+
 test "the best outcome is kept" {
   puzzle = first_puzzle.load()
   var progress = Progress {}
@@ -97,9 +110,27 @@ fn all_solved(ids: [PuzzleId]) -> Progress {
   progress
 }
 
+// A sheet with every note that there can be, in a trial that began with nearly every mark.
+fn in_trial(id: PuzzleId) -> Worksheet {
+  puzzle = id.load()
+  var began = copy puzzle.red_on_top, notes = List<Note>()
+  began.play(:unfile(0))
+  for column, it in puzzle.start.columns {
+    for row in 0..puzzle.start.height() {
+      notes.extend(it.listed.map(letter => Note { spot: Spot { row, column }, letter }))
+    }
+  }
+
+  Worksheet(puzzle.start, notes: notes, trial: began)
+}
+
 test "whatever becomes of one byte of an entry, the entries on each side are read as they were" {
   set_time_limit(120s)
-  whole = all_solved(neighbors)
+  var whole = all_solved(neighbors)
+  if each(false, true) {
+    for id in neighbors { whole.record(id, in_trial(id), 0) }
+  }
+
   text = json.encode(whole)
   (from, to) = (text.cut_text(`"hamlet-12":`).0.size, text.cut_text(`"hamlet-3":`).0.size)
   injury = each("", "x", "3", `"`, `\`, `{`, `}`, "[", ",", ":", "é")
@@ -125,6 +156,11 @@ test "text that's cut short keeps the entries before the cut, and an older save 
 
 test "a save of every puzzle isn't taken for a damaged one" {
   set_time_limit(120s)
-  whole = all_solved(Level.all.flat_map(puzzles_of))
+  ids = Level.all.flat_map(puzzles_of)
+  var whole = all_solved(ids)
+  if each(false, true) {
+    for id in ids { whole.record(id, in_trial(id), 0) }
+  }
+
   expect salvage(json.encode(whole)) == Salvage { progress: whole, is_damaged: false }
 }

@@ -42,7 +42,9 @@ fn quoted_in(text: Str) -> List<Text> {
 // Whether restoring this passes nothing over.
 fn Attempt.fits(self, start: Board) -> Bool {
   sheet = @restore(start)
-  are_all_on(sheet.board, @pages) and @notes == notes_of(sheet)
+  are_all_on(sheet.board, @pages)
+    and @notes == notes_of(sheet)
+    and @trial == sheet.trial.map(pages_of)
 }
 
 fn are_all_on(board: Board, pages: [Text]) -> Bool {

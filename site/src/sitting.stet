@@ -63,6 +63,7 @@ pub fn Sitting.play(edit self, move: Move) -> Bool {
   claim result == (not was.keeps_the_rules() and was.allows(move) and not was.follows(was, move))
   claim if result { @sheet.board.follows(was, move) } else { identical(self, old self) }
   claim @hints == old @hints and @sheet.notes == old @sheet.notes
+  claim @sheet.trial == if @sheet.board.keeps_the_rules() { none } else { old @sheet.trial }
   claim never panics
 
   var next = copy @sheet

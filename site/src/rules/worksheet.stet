@@ -7,25 +7,46 @@ import ./column { Letter }
 pub data Note { spot: Spot, letter: Letter }
 
 // What can be done besides making a move.
-pub type Step = toggle_note(Note) | clear_notes(Spot)
+pub type Step = toggle_note(Note) | clear_notes(Spot) | begin_trial | keep | go_back
 
-// `notes` includes those that a written letter hides.
-pub type Worksheet { pub readonly board: Board, pub readonly notes: Set<Note> }
+// `notes` includes those that a written letter hides. `trial` is the board that the open trial
+// began with.
+pub type Worksheet {
+  pub readonly board: Board,
+  pub readonly notes: Set<Note>,
+  pub readonly trial: Board?,
+}
   // A note is always in a smudge, and is one of its column's listed letters.
   claim every note in @notes {
     @board.contains(note.spot)
       and @board.cell(note.spot) is not :printed(_)
       and @board.columns[note.spot.column].listed.has(note.letter)
   }
+  // A trial goes back to a board of the same puzzle, and is never open on a solved one.
+  claim if @trial is some(began) {
+    began.is_same_puzzle_as(@board) and not @board.keeps_the_rules()
+  }
 
-// Leaves out any note that the board has no place for.
-pub fn Worksheet.new(take board: Board, notes: [Note] = []) -> Worksheet {
+  // Nothing that's played changes the board that a trial began with.
+  claim every method except [become] {
+    if old @trial is not none { @trial is none or @trial == old @trial }
+  }
+
+// Leaves out any note that the board has no place for, and a trial if it's solved.
+pub fn Worksheet.new(
+  take board: Board,
+  notes: [Note] = [],
+  take trial: Board? = none,
+) -> Worksheet {
+  proved require if trial is some(began) { began.is_same_puzzle_as(board) }
   claim result.board == old board
+  claim result.trial == if result.board.keeps_the_rules() { none } else { old trial }
   claim every note: Note {
     result.notes.has(note) == (notes.has(note) and has_place_for(note, result.board))
   }
 
-  Worksheet { notes: Set.of(notes.filter(note => has_place_for(note, board))), board }
+  if trial is not none and board.is_solved() { trial = none }
+  Worksheet { trial, notes: Set.of(notes.filter(note => has_place_for(note, board))), board }
 }
 
 fn has_place_for(note: Note, board: Board) -> Bool {
@@ -64,19 +85,57 @@ pub fn Worksheet.notes_shown(self, spot: Spot) -> List<(Letter, Bool)> {
   @notes_at(spot).map(letter => (letter, not @board.columns[spot.column].spare.has(letter)))
 }
 
-pub spec fn Worksheet.has_nothing_on_it(self) -> Bool {
-  @board.has_no_marks() and @notes.is_empty()
+// Whether a page's book differs from when the trial began.
+pub fn Worksheet.flags_page(self, row: Size) -> Bool {
+  require row < @board.height()
+
+  @trial is some(began) and began.books[row] != @board.books[row]
 }
 
-pub fn Worksheet.is_blank(self) -> Bool { @board.is_untouched() and @notes.is_empty() }
+// Whether a smudge's letter does.
+pub fn Worksheet.flags_smudge(self, spot: Spot) -> Bool {
+  require @board.contains(spot)
+
+  @trial is some(began) and began.cell(spot) != @board.cell(spot)
+}
+
+// Going back changes everything that's flagged, and nothing else.
+pub proof fn flags_show_what_goes_back(sheet: Worksheet) {
+  spec after = sheet.after(:go_back)
+  claim every row in 0..sheet.board.height() {
+    sheet.flags_page(row) == (after.board.books[row] != sheet.board.books[row])
+  }
+
+  claim every spot: Spot {
+    if sheet.board.contains(spot) {
+      sheet.flags_smudge(spot) == (after.board.cell(spot) != sheet.board.cell(spot))
+    }
+  }
+}
+
+spec fn Worksheet.after(self, step: Step) -> Worksheet {
+  var sheet = copy self
+  _ = sheet.take_step(step)
+  sheet
+}
+
+pub spec fn Worksheet.has_nothing_on_it(self) -> Bool {
+  @board.has_no_marks() and @notes.is_empty() and @trial is none
+}
+
+pub fn Worksheet.is_blank(self) -> Bool {
+  @board.is_untouched() and @notes.is_empty() and @trial is none
+}
 
 pub fn Worksheet.is_like(self, other: Worksheet) -> Bool {
-  claim result == (is_marked_alike(@board, other.board) and @notes == other.notes)
-
-  @board.has_same_marks_as(other.board) and @notes == other.notes
+  @board.has_same_marks_as(other.board) and @notes == other.notes and match (@trial, other.trial) {
+    (some(ours), some(theirs)) => ours.has_same_marks_as(theirs)
+    (none, none) => true
+    else => false
+  }
 }
 
-// Returns false for a move that can't be made.
+// Returns false for a move that can't be made. One that solves the puzzle keeps the trial.
 pub fn Worksheet.play(edit self, move: Move) -> Bool {
   claim result == (old @board).allows(move)
   claim if result { @board.follows(old @board, move) } else { identical(self, old self) }
@@ -84,8 +143,11 @@ pub fn Worksheet.play(edit self, move: Move) -> Bool {
 
   // So a smudge's notes come back when its letter is rubbed out.
   claim @notes == old @notes
+  claim @trial == if @board.keeps_the_rules() { none } else { old @trial }
 
-  @board.play(move)
+  if not @board.play(move) { return false }
+  if @trial is not none and @board.is_solved() { @trial = none }
+  true
 }
 
 // Returns false for a step that can't be taken, or that has nothing to change.
@@ -100,6 +162,9 @@ pub fn Worksheet.take_step(edit self, step: Step) -> Bool {
     :clear_notes(spot) if @is_open(spot) and @notes.any(it => it.spot == spot) => {
       @notes.retain(it => it.spot != spot)
     }
+    :begin_trial if @trial is none and not @board.is_solved() => @trial = copy @board
+    :keep if @trial is not none => @trial = none
+    :go_back => @board = @trial.take() else return false
     else => return false
   }
 
@@ -107,6 +172,7 @@ pub fn Worksheet.take_step(edit self, step: Step) -> Bool {
 }
 
 // Only an open smudge's notes can be changed. Any listed letter can be noted, even one in use.
+// There's one trial at a time.
 pub spec fn Worksheet.allows(self, step: Step) -> Bool {
   match step {
     :toggle_note(Note { spot, letter }) => @board.contains(spot)
@@ -115,14 +181,22 @@ pub spec fn Worksheet.allows(self, step: Step) -> Bool {
     :clear_notes(spot) => @board.contains(spot)
       and @board.cell(spot) == :smudged
       and any note in @notes { note.spot == spot }
+    :begin_trial => @trial is none and not @board.keeps_the_rules()
+    :keep | :go_back => @trial is not none
   }
 }
 
 // Whether this is the earlier sheet with what the step is about changed, and the rest left alone.
 pub spec fn Worksheet.follows(self, earlier: Worksheet, step: Step) -> Bool {
-  @board == earlier.board and every note: Note {
+  (every note: Note {
     @notes.has(note) == is_noted_after(step, note, earlier.notes.has(note))
-  }
+  })
+    and match step {
+      :toggle_note(_) | :clear_notes(_) => @board == earlier.board and @trial == earlier.trial
+      :begin_trial => @board == earlier.board and @trial == earlier.board
+      :keep => @board == earlier.board and @trial is none
+      :go_back => earlier.trial is some(began) and is_marked_alike(@board, began) and @trial is none
+    }
 }
 
 spec fn is_noted_after(step: Step, note: Note, before: Bool) -> Bool {
@@ -137,12 +211,13 @@ spec fn is_noted_after(step: Step, note: Note, before: Bool) -> Bool {
 // was, down to the order of its spares, so that a hint about it still stands.
 pub fn Worksheet.become(edit self, other: Worksheet) -> Bool {
   proved require other.board.is_same_puzzle_as(@board)
-  claim @is_like(other)
+  claim is_marked_alike(@board, other.board) and @notes == other.notes and @trial == other.trial
   claim result == not is_marked_alike(old @board, other.board)
   claim @board == if result { other.board } else { old @board }
 
   is_changed = not @board.has_same_marks_as(other.board)
   if is_changed { @board = other.board }
   @notes = other.notes
+  @trial = other.trial
   is_changed
 }

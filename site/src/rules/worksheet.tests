@@ -36,3 +36,27 @@ test "a letter keeps a smudge's notes from being cleared, and other smudges keep
   expect not sheet.take_step(:clear_notes(first_smudge))
   expect sheet.notes.keys() == [Note { spot: Spot { row: 2, column: 2 }, letter: 'V' }]
 }
+
+test "a trial flags what differs from its beginning, and going back undoes just that" {
+  var sheet = Worksheet(board_of(hamlet, books: "R"))
+  expect sheet.play(write(0, 2, 'L')) and sheet.play(write(2, 2, 'N'))
+  began = copy sheet.board
+  expect not sheet.take_step(:keep) and not sheet.take_step(:go_back)
+  expect sheet.take_step(:begin_trial) and not sheet.take_step(:begin_trial)
+
+  // The L moves down a page, and page 1 ends up in the book that it began in.
+  expect sheet.play(:erase(first_smudge)) and sheet.play(write(2, 2, 'L'))
+  for row in [0, 1] { expect sheet.play(:file(row, :blue)) }
+  expect sheet.play(:file(0, :red)) and sheet.take_step(note(0, 2, 'V'))
+  expect [0, 1, 2].map(row => sheet.flags_page(row)) == [false, true, false]
+  expect [0, 2, 3].map(row => sheet.flags_smudge(Spot { row, column: 2 })) == [true, true, false]
+
+  expect sheet.take_step(:go_back)
+  expect sheet.board == began and sheet.trial is none and sheet.notes_at(first_smudge) == "V".bytes
+}
+
+test "solving the puzzle ends the trial, and no other can begin" {
+  var sheet = Worksheet(board_of("Ab", books: "R"))
+  expect sheet.take_step(:begin_trial) and sheet.play(write(0, 1, 'B'))
+  expect sheet.board.is_solved() and sheet.trial is none and not sheet.take_step(:begin_trial)
+}
