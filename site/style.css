@@ -15,6 +15,8 @@
   --faint-ink: #6a6051;
   --pen: #14603f;
   --graphite: #34383f;
+  --flag: #6b2bb5;
+  --faint-flag: #d9bfff;
   --gold: #efc561;
   --highlighter: #ffe14dcc;
   --alarm: #c81e1e;

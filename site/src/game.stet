@@ -23,6 +23,7 @@ pub live board = @sitting.sheet.board
 pub live hints = @sitting.hints
 pub live advice = @sitting.advice
 pub live is_solved = @board.is_solved()
+pub live is_trying = @sheet.trial is not none
 pub live can_undo = @sitting.can_undo()
 pub live can_redo = @sitting.can_redo()
 pub live clashes = clash.clashes(@board)

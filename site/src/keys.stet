@@ -7,8 +7,9 @@ import ./hand
 import ./rules/board { Book, Spot }
 import ./rules/column { Letter }
 import ./rules/walk { Direction, first_blank, next_blank }
+import ./rules/worksheet { Step }
 
-pub type Deed = go(Direction) | file(Book) | erase | pencil | hint | undo | redo | cancel
+pub type Deed = go(Direction) | file(Book) | erase | pencil | step(Step) | hint | undo | redo | cancel
 
 // The help lists these.
 pub const commands: List<Command<Deed>> = [
@@ -16,6 +17,9 @@ pub const commands: List<Command<Deed>> = [
   Command { id: :file(:blue), label: "File the page in blue", keys: "shift+right" },
   Command { id: :erase, label: "Rub out a letter, or clear notes", keys: "backspace" },
   Command { id: :pencil, label: "Turn Pencil on or off", keys: "." },
+  Command { id: :step(:begin_trial), label: "Try something", keys: "(" },
+  Command { id: :step(:keep), label: "Keep the trial", keys: ")" },
+  Command { id: :step(:go_back), label: "Go back from the trial", keys: "-" },
   Command { id: :hint, label: "Hint", keys: "?" },
   Command { id: :undo, label: "Undo", keys: "mod+z" },
   Command { id: :redo, label: "Redo", keys: "mod+shift+z" },
@@ -64,6 +68,7 @@ fn carry_out(deed: Deed) {
     :file(book) => if hand.spot is some(spot) { game.toggle_book(spot.row, book) }
     :erase => if hand.spot is some(spot) { hand.rub_out(spot) }
     :pencil => hand.toggle_pencil()
+    :step(step) => game.take_step(step)
     :hint => advice.ask()
     :undo => game.undo_move()
     :redo => game.redo_move()

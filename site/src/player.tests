@@ -38,6 +38,27 @@ pub fn notes_at(tab: BrowserTab, page: Int, column: Int) -> Text {
   tab.texts(css("{within} .note")).map(it => if struck.has(it) { it.lower_ascii() } else { it }).join("")
 }
 
+pub fn is_trying(tab: BrowserTab) -> Bool {
+  is_open = tab.is_visible("Keep")
+  expect tab.is_visible("Go back") == is_open and tab.count(css(".trying")) == Int(is_open)
+  is_open
+}
+
+// What's flagged, from the top down: "3" for page 3's book, and then "3:4" for its letter 4.
+pub fn flags(tab: BrowserTab) -> Text {
+  pages = tab.texts(css(".leaf:has(> .flag) .folio"))
+  var found = List<Text>()
+  for page in tab.texts(css(".leaf:has(.flag) .folio")) {
+    if pages.has(page) { found.push(page) }
+    for column in 1..=6 {
+      flag = css(".leaf:nth-child({page}) .cell:nth-child({column}) .flag")
+      if tab.count(flag) > 0 { found.push("{page}:{column}") }
+    }
+  }
+
+  found.join(" ")
+}
+
 pub fn is_listed_as(tab: BrowserTab, label: Str) -> Bool {
   tab.click(css("#choose"))
   is_listed = tab.is_visible(label)

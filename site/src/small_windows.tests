@@ -154,3 +154,24 @@ test "the tray offers a letter to note once, even if it's listed twice or in use
   tab.tap(css(".tray button", text: "M"))
   expect notes_at(tab, 4, 1) == "m"
 }
+
+test "every control fits, in a trial or out of one, and is big enough for a finger" {
+  (width, height) = each((390, 700), (844, 390), (340, 600), (640, 400), (900, 700))
+  tab = open_phone("city-2", (width, height))
+  for count in [6, 7] {
+    (dock, buttons) =
+      (tab.bounding_box(css(".controls")), tab.bounding_boxes(css(".controls button")))
+    expect buttons.size == count and dock.y + dock.height < F64(height) + 1.0
+    parts = buttons + tab.bounding_boxes(css(".controls :is([role=status], b)"))
+    for at, box in parts {
+      expect dock.x <= box.x and box.x + box.width <= min(dock.x + dock.width, F64(width)) + 0.5
+      expect dock.y <= box.y and box.y + box.height <= dock.y + dock.height + 0.5
+      expect not parts[..at].any(it => it.overlaps(box))
+    }
+
+    expect buttons.all(it => it.width >= 40.0 and it.height >= 32.0)
+    tab.tap(if count == 6 { "Try something" } else { "Go back" })
+  }
+
+  expect not tab.overflows_horizontally(css("html"))
+}

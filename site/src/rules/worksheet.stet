@@ -99,6 +99,16 @@ pub fn Worksheet.flags_smudge(self, spot: Spot) -> Bool {
   @trial is some(began) and began.cell(spot) != @board.cell(spot)
 }
 
+pub fn Worksheet.flag_count(self) -> Int {
+  var count = 0
+  for row in 0..@board.height() {
+    count += Int(@flags_page(row))
+    for column in 0..@board.width() { count += Int(@flags_smudge(Spot { row, column })) }
+  }
+
+  count
+}
+
 // Going back changes everything that's flagged, and nothing else.
 pub proof fn flags_show_what_goes_back(sheet: Worksheet) {
   spec after = sheet.after(:go_back)

@@ -225,6 +225,38 @@
   animation: land 0.22s ease-out;
 }
 
+/* A page's flag stands in its margin. A smudge's is in the corner that five notes leave free. */
+.flag {
+  position: absolute;
+  display: grid;
+  place-items: center;
+  border-radius: 3px;
+  background: var(--flag);
+  color: #fff;
+  pointer-events: none;
+}
+
+.flag :global(svg) {
+  width: 80%;
+  height: 80%;
+  fill: currentColor;
+}
+
+.leaf > .flag {
+  inset: 12% calc(var(--loose) - var(--cell) * 0.12) 12% auto;
+  width: calc(var(--cell) * 0.56);
+}
+
+.blank > .flag {
+  inset: auto 0 1px auto;
+  width: calc(var(--cell) * 0.34);
+  height: calc(var(--cell) * 0.34);
+}
+
+.blank:has(> .flag) > .pen {
+  translate: -0.16em -0.1em;
+}
+
 @keyframes land {
   from {
     scale: 1.7;

@@ -29,6 +29,11 @@ pub view Leaf(row: Size) {
       </span>
       if game.is_solved { <span class="phone">{phone_number(game.id, row)}</span> }
     </span>
+    if game.sheet.flags_page(row) {
+      <span id="flag-{row}" class="flag" role="img" aria-label="Page {row + 1}’s book changed in this trial">
+        <Icon name={icons.flag}/>
+      </span>
+    }
     <BookButton row={row} book={:blue}/>
   </li>
 }
@@ -38,6 +43,7 @@ view BookButton(row: Size, book: Book) {
     class="plain binding to-{book.name}"
     aria-label="Page {row + 1} in the {book.name} book"
     aria-pressed={game.board.books[row] == book}
+    aria-describedby={if game.sheet.flags_page(row) { "flag-{row}" } else { none }}
     on.click={game.toggle_book(row, book)}
   >
     <Icon name={if book == :red { icons.chevrons_left } else { icons.chevrons_right }}/>
@@ -82,6 +88,7 @@ view SmudgeButton(spot: Spot) {
         }
       </span>
     }
+    if game.sheet.flags_smudge(spot) { <span class="flag"><Icon name={icons.flag}/></span> }
   </button>
 }
 
@@ -94,5 +101,6 @@ pub fn describe(spot: Spot) -> Text {
     if is_struck { words.add(" (none spare)") }
   }
 
+  if game.sheet.flags_smudge(spot) { words.add(", changed in this trial") }
   words
 }

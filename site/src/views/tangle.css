@@ -28,6 +28,15 @@
   height: calc(var(--head) + (var(--rows) + 0.3) * var(--cell));
 }
 
+.trying .books::after {
+  content: "";
+  position: absolute;
+  inset: -4px calc(50% - var(--half) - 4px) -6px;
+  border: 2px dashed var(--faint-flag);
+  border-radius: 0.32em;
+  pointer-events: none;
+}
+
 ol {
   margin: 0;
   padding: 0;

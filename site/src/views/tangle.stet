@@ -13,6 +13,7 @@ pub view Tangle() {
     <div
       class="tangle"
       class.apart={game.is_solved}
+      class.trying={game.is_trying}
       style.--rows={level.height}
       style.--columns={level.width}
       style.--deepest={level.deepest_list}

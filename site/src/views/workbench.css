@@ -6,6 +6,42 @@
 button {
   flex: none;
   min-height: 2.6rem;
+  padding-inline: 0.6rem;
+}
+
+#try, .trial {
+  flex: 1;
+  white-space: nowrap;
+}
+
+.trial {
+  display: flex;
+  align-items: center;
+  gap: 3px;
+  padding: 3px 3px 3px 0.5rem;
+  border-radius: 0.5rem;
+  background: var(--flag);
+  color: #fff;
+}
+
+.trial > b {
+  display: flex;
+  flex: 1;
+  align-items: center;
+  gap: 0.25rem;
+  margin-right: 0.25rem;
+  font-size: 0.9rem;
+}
+
+.trial > b :global(svg) {
+  fill: currentColor;
+}
+
+.trial > button {
+  align-self: stretch;
+  min-height: 0;
+  background: #ffffff30;
+  color: #fff;
 }
 
 .pencil[aria-checked="true"], .pencil[aria-checked="true"]:hover {
@@ -32,7 +68,23 @@ button {
 @media (width < 56rem) {
   button {
     min-height: 2.4rem;
-    padding-inline: 0.6rem;
+  }
+}
+
+/* On one line, Pencil would otherwise move when a trial begins. */
+@media (40rem <= width < 56rem) {
+  #try, .trial {
+    min-width: 13rem;
+  }
+}
+
+@media (40rem <= width < 46rem) {
+  .workbench :global(svg) {
+    display: none;
+  }
+
+  #try, .trial {
+    min-width: 11.6rem;
   }
 }
 
