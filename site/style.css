@@ -116,7 +116,7 @@ section.index-card {
 }
 
 @media (width < 56rem) and (height < 47rem), (width < 40rem) and (height < 49.5rem) {
-  :root:has(.tray) {
+  :root:has(.tray):not(:has(.hint)) {
     --tray: 3.2rem;
   }
 }

@@ -16,10 +16,27 @@ aside, .controls {
   gap: 0.75rem;
 }
 
+/* A hint scrolls by itself, so that the board is free to show the page that it's about. */
+@media (width >= 56rem) {
+  aside:has(:global(.hint)) {
+    position: sticky;
+    top: 0;
+    max-height: 100dvh;
+    margin: -0.25rem -1rem 0;
+    padding: 0.25rem 1rem 0;
+    overflow-y: auto;
+  }
+
+  /* This is room for its shadow. */
+  aside > :global(.hint) {
+    margin-bottom: 1rem;
+  }
+}
+
 @media (width < 56rem) {
   .desk {
     max-width: 40rem;
-    padding: 0 0.5rem calc(var(--dock) + 1rem);
+    padding: 0 0.5rem calc(var(--dock) + var(--cover) + 1rem);
   }
 
   /* The controls stay under the thumb, however tall the board is. */

@@ -17,11 +17,11 @@ import ./views/workbench { Workbench }
 claim never uses Storage.set except [saving.write]
 
 view Page() {
-  <div class="desk" on.keydown={keys.press(event)}>
+  <div class="desk" style.--cover="{advice.cover}px" on.keydown={keys.press(event)}>
     <Masthead/>
     <main>
       <Tangle key={game.id.slug()}/>
-      <aside>
+      <aside id="beside-board">
         <div class="controls" class.docked={not game.is_solved}>
           <Status/>
           if not game.is_solved {

@@ -4,7 +4,7 @@
 //
 //     1 WIlI  red     3 LEno  blue    5 wuLE  red
 //     2 lENi  blue    4 WivE  red     6 LeNu  blue
-import test_tabs { BrowserTab, TabStorageArea, css, open_tab }
+import test_tabs { BrowserTab, TabStorageArea, css, open_blank_tab, open_tab }
 
 pub fn smudge(page: Int, letter: Int) -> Text { css("#smudge-{page - 1}-{letter - 1}") }
 
@@ -120,5 +120,14 @@ pub fn open_with(saved: Str, address: Str, area: TabStorageArea = :unsent) -> Br
   tab = open_tab("/")
   tab.store(area, "progress", saved, is_heard: false)
   tab.visit(address)
+  tab
+}
+
+pub fn open_phone(slug: Str, size: (Int, Int)) -> BrowserTab {
+  tab = open_blank_tab()
+  tab.add_touch_screen()
+  tab.set_reduced_motion(true)
+  tab.resize(size.0, size.1)
+  tab.visit("/?puzzle={slug}")
   tab
 }

@@ -1,7 +1,7 @@
 // What the player is working on stays in sight, although the controls lie over the foot of the
 // page.
-import test_tabs { BrowserTab, css, open_blank_tab, open_tab }
-import ./player { follow_hints, notes_at, smudge }
+import test_tabs { BrowserTab, css, open_tab }
+import ./player { follow_hints, notes_at, open_phone, smudge }
 
 with test_tabs
 
@@ -117,15 +117,6 @@ test "the notice that a hint wasn't saved doesn't cover its clue or its button" 
   notice = tab.bounding_box(css(".toast"))
   expect not tab.bounding_boxes(css(".hint :is(figure, .clue, .primary)"))
     .any(it => it.overlaps(notice))
-}
-
-fn open_phone(slug: Str, size: (Int, Int)) -> BrowserTab {
-  tab = open_blank_tab()
-  tab.add_touch_screen()
-  tab.set_reduced_motion(true)
-  tab.resize(size.0, size.1)
-  tab.visit("/?puzzle={slug}")
-  tab
 }
 
 test "five notes are made by touch, and each can be read inside its own smudge" {

@@ -158,13 +158,15 @@ footer {
   }
 }
 
-/* With no room beside the board, the card lies over the foot of it. */
+/* With no room beside the board, the card lies over the foot of it, and leaves at least one page in sight. */
 @media (width < 56rem) {
   section.hint.index-card {
+    /* That's a Hamlet's, by the sums in tangle.css. */
+    --tallest-page: max(34px, (100dvh - var(--dock) - 4rem) / 11);
     position: fixed;
     inset: auto max(0.5rem, 50% - 14rem) calc(var(--dock) + 0.3rem);
     z-index: 1;
-    max-height: calc(100dvh - var(--dock) - 1rem);
+    max-height: calc(100dvh - var(--dock) - var(--tallest-page) - 0.45rem);
     padding: 0.8rem 1rem 0;
     overflow-y: auto;
     scroll-padding-top: 0.8rem;

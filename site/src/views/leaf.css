@@ -11,6 +11,12 @@
   transition: filter 0.25s;
 }
 
+@media (width < 56rem) {
+  .leaf, .blank, .binding {
+    scroll-margin-bottom: calc(var(--cover) + 0.4rem);
+  }
+}
+
 .leaf.faded {
   filter: brightness(0.64) saturate(1.6);
 }

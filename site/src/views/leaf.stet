@@ -13,6 +13,7 @@ pub view Leaf(row: Size) {
   live place_in_book = game.board.books[..row].count(other => other == @book)
 
   <li
+    id="page-{row}"
     class="leaf"
     class.red={@book == :red}
     class.blue={@book == :blue}

@@ -38,6 +38,7 @@
   box-shadow: inset 0 -0.1em 0 #c9b88c, 0 0.06em 0.1em #0008;
   color: var(--pen);
   font: 700 calc(var(--cell) * 0.5) / 1 var(--font-heading);
+  scroll-margin-bottom: var(--cover);
   cursor: grab;
   touch-action: none;
   transition: translate 0.12s, background-color 0.12s;

@@ -1,0 +1,67 @@
+// As each part of a hint is given, the page that it's about is in sight on the board.
+import test_tabs { BrowserTab, css }
+import ./player { open_phone, smudge }
+import ./puzzles/catalog { PuzzleId }
+import ./rules/hint { hint_for }
+
+with test_tabs
+
+fn expect_page_in_sight(tab: BrowserTab, page: Int, window_height: Int) {
+  leaf = tab.bounding_box(css(".leaf:nth-child({page})"))
+
+  // A page scrolls by whole pixels.
+  expect leaf.y > -1.0 and leaf.y + leaf.height < F64(window_height) + 1.0
+  expect not tab.bounding_boxes(css(".hint, .docked, .tray")).any(it => it.overlaps(leaf))
+}
+
+// The page that each hint is about, for a player who follows hints alone.
+fn pages_hinted(slug: Str) -> List<Int> {
+  puzzle = (PuzzleId.parse(slug) else panic("no such puzzle")).load()
+  var board = copy puzzle.start, pages = List<Int>()
+  while hint_for(puzzle, board, none) is some(hint) {
+    pages.push(hint.move().row() + 1)
+    board.play(hint.move())
+  }
+
+  pages
+}
+
+fn follow_and_watch(slug: Str, size: (Int, Int)) {
+  tab = open_phone(slug, size)
+  for at, page in pages_hinted(slug) {
+    for button in ["Hint", "Tell me more"] {
+      tab.tap(button)
+      expect_page_in_sight(tab, page, size.1)
+    }
+
+    if slug == "city-1" and at == 13 {
+      expect page == 7 and tab.has_text(css(".clue"), "of page 7. In the ")
+    }
+
+    tab.tap(css(".hint .primary"))
+  }
+
+  expect tab.count(css(".tangle.apart")) == 1
+}
+
+test "on a phone held either way, every hint's page is in sight with its clue and its answer" {
+  set_time_limit(240s)
+  follow_and_watch(each("city-1", "city-2", "town-1"), each((390, 700), (844, 390)))
+}
+
+test "so it is with the wordiest hints, in a smaller window, and beside the card in a wider one" {
+  set_time_limit(240s)
+  follow_and_watch("hamlet-3", each((375, 553), (740, 360), (915, 412)))
+}
+
+test "the page comes back into sight with the answer, if the player has scrolled away" {
+  size = each((390, 700), (844, 390), (915, 412))
+  tab = open_phone("city-1", size)
+  tab.set_reduced_motion(false)
+  tab.press_in(smudge(12, 4), "?")
+  expect_page_in_sight(tab, 1, size.1)
+  tab.press_in(smudge(12, 4), "left")
+  tab.press("?")
+  expect tab.count(css(".verdict")) == 1
+  expect_page_in_sight(tab, 1, size.1)
+}
