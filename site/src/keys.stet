@@ -9,14 +9,23 @@ import ./rules/column { Letter }
 import ./rules/walk { Direction, first_blank, next_blank }
 import ./rules/worksheet { Step }
 
-pub type Deed = go(Direction) | file(Book) | erase | pencil | step(Step) | hint | undo | redo | cancel
+pub type Deed =
+  | go(Direction)
+  | file(Book)
+  | erase
+  | pencil
+  | step(Step)
+  | hint
+  | undo
+  | redo
+  | cancel
 
 // The help lists these.
 pub const commands: List<Command<Deed>> = [
   Command { id: :file(:red), label: "File the page in red", keys: "shift+left" },
   Command { id: :file(:blue), label: "File the page in blue", keys: "shift+right" },
   Command { id: :erase, label: "Rub out a letter, or clear notes", keys: "backspace" },
-  Command { id: :pencil, label: "Turn Pencil on or off", keys: "." },
+  Command { id: :pencil, label: "Turn Pencil on or off (period)", keys: "." },
   Command { id: :step(:begin_trial), label: "Try something", keys: "(" },
   Command { id: :step(:keep), label: "Keep the trial", keys: ")" },
   Command { id: :step(:go_back), label: "Go back from the trial", keys: "-" },

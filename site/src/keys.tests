@@ -1,5 +1,5 @@
 import test_tabs { BrowserTab, css, open_tab }
-import ./player { headings, pages_in, smudge, solve, status }
+import ./player { headings, is_penciling, is_trying, pages_in, smudge, solve, status }
 
 with test_tabs
 
@@ -67,4 +67,24 @@ test "keys leave the board alone while the help is open, or once it's solved" {
   solve(tab)
   press_all(tab, "backspace ctrl+z shift+left")
   expect status(tab) == "Both books are in order."
+}
+
+test "the help explains notes and trials, and lists their keys" {
+  tab = open_tab("/")
+  tab.click("How to play")
+  for words in ["A note uses no tile.", "Try something begins a trial"] {
+    expect tab.has_text(css("dialog"), words)
+  }
+
+  for words in [
+    "or clear notes",
+    "Turn Pencil on or off",
+    "Keep the trial",
+    "Go back from the trial",
+  ] {
+    expect tab.has_text(css("dialog .keyboard"), words)
+  }
+
+  press_all(tab, ". ( escape")
+  expect not is_penciling(tab) and not is_trying(tab)
 }

@@ -35,7 +35,9 @@ pub fn note(tab: BrowserTab, page: Int, column: Int, letters: Str) {
 pub fn notes_at(tab: BrowserTab, page: Int, column: Int) -> Text {
   within = "#smudge-{page - 1}-{column - 1}"
   struck = tab.texts(css("{within} .struck"))
-  tab.texts(css("{within} .note")).map(it => if struck.has(it) { it.lower_ascii() } else { it }).join("")
+  tab.texts(css("{within} .note"))
+    .map(it => if struck.has(it) { it.lower_ascii() } else { it })
+    .join("")
 }
 
 pub fn is_trying(tab: BrowserTab) -> Bool {

@@ -36,6 +36,18 @@ pub view Help(on.close) {
       "Press the letter again to rub it out. "
       "A hint begins with the smudge that you’ve picked, if that can be worked out yet."
     </p>
+    <p>
+      <b>"Pencil"</b>
+      " is for notes. While it’s on, a letter that you press, drag or type is noted in an open smudge, "
+      "or removed if it’s there. A note uses no tile. It’s struck through while its column has none "
+      "to spare, and hidden while a letter is written over it."
+    </p>
+    <p>
+      <b>"Try something"</b>
+      " begins a trial, in which each book and letter that you change is flagged. "
+      <b>"Keep"</b> " leaves the board as it is, and " <b>"Go back"</b>
+      " puts it as it was, apart from your notes. Neither notes nor trials cost the star."
+    </p>
     <div class="keyboard">
       <p>"On a keyboard, move with the arrows and type the letters."</p>
       <shortcuts.Sheet commands={keys.commands}/>

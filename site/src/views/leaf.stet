@@ -31,7 +31,12 @@ pub view Leaf(row: Size) {
       if game.is_solved { <span class="phone">{phone_number(game.id, row)}</span> }
     </span>
     if game.sheet.flags_page(row) {
-      <span id="flag-{row}" class="flag" role="img" aria-label="Page {row + 1}’s book changed in this trial">
+      <span
+        id="flag-{row}"
+        class="flag"
+        role="img"
+        aria-label="Page {row + 1}’s book changed in this trial"
+      >
         <Icon name={icons.flag}/>
       </span>
     }

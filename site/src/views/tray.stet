@@ -11,6 +11,7 @@ pub view Tray() {
   if game.board.height() <= most_rows_that_fit or game.board.cell(spot) != :smudged { return }
 
   column = game.board.columns[spot.column]
+
   <div
     class="tray"
     role="group"

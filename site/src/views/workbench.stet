@@ -27,9 +27,12 @@ pub view Workbench() {
       </button>
     }
   </div>
+
   // A tile or a key changes these while the focus is somewhere else.
   <div class="sr-only" aria-live="polite">
-    <p>if hand.is_penciling { "Pencil is on." } else { "Pencil is off." }</p>
+    <p>
+      if hand.is_penciling { "Pencil is on." } else { "Pencil is off." }
+    </p>
     if hand.last_noted is some(spot) { <p class="spoken-notes">{describe(spot)}</p> }
     <p class="spoken-trial">
       if game.is_trying {
