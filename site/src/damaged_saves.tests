@@ -1,6 +1,8 @@
 // Damage to what's saved costs only the puzzle that it's in, and the player is told of it.
 import test_tabs { BrowserTab, css }
-import ./player { file, follow_hints, open_with, pages_in, says_unread, title }
+import ./player {
+  file, flags, follow_hints, is_trying, notes_at, open_with, pages_in, says_unread, title,
+}
 
 with test_tabs
 
@@ -74,4 +76,33 @@ test "with a saved count of 2^56, Hint still gives hints, and a solve earns no s
   tab.reload()
   expect_keys(tab, ["Hamlet 3, solved"])
   expect not says_unread(tab)
+}
+
+test "what the last release saved opens with no notes, no trial and no notice" {
+  entry = `{"pages":["rNIRA","-??RU","-NI??","-N??I","-?E?U","-?EB?"],"hints":2,"best":"solved"}`
+  tab = open_with(saved_text([hamlet_1, hamlet_2, entry]), "/", area: each(:unsent, :local))
+  expect pages_in(tab, "red") == "1" and tab.count(css(".note, .toast")) == 0 and not is_trying(tab)
+}
+
+const pages = `["rWI?I","b?EN?","-LE??","-W??E","-??LE","-L?N?"]`
+const trial = `["rWILI","-?EN?","-LE??","-W??E","-??LE","-L?N?"]`
+
+test "damage to notes or a trial is reported, and costs no more than damage to marks does" {
+  // Each is a part of the entry, what it's turned into, and the notes and flags that are left.
+  (part, injury, notes, flagged) = each(
+    ("LV", "LZ", "L", "1:3 2"),
+    ("1:3", "1:4", "", "1:3 2"),
+    (`"notes"`, `"nodes"`, "", "1:3 2"),
+    ("rWILI", "rWIZI", "LV", "2"),
+    (`"trial"`, `"trail"`, "LV", ""),
+    (`"1:3:LV"`, "7", "", ""),
+  )
+  entry = "\{\"pages\":{pages},\"notes\":[\"1:3:LV\"],\"trial\":{trial}}"
+  tab = open_with(saved_text([entry, hamlet_2]), "/?puzzle=hamlet-1")
+  expect not says_unread(tab) and notes_at(tab, 1, 3) == "LV" and flags(tab) == "1:3 2"
+
+  tab.store(:unsent, "progress", saved_text([entry.replace(part, injury), hamlet_2]))
+  expect says_unread(tab) and notes_at(tab, 1, 3) == notes and flags(tab) == flagged
+  expect pages_in(tab, "blue") == if injury == "7" { "" } else { "2" }
+  expect_keys(tab, ["Hamlet 2, solved without hints"])
 }

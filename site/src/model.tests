@@ -1,8 +1,10 @@
 // Plays in two tabs at random, and compares the page after each step with a plain model of the
 // game.
 import random { Rng }
-import test_tabs { BrowserTab, css, open_tab }
-import ./player { choose, file, headings, pages_in, says_unsaved, smudge, title }
+import test_tabs { BrowserTab, css, open_tab, wait }
+import ./player {
+  choose, file, flags, headings, is_trying, note, notes_at, pages_in, says_unsaved, smudge, title,
+}
 
 with test_tabs
 
@@ -17,12 +19,15 @@ table Sample | level: Str | number: Int | line: Str                             
 // written.
 type Marks = List<List<u8>>
 
-data Record { marks: Marks, hints: Int = 0, is_solved: Bool = false, has_star: Bool = false }
+// A note is a row, a place in that row of the marks, and a letter.
+data Sheet { marks: Marks, notes: Set<(Int, Int, u8)> = Set(), trial: Marks? = none }
+
+data Record { sheet: Sheet, hints: Int = 0, is_solved: Bool = false, has_star: Bool = false }
 
 data Seat {
   open: Sample = :first,
-  past: List<Marks> = [],
-  future: List<Marks> = [],
+  past: List<Sheet> = [],
+  future: List<Sheet> = [],
   has_hint: Bool = false,
 }
 
@@ -44,6 +49,11 @@ type Action =
   | hint
   | open(Sample)
   | reload
+  | note(blank: u8, choice: u8)
+  | rub_out(blank: u8)
+  | begin_or_keep
+  | begin_or_go_back
+  | hint_with_no_pick
 
 // Generated lists would run this 200 times, which takes minutes, so a few long games are drawn.
 const games = 8
@@ -65,9 +75,32 @@ fn draw_action(edit rng: Rng) -> Action {
   choices[rng.below(choices.size)]
 }
 
+// These keep to the first few smudges, so that notes and letters often meet. A note moves the pick,
+// which would choose the hint.
+fn draw_with_working(edit rng: Rng) -> Action {
+  usual = draw_action(edit rng)
+  if rng.chance(0.45) {
+    return if usual == :hint { :hint_with_no_pick } else { usual }
+  }
+
+  blank = u8(rng.below(5))
+  choices: List<Action> = [
+    :note(blank, u8(rng.below(256))),
+    :note(blank, u8(rng.below(256))),
+    :rub_out(blank),
+    :write_or_erase(blank),
+    :begin_or_keep,
+    :begin_or_go_back,
+    :hint_with_no_pick,
+  ]
+  choices[rng.below(choices.size)]
+}
+
 fn blank_marks(sample: Sample) -> Marks {
   sample.line.words().list().map(word => "-{word}".bytes.list())
 }
+
+fn blank_sheet(sample: Sample) -> Sheet { Sheet { marks: blank_marks(sample) } }
 
 // Each smudge's row, and its place in that row of the marks.
 fn blanks(sample: Sample) -> List<(Int, Int)> {
@@ -84,7 +117,7 @@ fn blanks(sample: Sample) -> List<(Int, Int)> {
 fn Model.record(self, seat: Int) -> edit Record { @records[seat][Int(@seats[seat].open)] }
 
 fn Model.is_finished(self, seat: Int) -> Bool {
-  (marks, books) = (@record(seat).marks, @seats[seat].open.books)
+  (marks, books) = (@record(seat).sheet.marks, @seats[seat].open.books)
   swapped = books.bytes.map(book => if book == 'r' { u8('b') } else { 'r' })
   filed = marks.map(row => row[0])
   (filed == books.bytes or filed == swapped) and marks.all(row => row[1..].all(it => it < 'a'))
@@ -97,12 +130,13 @@ fn Model.save(edit self, seat: Int) {
   for at, sample in Sample.all {
     (ours, theirs) = (copy @records[seat][at], copy @records[other][at])
     if ours == @saved[at] { continue }
-    if @seats[other].open == sample and theirs.marks != ours.marks {
-      @seats[other] = Seat { open: sample }
+    if @seats[other].open == sample and theirs.sheet != ours.sheet {
+      has_hint = @seats[other].has_hint and theirs.sheet.marks == ours.sheet.marks
+      @seats[other] = Seat { open: sample, has_hint }
     }
 
     @records[other][at] = Record {
-      marks: ours.marks,
+      sheet: ours.sheet,
       hints: if theirs.hints == @saved[at].hints {
         ours.hints
       } else {
@@ -116,30 +150,70 @@ fn Model.save(edit self, seat: Int) {
   }
 }
 
-fn Model.set(edit self, seat: Int, take marks: Marks) {
-  @seats[seat].has_hint = false
-  @record(seat).marks = marks
+fn Model.set(edit self, seat: Int, take sheet: Sheet) {
+  if sheet.marks != @record(seat).sheet.marks { @seats[seat].has_hint = false }
+  @record(seat).sheet = sheet
   if @is_finished(seat) {
+    @record(seat).sheet.trial = none
     @record(seat).is_solved = true
     if @record(seat).hints == 0 { @record(seat).has_star = true }
   }
 }
 
-fn Model.move_to(edit self, seat: Int, take marks: Marks) {
-  @seats[seat].past.push(copy @record(seat).marks)
+fn Model.step_to(edit self, seat: Int, take sheet: Sheet) {
+  if sheet == @record(seat).sheet { return }
+  @seats[seat].past.push(copy @record(seat).sheet)
   @seats[seat].future.clear()
-  @set(seat, marks)
+  @set(seat, sheet)
+}
+
+fn Model.move_to(edit self, seat: Int, take marks: Marks) {
+  @step_to(seat, Sheet { ..@record(seat).sheet, marks })
+}
+
+// Types one of the column's listed letters with Pencil on.
+fn Model.note(edit self, seat: Int, tab: BrowserTab, row: Int, at: Int, choice: Int) {
+  listed = blank_marks(@seats[seat].open).map(it => it[at]).filter(it => it >= 'a')
+  letter = listed[choice % listed.size].upper_ascii()
+  note(tab, row + 1, at, "{Char(letter)}")
+  var sheet = copy @record(seat).sheet
+
+  // The page says why it can't, for a few seconds.
+  if sheet.marks[row][at] < 'a' { return wait(10s) }
+  if not sheet.notes.add((row, at, letter)) { sheet.notes.swap_remove((row, at, letter)) }
+  @step_to(seat, sheet)
+}
+
+fn Model.rub_out(edit self, seat: Int, tab: BrowserTab, row: Int, at: Int) {
+  var sheet = copy @record(seat).sheet
+  if sheet.marks[row][at] < 'a' { return @write_or_erase(seat, tab, row, at) }
+  tab.press_in(smudge(row + 1, at), "backspace")
+  sheet.notes.retain(it => (it.0, it.1) != (row, at))
+  @step_to(seat, sheet)
+}
+
+fn Model.begin_or_end_trial(edit self, seat: Int, tab: BrowserTab, ending: Str) {
+  var sheet = copy @record(seat).sheet
+  if sheet.trial.take() is some(began) {
+    tab.click(ending)
+    if ending == "Go back" { sheet.marks = began }
+  } else {
+    tab.click("Try something")
+    sheet.trial = sheet.marks
+  }
+
+  @step_to(seat, sheet)
 }
 
 fn Model.file(edit self, seat: Int, tab: BrowserTab, row: Int, book: u8) {
   file(tab, row + 1, if book == 'r' { "red" } else { "blue" })
-  var marks = copy @record(seat).marks
+  var marks = copy @record(seat).sheet.marks
   marks[row][0] = if marks[row][0] == book { '-' } else { book }
   @move_to(seat, marks)
 }
 
 fn Model.write_or_erase(edit self, seat: Int, tab: BrowserTab, row: Int, at: Int) {
-  var marks = copy @record(seat).marks
+  var marks = copy @record(seat).sheet.marks
   letter = marks[row][at]
   tab.press_in(smudge(row + 1, at), if letter >= 'a' { "{Char(letter)}" } else { "backspace" })
   marks[row][at] = if letter >= 'a' { letter.upper_ascii() } else { letter.lower_ascii() }
@@ -163,7 +237,7 @@ fn Model.act(edit self, seat: Int, tab: BrowserTab, action: Action) {
       tab.click("Play it again")
       @seats[seat] = Seat { open }
       @record(seat).hints = 0
-      @set(seat, blank_marks(open))
+      @set(seat, blank_sheet(open))
     }
     :file(row, is_red) => @file(seat, tab, row % open.books.size, if is_red { 'r' } else { 'b' })
     :write_or_erase(blank) => {
@@ -172,30 +246,35 @@ fn Model.act(edit self, seat: Int, tab: BrowserTab, action: Action) {
     }
     :finish => {
       for (row, at) in blanks(open) {
-        if @record(seat).marks[row][at] >= 'a' { @write_or_erase(seat, tab, row, at) }
+        if @record(seat).sheet.marks[row][at] >= 'a' { @write_or_erase(seat, tab, row, at) }
       }
 
       for row, book in open.books.bytes {
-        if @record(seat).marks[row][0] != book and not @is_finished(seat) {
+        if @record(seat).sheet.marks[row][0] != book and not @is_finished(seat) {
           @file(seat, tab, row, book)
         }
       }
     }
-    :undo => if @seats[seat].past.pop() is some(marks) {
+    :undo => if @seats[seat].past.pop() is some(sheet) {
       tab.click("Undo")
-      @seats[seat].future.push(copy @record(seat).marks)
-      @set(seat, marks)
+      @seats[seat].future.push(copy @record(seat).sheet)
+      @set(seat, sheet)
     }
-    :redo => if @seats[seat].future.pop() is some(marks) {
+    :redo => if @seats[seat].future.pop() is some(sheet) {
       tab.click("Redo")
-      @seats[seat].past.push(copy @record(seat).marks)
-      @set(seat, marks)
+      @seats[seat].past.push(copy @record(seat).sheet)
+      @set(seat, sheet)
     }
-    :start_over => if @record(seat).marks != blank_marks(open) {
+    :start_over => if @record(seat).sheet != blank_sheet(open) {
       tab.click("Start over")
-      @move_to(seat, blank_marks(open))
+      @step_to(seat, blank_sheet(open))
     }
-    :hint => {
+    :note(blank, choice) => @note(seat, tab, blanks(open)[blank].0, blanks(open)[blank].1, choice)
+    :rub_out(blank) => @rub_out(seat, tab, blanks(open)[blank].0, blanks(open)[blank].1)
+    :begin_or_keep => @begin_or_end_trial(seat, tab, "Keep")
+    :begin_or_go_back => @begin_or_end_trial(seat, tab, "Go back")
+    :hint | :hint_with_no_pick => {
+      if action == :hint_with_no_pick { tab.press_in("Hint", "escape") }
       for target in ["Hint", "Close the hint"] { tab.click(target) }
       if not @seats[seat].has_hint { @record(seat).hints += 1 }
       @seats[seat].has_hint = true
@@ -210,7 +289,7 @@ fn Model.take_turn(edit self, seat: Int, tab: BrowserTab, action: Action) {
   has_changed = action != :reload and @records[seat] != before
   if @is_full {
     if has_changed and @records[seat] != @saved { expect says_unsaved(tab) }
-  } else if has_changed or action is :open(_) | :hint {
+  } else if has_changed or action is :open(_) | :hint | :hint_with_no_pick {
     @save(seat)
     expect not says_unsaved(tab)
   }
@@ -220,11 +299,11 @@ fn Model.check_board(self, seat: Int, tab: BrowserTab) {
   (open, record) = (@seats[seat].open, @record(seat))
   expect title(tab) == "{open.level} {open.number}"
   expect headings(tab)
-    == record.marks.map(row => row[1..].filter(it => it < 'a').utf8_lossy()).join(" ")
+    == record.sheet.marks.map(row => row[1..].filter(it => it < 'a').utf8_lossy()).join(" ")
   for book in ["red", "blue"] {
     pages = List
-      .filled_by(record.marks.size, row => row + 1)
-      .filter(page => record.marks[page - 1][0] == book[0])
+      .filled_by(record.sheet.marks.size, row => row + 1)
+      .filter(page => record.sheet.marks[page - 1][0] == book[0])
     expect pages_in(tab, book) == pages.map(page => "{page}").join(" ")
   }
 
@@ -234,7 +313,38 @@ fn Model.check_board(self, seat: Int, tab: BrowserTab) {
   } else {
     expect tab.is_disabled("Undo") == @seats[seat].past.is_empty()
     expect tab.is_disabled("Redo") == @seats[seat].future.is_empty()
+    expect tab.is_disabled("Start over") == (record.sheet == blank_sheet(open))
   }
+}
+
+fn Model.check_working(self, seat: Int, tab: BrowserTab) {
+  Sheet { marks, notes, trial } = @record(seat).sheet
+  var shown = 0, flagged = List<Text>()
+  for (row, at) in blanks(@seats[seat].open) {
+    noted = notes.keys().filter(it => (it.0, it.1) == (row, at)).map(it => it.2).sorted()
+    if marks[row][at] < 'a' or noted.is_empty() { continue }
+
+    // Only right letters are written here, so a spare one is one that's still small.
+    expected = noted.map(it => if marks.any(other => other[at] == it.lower_ascii()) {
+      it
+    } else {
+      it.lower_ascii()
+    })
+
+    expect notes_at(tab, row + 1, at) == expected.utf8_lossy()
+    shown += noted.size
+  }
+
+  for row, began in trial else [] {
+    for at, mark in began {
+      if mark != marks[row][at] {
+        flagged.push(if at == 0 { "{row + 1}" } else { "{row + 1}:{at}" })
+      }
+    }
+  }
+
+  expect tab.count(css(".note")) == shown
+  expect is_trying(tab) == (trial is not none) and flags(tab) == flagged.join(" ")
 }
 
 fn Model.check_keypad(self, seat: Int, tab: BrowserTab) {
@@ -245,7 +355,7 @@ fn Model.check_keypad(self, seat: Int, tab: BrowserTab) {
       "solved without hints"
     } else if record.is_solved {
       "solved"
-    } else if record.marks == blank_marks(sample) {
+    } else if record.sheet == blank_sheet(sample) {
       "new"
     } else {
       "begun"
@@ -259,9 +369,9 @@ fn Model.check_keypad(self, seat: Int, tab: BrowserTab) {
 }
 
 // At each step, storage fills up or gets room again with the chance that's given.
-fn play_game(seed: Int, storage_chance: F64) {
+fn play_game(seed: Int, storage_chance: F64, has_working: Bool = false) {
   tabs = [open_tab("/?puzzle=hamlet-1"), open_tab("/?puzzle=hamlet-1")]
-  blank = Sample.all.map(it => Record { marks: blank_marks(it) })
+  blank = Sample.all.map(it => Record { sheet: blank_sheet(it) })
   var model = Model { saved: blank, records: [blank, blank] }
   var rng = random.new(seed), mishaps = random.stream(seed, 1), acting = 0
   for _ in 0..steps_in_a_game {
@@ -271,9 +381,13 @@ fn play_game(seed: Int, storage_chance: F64) {
     }
 
     if rng.chance(0.25) { acting = 1 - acting }
-    model.take_turn(acting, tabs[acting], draw_action(edit rng))
+    action = if has_working { draw_with_working(edit rng) } else { draw_action(edit rng) }
+    model.take_turn(acting, tabs[acting], action)
     if says_unsaved(tabs[acting]) and mishaps.chance(0.5) { tabs[acting].click("Dismiss") }
-    for seat, tab in tabs { model.check_board(seat, tab) }
+    for seat, tab in tabs {
+      model.check_board(seat, tab)
+      if has_working { model.check_working(seat, tab) }
+    }
   }
 
   // Finishing each puzzle brings its count of hints into sight.
@@ -295,4 +409,9 @@ test "two tabs agree with a plain model of the marks, the undoing, the hints and
 test "they agree with it while storage fills up and empties, and say what isn't saved" {
   set_time_limit(120s)
   play_game(each(0..2 * games), 0.25)
+}
+
+test "they agree with it on notes and trials too, whether or not storage fills up" {
+  set_time_limit(240s)
+  play_game(each(0..games), each(0.0, 0.25), has_working: true)
 }

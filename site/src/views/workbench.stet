@@ -47,5 +47,7 @@ pub view Workbench() {
 // The button that's pressed goes away, so the focus is handed to the one in its place.
 fn press(step: Step) {
   game.take_step(step)
-  Window.focus(if game.is_trying { "keep" } else { "try" })
+  if not game.is_solved {
+    Window.focus(if game.is_trying { "keep" } else { "try" })
+  }
 }
