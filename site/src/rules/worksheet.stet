@@ -138,6 +138,12 @@ pub fn Worksheet.is_blank(self) -> Bool {
 }
 
 pub fn Worksheet.is_like(self, other: Worksheet) -> Bool {
+  claim result
+    == (is_marked_alike(@board, other.board)
+      and (every note: Note { @notes.has(note) == other.notes.has(note) })
+      and (@trial is none) == (other.trial is none)
+      and if @trial is some(ours) and other.trial is some(theirs) { is_marked_alike(ours, theirs) })
+
   @board.has_same_marks_as(other.board) and @notes == other.notes and match (@trial, other.trial) {
     (some(ours), some(theirs)) => ours.has_same_marks_as(theirs)
     (none, none) => true

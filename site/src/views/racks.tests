@@ -76,4 +76,7 @@ test "with Pencil on, dragging a tile notes its letter or removes the note, even
     tab.drag("Used L for column 3", smudge(4, 3))
     expect notes_at(tab, 4, 3) == expected and headings(tab) == "WILI EN LE WE LE LN"
   }
+
+  // The pick chooses the hint, so it has to stay if that's to be free to reopen.
+  expect tab.attribute(smudge(1, 3), "aria-pressed") == "true"
 }
