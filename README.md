@@ -41,7 +41,7 @@ It's written in Stet, whose pages are experimental. It has only been tried in Ch
 - **While Pencil is on,** pressing, dragging or typing a letter for an open smudge adds that note, or
   removes it. Any letter that's listed for the column will do, even one in use. No press and no
   letter key writes or rubs out a letter then, but filing pages, a hint's button and the rub-out key
-  work as ever. Pencil is off whenever a puzzle is opened or played again.
+  work as ever. The period key flips it. Pencil is off whenever a puzzle is opened or played again.
 - Notes show once each, in alphabetical order, and are struck through while their column has no spare
   copy. A written letter hides them until it's rubbed out. The rub-out key clears an open smudge's
   notes, whether or not Pencil is on.
@@ -55,6 +55,7 @@ It's written in Stet, whose pages are experimental. It has only been tried in Ch
   free to reopen. Hint still goes by the smudge that's picked.
 - Start over also clears the notes and ends the trial. Playing again begins with neither. Neither
   costs the star, and a puzzle that has only notes or an open trial counts as begun.
+- The keys for a trial are `(` to begin it, `)` to keep it and `-` to go back.
 
 ## Saving
 
@@ -97,6 +98,20 @@ top one may go in either book. Both ways round count as solved.
   an open smudge. That never happens while your marks can still lead to an answer.
 - A puzzle starts with no marks, and has exactly two answers, which differ only in color.
 
+**Notes and trials**
+
+- A note is added or removed exactly when its smudge is open and its letter is listed for the column.
+  Clearing takes away all of one open smudge's notes. Neither changes another note, the board or the
+  trial, and no move changes a note. Every note is a listed letter in a smudge, whatever was loaded.
+- The notes to show are an open smudge's own, once each and in alphabetical order. One is to be struck
+  through exactly when every listed copy is written. Drawing them is only tested.
+- A trial can begin exactly when none is open and the board isn't solved. No move or note changes the
+  board that it began with. Keep leaves the board alone, Go back restores that board's books and
+  letters, and both end the trial and leave the notes. No trial is open on a solved board.
+- What's to be flagged is exactly what Go back would change.
+- That a trial and notes come through Undo, Redo and a save unchanged is only tested. So is that a
+  press or a key with Pencil on makes a note and not a move.
+
 **Hints,** on any board of any puzzle, whatever smudge is picked
 
 - You're told of a mistake exactly when your marks can't be finished. A letter that's called wrong is
@@ -121,8 +136,12 @@ top one may go in either book. Both ways round count as solved.
 
 - The board is always a board of the open puzzle, through moves, undo, redo, starting over, choosing
   another puzzle and another tab's changes. Only such a board is saved under that puzzle's name.
-- Writing a letter over its twin, or starting over on a blank board, changes nothing, not even what
-  can be undone. Every other allowed move is made, until the board is solved.
+- Writing a letter over its twin, or starting over with no marks, notes or trial, changes nothing,
+  not even what can be undone. Every other allowed move is made, until the board is solved. Starting
+  over and playing again leave no mark, note or trial.
+- A new hint is chosen from the board and the picked smudge alone. Whatever changes no book and no
+  letter leaves the latest hint as it is, unless the puzzle was played again in another tab. No note
+  and no step of a trial changes the count.
 - A hint that's showing is about the board as it stands, and has been counted. Each new hint counts
   once, up to 2^56, and reopening the latest one is free until the marks change or the puzzle is left.
   The count falls only on playing a solved puzzle again, or on taking over what another tab has saved.
@@ -130,10 +149,11 @@ top one may go in either book. Both ways round count as solved.
   was last saved. A best result never falls, and saving one puzzle never changes another's record.
   That the page saves after each change, with the right count, is only tested.
 - When unsaved changes are joined with another tab's save, a puzzle that only one tab has changed is
-  as that tab has it. Where both have, the saved marks win. Neither tab loses a better result or a
-  higher count of hints that it has reached.
-- Whatever marks and count were loaded, nothing panics in making a move, taking a hint, starting over,
-  playing again, taking over another tab's board or recording one's own.
+  as that tab has it. Where both have, the saved marks, notes and trial win. Neither tab loses a
+  better result or a higher count of hints that it has reached.
+- Whatever marks and count were loaded, nothing panics in making a move, changing notes, beginning
+  or ending a trial, taking a hint, starting over, playing again, taking over another tab's board or
+  recording one's own.
 
 ## What's checked as it runs
 
@@ -152,18 +172,22 @@ top one may go in either book. Both ways round count as solved.
   the top page and for a pick that has to wait have only examples.
 - A search that tries everything, and shares no code with the rules, finds one answer to each puzzle
   with its top page in the first book.
-- Reading a puzzle's line into a grid, and that saved marks come back as they were, including those
-  of the first releases. That they outlast a browser that's killed was tried by hand.
+- Reading a puzzle's line into a grid, and that saved marks, notes and trials come back as they
+  were, including the marks of the first releases. That they outlast a browser that's killed was
+  tried by hand.
 - Reading damaged text. An entry is damaged in many ways, and at each of its bytes in turn, and the
   entries on each side come back as they were.
-- Two tabs that play at random agree with a plain model of the marks, undo, hints and stars, also
-  while storage fills up and empties, and then each change is saved or brings the notice. A tab that
-  missed another's save ends up as it would have if it had heard.
-- That the tile in hand is spare, and that the address names the open puzzle. Both are checked after
-  every event of every page test.
+- Two tabs that play at random agree with a plain model of the marks, notes, trials, undo, hints and
+  stars, also while storage fills up and empties, and then each change is saved or brings the
+  notice. A tab that missed another's save ends up as it would have if it had heard.
+- That the tile in hand is spare while Pencil is off, and that the address names the open puzzle.
+  Both are checked after every event of every page test.
 - All that the page draws and does: pressing, dragging, keys, the hint's card, the circles, the
   layout on a phone, what stays in sight in a small window, and where the books end up. The
-  animations were checked by eye.
+  animations were checked by eye. What a screen reader is told is read back from labels and live
+  regions, and hasn't been tried with a real one.
+- That a hint's page is in sight with its clue and its answer, for all 87 hints of City 1, City 2 and
+  Town 1 at 390 by 700 and 844 by 390, and for Hamlet 3 in three other windows.
 
 ## What can be lost
 
@@ -172,12 +196,14 @@ top one may go in either book. Both ways round count as solved.
 - If two tabs save within a few milliseconds, one change can go, even on different puzzles. Only a
   press or a key leads to a save, so that takes a script.
 - A release from before saves moved to the area `:unsent` doesn't see what has been saved since.
+- A tab that's still running a release from before notes and trials takes them for damage. It says
+  so, and its next save drops them in every puzzle, but keeps the marks.
 
 ## The code
 
 | Where | What it has |
 |-|-|
-| site/src/rules | The board, the deductions and the choice of a hint, with their claims |
+| site/src/rules | The board, its notes and trial, the deductions and the choice of a hint, with their claims |
 | site/src/hints | The headings and the words that explain a hint. reading.stet says what a picture has to show |
 | site/src/puzzles | The puzzles, one to a line, with small letters for the smudges |
 | site/src | The page's state, whose rules are in sitting.stet and progress.stet, its saving, and what's picked and pressed |
