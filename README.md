@@ -139,9 +139,9 @@ top one may go in either book. Both ways round count as solved.
 - Writing a letter over its twin, or starting over with no marks, notes or trial, changes nothing,
   not even what can be undone. Every other allowed move is made, until the board is solved. Starting
   over and playing again leave no mark, note or trial.
-- A new hint is chosen from the board and the picked smudge alone. Whatever changes no book and no
-  letter leaves the latest hint as it is, unless the puzzle was played again in another tab. No note
-  and no step of a trial changes the count.
+- A new hint is chosen from the board and the picked smudge alone. A step that changes no book and
+  no letter leaves the latest hint as it is, and so does another tab's, unless it has played the
+  puzzle again. No note and no step of a trial changes the count.
 - A hint that's showing is about the board as it stands, and has been counted. Each new hint counts
   once, up to 2^56, and reopening the latest one is free until the marks change or the puzzle is left.
   The count falls only on playing a solved puzzle again, or on taking over what another tab has saved.

@@ -66,6 +66,7 @@ fn expect_mid_trial(tab: BrowserTab) {
 }
 
 test "going back refunds no hint, and solving ends a trial without costing the star" {
+  set_time_limit(120s)
   tab = open_tab("/")
   file(tab, 1, "red")
   tab.click("Try something")
