@@ -41,7 +41,7 @@ It's written in Stet, whose pages are experimental. It has only been tried in Ch
 - **While Pencil is on,** pressing, dragging or typing a letter for an open smudge adds that note, or
   removes it. Any letter that's listed for the column will do, even one in use. No press and no
   letter key writes or rubs out a letter then, but filing pages, a hint's button and the rub-out key
-  work as ever. The period key flips it. Pencil is off whenever a puzzle is opened or played again.
+  work as ever. The period key switches Pencil, which is off whenever a puzzle is opened or replayed.
 - Notes show once each, in alphabetical order, and are struck through while their column has no spare
   copy. A written letter hides them until it's rubbed out. The rub-out key clears an open smudge's
   notes, whether or not Pencil is on.
@@ -173,7 +173,7 @@ top one may go in either book. Both ways round count as solved.
 - A search that tries everything, and shares no code with the rules, finds one answer to each puzzle
   with its top page in the first book.
 - Reading a puzzle's line into a grid, and that saved marks, notes and trials come back as they
-  were, including the marks of the first releases. That they outlast a browser that's killed was
+  were, including the marks of the first releases. That marks outlast a browser that's killed was
   tried by hand.
 - Reading damaged text. An entry is damaged in many ways, and at each of its bytes in turn, and the
   entries on each side come back as they were.
