@@ -31,8 +31,15 @@ It's written in Stet, whose pages are experimental. It has only been tried in Ch
 - The address always names the open puzzle, as in `?puzzle=town-12`, and adds no step to Back. The
   plain address leads to the puzzle that was last played or chosen. So does one that names no puzzle,
   and the page says so.
-- A puzzle that's solved without hints earns a star. Starting over keeps the count of hints, and
-  playing a solved puzzle again resets it, so that can earn a star too.
+- A puzzle that's solved without hints earns a star. Starting over, or playing a solved puzzle again,
+  sets its count of hints to 0, and so gives another chance at it. Emptying the board in any other way
+  leaves the count.
+- **Start over leaves no marks, notes, trial or hints.** It can be pressed whenever there's any of
+  those, and puts away the latest hint, even on a blank board. **It never takes away a star or a
+  solved mark, and never changes another puzzle.**
+- **Undoing Start over brings back the hints with the marks,** on top of any taken since, so marks
+  that hints gave can't be brought back for a star. Redo starts over again, with the count as it was
+  when Undo was pressed.
 - Undo and the latest hint last until you reload or open another puzzle. Start over is then final,
   and the same hint counts again.
 
@@ -43,8 +50,8 @@ It's written in Stet, whose pages are experimental. It has only been tried in Ch
   letter key writes or rubs out a letter then, but filing pages, a hint's button and the rub-out key
   work as ever. The period key switches Pencil, which is off whenever a puzzle is opened or replayed.
 - Notes show once each, in alphabetical order, and are struck through while their column has no spare
-  copy. A written letter hides them until it's rubbed out. The rub-out key clears an open smudge's
-  notes, whether or not Pencil is on.
+  copy. A struck note still reads as its own letter. A written letter hides notes until it's rubbed
+  out. The rub-out key clears an open smudge's notes, whether or not Pencil is on.
 - **Notes never affect the tiles, the clashes, the hint that's given or whether a puzzle is solved.**
 - **Try something** begins a trial, and there's one at a time. Each book or letter that differs from
   when it began is flagged. **Keep** ends it, and so does solving the puzzle.
@@ -52,7 +59,7 @@ It's written in Stet, whose pages are experimental. It has only been tried in Ch
   undone, reloaded or done in another tab meanwhile. Notes stay, and no hint is refunded.
 - Each change of notes, and beginning, keeping or going back from a trial, is one step for Undo. A
   step that changes no book and no letter, here or in another tab, leaves the latest hint showing and
-  free to reopen. Hint still goes by the smudge that's picked.
+  free to reopen, unless it's a Start over. Hint still goes by the smudge that's picked.
 - Start over also clears the notes and ends the trial. Playing again begins with neither. Neither
   costs the star, and a puzzle that has only notes or an open trial counts as begun.
 - The keys for a trial are `(` to begin it, `)` to keep it and `-` to go back.
@@ -66,7 +73,8 @@ It's written in Stet, whose pages are experimental. It has only been tried in Ch
 - **A change is either saved, or you're told that it isn't,** even if you've dismissed the notice
   before. Once there's room, the next change saves all that's waiting, in every puzzle.
 - What another tab has saved meanwhile is kept. If it changed the same puzzle, even by a hint, its
-  marks win. A hint that you took or a star that you earned still counts.
+  marks win. A hint that you took or a star that you earned still counts. Its marks keep their hints,
+  even if you've started over here and that couldn't be saved.
 - **Trouble with one puzzle's saved progress never costs another its marks, hints or star.** A puzzle
   whose entry can't be read starts afresh. If only some of its marks make no sense, it loses just
   those. Either way the page says so. The next save replaces the damaged text, and keeps a copy
