@@ -139,7 +139,7 @@ test "a hint that isn't about the picked smudge says why, and counts once" {
   expect tab.is_visible(reason) and tab.is_visible("File it in blue")
   for target in ["Close the hint", "Hint"] { tab.click(target) }
   expect not tab.is_visible(reason)
-  tab.click("Start over")
+  file(tab, 1, "red")
   solve(tab)
   expect text_of(tab, ".tally") == "You parted them with 1 hint."
 }

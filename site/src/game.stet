@@ -26,6 +26,7 @@ pub live is_solved = @board.is_solved()
 pub live is_trying = @sheet.trial is not none
 pub live can_undo = @sitting.can_undo()
 pub live can_redo = @sitting.can_redo()
+pub live can_start_over = @sitting.can_start_over()
 pub live clashes = clash.clashes(@board)
 
 // A reload never changes the puzzle.
@@ -87,19 +88,21 @@ pub fn undo_move() {
 
 pub fn redo_move() {
   catch_up()
-  if @sitting.redo() { save() }
+  counted = @sitting.hints
+  if not @sitting.redo() { return }
+  if @sitting.hints < counted { saving.begin_again(@sitting) } else { save() }
 }
 
 pub fn start_over() {
   catch_up()
-  if @sitting.start_over() { save() }
+  if @sitting.start_over() { saving.begin_again(@sitting) }
 }
 
 pub fn play_again() {
   catch_up()
   if not @sitting.play_again() { return }
   hand.start_afresh()
-  saving.begin_again(@id)
+  saving.begin_again(@sitting)
 }
 
 pub fn take_hint(picked: Spot?) {

@@ -117,11 +117,9 @@ test "each hint is counted once, however often it's looked at" {
   expect tab.is_visible("Hamlet 1, solved")
 }
 
-test "playing again counts hints afresh, but starting over doesn't" {
+test "playing again counts hints afresh" {
   tab = open_tab("/")
   tab.click("Hint")
-  file(tab, 1, "red")
-  tab.click("Start over")
   solve(tab)
   expect tab.texts(css(".tally")) == ["You parted them with 1 hint."]
   tab.click("Play it again")

@@ -24,10 +24,17 @@ data Sheet { marks: Marks, notes: Set<(Int, Int, u8)> = Set(), trial: Marks? = n
 
 data Record { sheet: Sheet, hints: Int = 0, is_solved: Bool = false, has_star: Bool = false }
 
+// A sheet that Undo or Redo leads to, and whether it's a Start over that lies between.
+data Stop { sheet: Sheet, is_across_start: Bool = false }
+
+// Each Start over begins a new go. `earlier_hints` has the hints of each go that Undo can return
+// to, and `later_hints` has the count that each go was left with by Undo.
 data Seat {
   open: Sample = :first,
-  past: List<Sheet> = [],
-  future: List<Sheet> = [],
+  past: List<Stop> = [],
+  future: List<Stop> = [],
+  earlier_hints: List<Int> = [],
+  later_hints: List<Int> = [],
   has_hint: Bool = false,
 }
 
@@ -130,18 +137,21 @@ fn Model.save(edit self, seat: Int) {
   for at, sample in Sample.all {
     (ours, theirs) = (copy @records[seat][at], copy @records[other][at])
     if ours == @saved[at] { continue }
-    if @seats[other].open == sample and theirs.sheet != ours.sheet {
-      has_hint = @seats[other].has_hint and theirs.sheet.marks == ours.sheet.marks
+    hints = if theirs.hints == @saved[at].hints {
+      ours.hints
+    } else {
+      max(ours.hints, theirs.hints)
+    }
+
+    is_afresh = hints < theirs.hints
+    if @seats[other].open == sample and (is_afresh or theirs.sheet != ours.sheet) {
+      has_hint = @seats[other].has_hint and theirs.sheet.marks == ours.sheet.marks and not is_afresh
       @seats[other] = Seat { open: sample, has_hint }
     }
 
     @records[other][at] = Record {
       sheet: ours.sheet,
-      hints: if theirs.hints == @saved[at].hints {
-        ours.hints
-      } else {
-        max(ours.hints, theirs.hints)
-      },
+      hints,
       is_solved: ours.is_solved or theirs.is_solved,
       has_star: ours.has_star or theirs.has_star,
     }
@@ -162,9 +172,20 @@ fn Model.set(edit self, seat: Int, take sheet: Sheet) {
 
 fn Model.step_to(edit self, seat: Int, take sheet: Sheet) {
   if sheet == @record(seat).sheet { return }
-  @seats[seat].past.push(copy @record(seat).sheet)
+  @seats[seat].past.push(Stop { sheet: @record(seat).sheet })
   @seats[seat].future.clear()
   @set(seat, sheet)
+}
+
+fn Model.has_something_to_clear(self, seat: Int) -> Bool {
+  @record(seat).sheet != blank_sheet(@seats[seat].open) or @record(seat).hints > 0
+}
+
+fn Model.begin_go(edit self, seat: Int, hints: Int) {
+  left_behind = @record(seat).hints - hints
+  @seats[seat].earlier_hints.push(left_behind)
+  if left_behind > 0 { @seats[seat].has_hint = false }
+  @record(seat).hints = hints
 }
 
 fn Model.move_to(edit self, seat: Int, take marks: Marks) {
@@ -255,19 +276,32 @@ fn Model.act(edit self, seat: Int, tab: BrowserTab, action: Action) {
         }
       }
     }
-    :undo => if @seats[seat].past.pop() is some(sheet) {
+    :undo => if @seats[seat].past.pop() is some(stop) {
       tab.click("Undo")
-      @seats[seat].future.push(copy @record(seat).sheet)
-      @set(seat, sheet)
+      @seats[seat].future.push(Stop { ..stop, sheet: @record(seat).sheet })
+      if stop.is_across_start {
+        @seats[seat].later_hints.push(@record(seat).hints)
+        @record(seat).hints += @seats[seat].earlier_hints.pop() else panic("a go was begun")
+      }
+
+      @set(seat, stop.sheet)
     }
-    :redo => if @seats[seat].future.pop() is some(sheet) {
+    :redo => if @seats[seat].future.pop() is some(stop) {
       tab.click("Redo")
-      @seats[seat].past.push(copy @record(seat).sheet)
-      @set(seat, sheet)
+      @seats[seat].past.push(Stop { ..stop, sheet: @record(seat).sheet })
+      if stop.is_across_start {
+        hints = @seats[seat].later_hints.pop() else panic("a go was undone")
+        @begin_go(seat, hints)
+      }
+
+      @set(seat, stop.sheet)
     }
-    :start_over => if @record(seat).sheet != blank_sheet(open) {
+    :start_over => if @has_something_to_clear(seat) {
       tab.click("Start over")
-      @step_to(seat, blank_sheet(open))
+      @seats[seat].past.push(Stop { sheet: @record(seat).sheet, is_across_start: true })
+      @seats[seat].future.clear()
+      @begin_go(seat, 0)
+      @set(seat, blank_sheet(open))
     }
     :note(blank, choice) => @note(seat, tab, blanks(open)[blank].0, blanks(open)[blank].1, choice)
     :rub_out(blank) => @rub_out(seat, tab, blanks(open)[blank].0, blanks(open)[blank].1)
@@ -313,7 +347,7 @@ fn Model.check_board(self, seat: Int, tab: BrowserTab) {
   } else {
     expect tab.is_disabled("Undo") == @seats[seat].past.is_empty()
     expect tab.is_disabled("Redo") == @seats[seat].future.is_empty()
-    expect tab.is_disabled("Start over") == (record.sheet == blank_sheet(open))
+    expect tab.is_disabled("Start over") == not @has_something_to_clear(seat)
   }
 }
 

@@ -93,6 +93,8 @@ pub fn solve(tab: BrowserTab) {
 
 pub fn status(tab: BrowserTab) -> Text { tab.texts(css("aside [role=status]")).join("") }
 
+pub fn tally(tab: BrowserTab) -> Text { tab.texts(css(".tally")).join("") }
+
 pub fn choose(tab: BrowserTab, level: Str, number: Int) {
   tab.click(css("#choose"))
   tab.click(level)

@@ -30,7 +30,8 @@ pub type Progress { pub readonly latest: Text = "", attempts: Map<Text, Attempt>
   claim every method {
     every id: PuzzleId { Int(@attempt(id).best) >= Int((old self).attempt(id).best) }
   }
-  // Hints are forgotten only by playing again, and a result changes only when a board is recorded.
+  // Hints are forgotten only by beginning again, and a result changes only when a board is
+  // recorded.
   claim every method except [begin_again] {
     every id: PuzzleId { @attempt(id).hints >= (old self).attempt(id).hints }
   }

@@ -44,9 +44,10 @@ pub fn record(sitting: Sitting) {
   write()
 }
 
-pub fn begin_again(id: PuzzleId) {
-  @progress.begin_again(id)
-  write()
+// Records a sitting whose count of hints may have fallen, which `record` alone would raise again.
+pub fn begin_again(sitting: Sitting) {
+  @progress.begin_again(sitting.id)
+  record(sitting)
 }
 
 fn write() {

@@ -10,14 +10,20 @@ import ./rules/hint { hint_for }
 import ./rules/puzzle { Puzzle }
 import ./rules/worksheet { Step, Worksheet }
 
-// `advice` is the latest hint, until a book or a letter changes.
+// What Undo or Redo can go back to. Just after Start over the sheet is blank, and the hints matter
+// instead: Redo needs the count as it stood, and a further Undo needs those that were cleared.
+type Version = worked(Worksheet) | started_over(hints: Size, cleared: Size)
+
+// `advice` is the latest hint, until a book or a letter changes or the count falls.
+// `cleared` is there while the latest step is Start over, and is how many hints that took away.
 pub type Sitting {
   pub readonly id: PuzzleId,
   pub readonly puzzle: Puzzle,
   pub readonly sheet: Worksheet,
   pub readonly hints: Size,
   pub readonly advice: Advice? = none,
-  history: undo.History<Worksheet> = undo.History<Worksheet>.new(),
+  cleared: Size? = none,
+  history: undo.History<Version> = undo.History<Version>.new(),
 }
   // The board is always a board of the open puzzle.
   claim @puzzle == @id.load() and @sheet.board.is_same_puzzle_as(@puzzle.start)
@@ -26,21 +32,33 @@ pub type Sitting {
   // A hint is always about the board as it stands, and has always been counted.
   claim if @advice is some(advice) { advice.suits(@sheet.board, @puzzle.start) and @hints > 0 }
 
-  // The count of hints falls only when the puzzle is played again, here or in another tab.
-  claim every method except [play_again, follow] { @hints >= old @hints }
+  // The count of hints falls only when the puzzle is started over or played again, here or in
+  // another tab.
+  claim every method except [start_over, redo, go_to_start, play_again, follow] {
+    @hints >= old @hints
+  }
 
-  // What changes no book and no letter leaves the hint as it is, and the board that it's chosen by.
+  // Nothing that a hint gave is left in sight once it no longer counts.
+  claim every method except [follow] {
+    if @hints < old @hints { @sheet.has_nothing_on_it() and @advice is none }
+  }
+
+  // So Undo and Redo lose nothing by keeping no sheet for a fresh start.
+  claim if @cleared is not none { @sheet.has_nothing_on_it() }
+
+  // What changes no book and no letter, and clears no hints, leaves the hint as it is, and the
+  // board that it's chosen by.
   claim every method except [take_hint, follow] {
-    if is_marked_alike(@sheet.board, old @sheet.board) {
+    if is_marked_alike(@sheet.board, old @sheet.board) and @hints >= old @hints {
       @advice == old @advice and @sheet.board == old @sheet.board
     }
   }
 
-  // What leaves the whole sheet alone leaves Undo and Redo alone too. That leaves out taking a
-  // hint, another tab's count of them, and undo and redo, since no claim can say what History
-  // holds.
-  claim every method except [undo, redo, go_to, advance_to, take_hint, follow] {
-    if @sheet.is_like(old @sheet) { identical(self, old self) }
+  // What leaves the whole sheet and the count alone leaves Undo and Redo alone too. That leaves out
+  // taking a hint, another tab's count of them, and undo and redo, since no claim can say what
+  // History holds.
+  claim every method except [undo, redo, go_to, go_to_start, advance_to, take_hint, follow] {
+    if @sheet.is_like(old @sheet) and @hints == old @hints { identical(self, old self) }
   }
 
 // Takes a puzzle up where it was left.
@@ -56,6 +74,14 @@ pub fn Sitting.new(id: PuzzleId, progress: Progress) -> Sitting {
 pub fn Sitting.can_undo(self) -> Bool { @history.can_undo() and not @sheet.board.is_solved() }
 
 pub fn Sitting.can_redo(self) -> Bool { @history.can_redo() }
+
+// A solved board can only be played again.
+pub fn Sitting.can_start_over(self) -> Bool {
+  claim result
+    == (not @sheet.board.keeps_the_rules() and (not @sheet.has_nothing_on_it() or @hints > 0))
+
+  not @sheet.board.is_solved() and (not @sheet.is_blank() or @hints > 0)
+}
 
 // A solved board takes no more moves, and a mark that's already there isn't made again.
 pub fn Sitting.play(edit self, move: Move) -> Bool {
@@ -84,29 +110,49 @@ pub fn Sitting.take_step(edit self, step: Step) -> Bool {
   true
 }
 
+// Undoing Start over brings back its hints, or the marks that they gave could earn a star.
 pub fn Sitting.undo(edit self) -> Bool {
-  claim @hints == old @hints
+  spec returned = if result { (old @cleared) else 0 } else { 0 }
+  claim @hints == min(old @hints + returned, Size.largest())
 
-  var earlier = copy @sheet
+  var earlier = @version()
   if not @can_undo() or not @history.undo(edit earlier) { return false }
-  @go_to(earlier)
+  @hints.add_capped(@cleared else 0)
+  match earlier {
+    :worked(sheet) => @go_to(sheet)
+    :started_over(_, cleared) => {
+      @go_to(Worksheet(@puzzle.start))
+      @cleared = cleared
+    }
+  }
+
   true
 }
 
+// Redoing Start over keeps the hints that were taken after it, since further Redos bring back the
+// marks that those gave.
 pub fn Sitting.redo(edit self) -> Bool {
-  claim @hints == old @hints
+  claim @hints == old @hints or (result and @cleared == old @hints - @hints)
 
-  var later = copy @sheet
+  var later = @version()
   if not @history.redo(edit later) { return false }
-  @go_to(later)
+  match later {
+    :worked(sheet) => @go_to(sheet)
+    :started_over(hints, _) => @go_to_start(hints)
+  }
+
   true
+}
+
+fn Sitting.version(self) -> Version {
+  if @cleared is some(cleared) { :started_over(@hints, cleared) } else { :worked(copy @sheet) }
 }
 
 // Makes a change as one step for Undo.
 fn Sitting.advance_to(edit self, next: Worksheet) {
   proved require next.board.is_same_puzzle_as(@puzzle.start)
 
-  @history.record(copy @sheet)
+  @history.record(@version())
   @go_to(next)
 }
 
@@ -115,19 +161,33 @@ fn Sitting.go_to(edit self, sheet: Worksheet) {
   require sheet.board.is_same_puzzle_as(@puzzle.start)
 
   if @sheet.become(sheet) { @advice = none }
+  @cleared = none
 }
 
-// This can be undone, so it needs no question first. The hints that were taken still count.
-// Returns false for a blank sheet, and for a solved one, which can only be played again.
+// Clears the sheet, and all the hints but those that are kept.
+fn Sitting.go_to_start(edit self, kept: Size) {
+  require kept <= @hints
+
+  @go_to(Worksheet(@puzzle.start))
+  if kept < @hints { @advice = none }
+  @cleared = @hints - kept
+  @hints = kept
+}
+
+// This can be undone, so it needs no question first.
 pub fn Sitting.start_over(edit self) -> Bool {
-  claim result == not (old @sheet.board.keeps_the_rules() or old @sheet.has_nothing_on_it())
-  claim if result { @sheet.has_nothing_on_it() } else { identical(self, old self) }
-  claim @hints == old @hints
+  claim result == (old self).can_start_over()
+  claim if result {
+    @sheet.has_nothing_on_it() and @hints == 0 and @advice is none and @cleared == old @hints
+  } else {
+    identical(self, old self)
+  }
+
   claim never panics
 
-  blank = Worksheet(@puzzle.start)
-  if @sheet.board.is_solved() or @sheet.is_like(blank) { return false }
-  @advance_to(blank)
+  if not @can_start_over() { return false }
+  @history.record(@version())
+  @go_to_start(kept: 0)
   true
 }
 
@@ -162,7 +222,7 @@ pub fn Sitting.take_hint(edit self, picked: Spot?) {
 
 // Takes in what another tab has saved. Returns false if that leaves the books and letters as they
 // are, as play on a different puzzle does, and then the hint isn't disturbed. `progress` has this
-// tab's unsaved hints too, so a lower count means that the puzzle has been played again.
+// tab's unsaved hints too, so a lower count means that the puzzle has been begun again.
 pub fn Sitting.follow(edit self, progress: Progress) -> Bool {
   claim @sheet.is_like(progress.attempt(@id).restore(@puzzle.start))
   claim @hints == progress.attempt(@id).hints
@@ -173,7 +233,11 @@ pub fn Sitting.follow(edit self, progress: Progress) -> Bool {
   attempt = progress.attempt(@id)
   saved = attempt.restore(@puzzle.start)
   is_afresh = attempt.hints < @hints
-  if is_afresh or not saved.is_like(@sheet) { @history.clear() }
+  if is_afresh or not saved.is_like(@sheet) {
+    @history.clear()
+    @cleared = none
+  }
+
   is_disturbed = @sheet.become(saved) or is_afresh
   if is_disturbed { @advice = none }
   @hints = attempt.hints

@@ -54,7 +54,7 @@ test "a change of notes is a step for Undo that leaves the hint, even if it's an
   sitting.take_hint(none)
   given = sitting.advice else panic("a blank board has a hint")
   expect sitting.take_step(:toggle_note(Note { spot, letter: 'V' }))
-  expect sitting.start_over() and sitting.sheet.is_blank()
+  expect sitting.take_step(:clear_notes(spot)) and sitting.sheet.is_blank()
   expect sitting.undo() and sitting.sheet.notes_at(spot) == "V".bytes
   save(sitting, edit progress)
 

@@ -2,12 +2,10 @@
 import test_tabs { BrowserTab, css, open_tab }
 import ./player {
   choose, file, flags, headings, is_listed_as, is_trying, note, notes_at, pages_in, smudge, solve,
-  spare_letters, status, write,
+  spare_letters, status, tally, write,
 }
 
 with test_tabs
-
-fn tally(tab: BrowserTab) -> Text { tab.texts(css(".tally")).join("") }
 
 test "a hint takes no notice of notes, and outlasts them and the beginning of a trial" {
   tab = open_tab("/")
@@ -23,7 +21,7 @@ test "a hint takes no notice of notes, and outlasts them and the beginning of a 
     expect tab.is_visible("Which book has page 3?") == (target != "Close the hint")
   }
 
-  tab.click("Start over")
+  file(tab, 1, "red")
   solve(tab)
   expect tally(tab) == "You parted them with 1 hint."
 }

@@ -15,7 +15,7 @@ pub view Toolbar() {
     <DeskButton label="Redo" disabled={not game.can_redo} on.click={game.redo_move()}>
       <Icon name={icons.redo_2}/>
     </DeskButton>
-    <DeskButton label="Start over" disabled={game.sheet.is_blank()} on.click={game.start_over()}>
+    <DeskButton label="Start over" disabled={not game.can_start_over} on.click={game.start_over()}>
       <Icon name={icons.eraser}/>
     </DeskButton>
   </div>
