@@ -20,6 +20,7 @@
   --gold: #efc561;
   --highlighter: #ffe14dcc;
   --alarm: #c81e1e;
+  --strike: #e8402f;
   --dock: 3.6rem;
 }
 

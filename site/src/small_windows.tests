@@ -1,7 +1,7 @@
 // What the player is working on stays in sight, although the controls lie over the foot of the
 // page.
 import test_tabs { BrowserTab, css, open_tab }
-import ./player { follow_hints, notes_at, open_phone, smudge }
+import ./player { follow_hints, note, notes_at, open_phone, smudge }
 
 with test_tabs
 
@@ -133,6 +133,19 @@ test "five notes are made by touch, and each can be read inside its own smudge" 
     expect cell.y <= box.y and box.y + box.height <= cell.y + cell.height
     expect not notes[..at].any(it => it.overlaps(box))
   }
+}
+
+// No test can see the stroke, so look at the picture after changing it.
+test "an L and an I are struck through on a phone, and keep their size and place" {
+  tab = open_phone("city-2", (390, 700))
+  note(tab, 8, 4, "L")
+  note(tab, 7, 5, "I")
+  plain = tab.bounding_boxes(css(".note"))
+  tab.press_in(smudge(10, 4), "l")
+  tab.press_in(smudge(6, 5), "i")
+  expect notes_at(tab, 8, 4) == "l" and notes_at(tab, 7, 5) == "i"
+  expect tab.bounding_boxes(css(".struck")) == plain
+  tab.screenshot("struck_notes")
 }
 
 test "the tray offers a letter to note once, even if it's listed twice or in use" {

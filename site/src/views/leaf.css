@@ -221,8 +221,20 @@
 }
 
 .struck {
-  font-weight: 400;
-  text-decoration: line-through var(--alarm) 0.1em;
+  position: relative;
+  isolation: isolate;
+}
+
+/* The stroke slants, overshoots and lies behind the letter, so that it can't pass for part of it. */
+.struck::before {
+  content: "";
+  position: absolute;
+  z-index: -1;
+  inset-block: -0.1em;
+  width: 0.15em;
+  background: var(--strike);
+  forced-color-adjust: none;
+  rotate: 42deg;
 }
 
 .pen {
