@@ -164,3 +164,11 @@ test "Redo starts over again, and Undo and Redo count each hint with the marks t
   finish(tab)
   expect tally(tab) == expected and has_star(tab) == (expected == no_hint)
 }
+
+test "the help says what earns a star, and that Start over gives another chance" {
+  tab = open_tab("/")
+  tab.click("How to play")
+  words =
+    "Solving a puzzle without a hint earns a star, and Start over gives you another chance at it"
+  expect tab.has_text(css("dialog"), words)
+}

@@ -48,6 +48,10 @@ pub view Help(on.close) {
       <b>"Keep"</b> " leaves the board as it is, and " <b>"Go back"</b>
       " puts it as it was, apart from your notes. Neither notes nor trials cost the star."
     </p>
+    <p>
+      "Solving a puzzle without a hint earns a star, and " <b>"Start over"</b>
+      " gives you another chance at it by clearing the board and your hints."
+    </p>
     <div class="keyboard">
       <p>"On a keyboard, move with the arrows and type the letters."</p>
       <shortcuts.Sheet commands={keys.commands}/>
