@@ -78,6 +78,18 @@ test "with a saved count of 2^56, Hint still gives hints, and a solve earns no s
   expect not says_unread(tab)
 }
 
+test "a count of 2^56 can be started over, and Undo stops at it" {
+  entry = `{"pages":["rNIR?"],"hints":72057594037927936,"best":"unsolved"}`
+  (presses, count) = each((["Undo"], "72,057,594,037,927,936"), (["Undo", "Redo"], "18"))
+  tab = open_with(saved_text([hamlet_1, hamlet_2, entry]), "/")
+  for target in ["Start over", "Hint"] { tab.click(target) }
+  for target in presses { tab.click(target) }
+  tab.reload()
+  follow_hints(tab, if presses.has("Redo") { 17 } else { 16 })
+  expect tab.texts(css(".tally")) == ["You parted them with {count} hints."]
+  expect not says_unread(tab)
+}
+
 test "what the last release saved opens with no notes, no trial and no notice" {
   entry = `{"pages":["rNIRA","-??RU","-NI??","-N??I","-?E?U","-?EB?"],"hints":2,"best":"solved"}`
   tab = open_with(saved_text([hamlet_1, hamlet_2, entry]), "/", area: each(:unsent, :local))

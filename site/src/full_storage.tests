@@ -1,6 +1,6 @@
 // A change is either saved, or the player is told that it isn't.
 import test_tabs { css, open_tab, wait }
-import ./player { file, pages_in, says_unsaved, solve }
+import ./player { file, pages_in, says_unsaved, solve, tally }
 
 with test_tabs
 
@@ -58,6 +58,20 @@ test "another tab's marks win on the same puzzle, but a hint that wasn't saved s
   expect pages_in(first, "red") == "2 3"
   solve(first)
   expect first.texts(css(".tally")) == ["You parted them with 1 hint."]
+}
+
+test "a Start over that couldn't be saved says so, and is saved with the next change" {
+  tab = open_tab("/")
+  tab.click("Hint")
+  tab.set_storage_full(true)
+  tab.click("Start over")
+  expect says_unsaved(tab)
+  file(open_tab("/?puzzle=town-1"), 1, "red")
+  tab.set_storage_full(false)
+  tab.click("Try something")
+  tab.reload()
+  solve(tab)
+  expect tally(tab) == "You parted them without a single hint."
 }
 
 test "marks that weren't saved outlast making room by clearing the storage" {

@@ -121,6 +121,13 @@ pub fn merge(base: Progress, ours: Progress, theirs: Progress) -> Progress {
     }
   }
 
+  // They keep their hints too, even if this tab has started over.
+  claim every id: PuzzleId {
+    if theirs.attempts.get(id.slug()) is some(saved) and saved != base.attempt(id) {
+      result.attempt(id).hints >= saved.hints
+    }
+  }
+
   // Neither tab loses a result that it has earned, or is let off a hint that it has taken.
   claim every id: PuzzleId {
     result.attempt(id).keeps_gains(base.attempt(id), ours.attempt(id))

@@ -1,3 +1,4 @@
+import random
 import ./progress { merge }
 import ./puzzles/catalog { first_puzzle }
 import ./rules/helpers { marks_on }
@@ -66,4 +67,54 @@ test "a change of notes is a step for Undo that leaves the hint, even if it's an
   expect sitting.advice == given
   sitting.take_hint(none)
   expect sitting.hints == 1
+}
+
+// One tab: what it last read from storage, that with its own changes, and its play.
+data Tab { stored: Progress, progress: Progress, sitting: Sitting }
+
+type Press = follow_hint | peek | start_over | undo | redo
+
+fn Tab.catch_up(edit self, storage: Progress) {
+  @progress = merge(base: @stored, ours: @progress, theirs: storage)
+  @stored = storage
+  _ = @sitting.follow(@progress)
+}
+
+fn Tab.press(edit self, press: Press) {
+  counted = @sitting.hints
+  match press {
+    :follow_hint | :peek => @sitting.take_hint(none)
+    :start_over => _ = @sitting.start_over()
+    :undo => _ = @sitting.undo()
+    :redo => _ = @sitting.redo()
+  }
+
+  if press == :follow_hint and @sitting.advice?.hint is some(hint) {
+    expect @sitting.play(hint.move())
+  }
+
+  if @sitting.hints < counted { @progress.begin_again(@sitting.id) }
+  save(@sitting, edit @progress)
+}
+
+// Only hints make marks here, so there can never be more marks than hints.
+test "no order of Start over, Undo, Redo and failed saves keeps a hint's mark without its hint" {
+  set_time_limit(120s)
+  var rng = random.new(each(0..100)), storage = Progress(), acting = 0
+  fresh = Tab { stored: storage, progress: storage, sitting: Sitting(first_puzzle, storage) }
+  var tabs = [fresh, fresh]
+  for _ in 0..100 {
+    if rng.chance(0.1) { acting = 1 - acting }
+    edit tab = tabs[acting]
+    tab.catch_up(storage)
+    tab.press(Press.all[rng.below(Press.all.size)])
+    if rng.chance(0.7) {
+      storage = tab.progress
+      tab.stored = storage
+    }
+
+    board = tab.sitting.sheet.board
+    written = board.columns.sum(column => column.listed.size - column.spare.size)
+    expect board.books.count(book => book is not none) + written <= tab.sitting.hints
+  }
 }
