@@ -80,7 +80,7 @@ pub fn Sitting.can_start_over(self) -> Bool {
   claim result
     == (not @sheet.board.keeps_the_rules() and (not @sheet.has_nothing_on_it() or @hints > 0))
 
-  not @sheet.board.is_solved() and (not @sheet.is_blank() or @hints > 0)
+  not @sheet.board.is_solved() and (not @sheet.is_like(Worksheet(@puzzle.start)) or @hints > 0)
 }
 
 // A solved board takes no more moves, and a mark that's already there isn't made again.
