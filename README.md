@@ -144,21 +144,27 @@ top one may go in either book. Both ways round count as solved.
 
 - The board is always a board of the open puzzle, through moves, undo, redo, starting over, choosing
   another puzzle and another tab's changes. Only such a board is saved under that puzzle's name.
-- Writing a letter over its twin, or starting over with no marks, notes or trial, changes nothing,
-  not even what can be undone. Every other allowed move is made, until the board is solved. Starting
-  over and playing again leave no mark, note or trial.
+- Writing a letter over its twin, or starting over with no marks, notes, trial or hints, changes
+  nothing, not even what can be undone. Every other allowed move or Start over is made, until the
+  board is solved. Starting over and playing again leave no mark, note or trial, and a count of 0.
+- Undo straight after Start over adds back the hints that it cleared, up to 2^56. That the count is
+  right after a longer run of Undo and Redo is only tested.
 - A new hint is chosen from the board and the picked smudge alone. A step that changes no book and
-  no letter leaves the latest hint as it is, and so does another tab's, unless it has played the
-  puzzle again. No note and no step of a trial changes the count.
+  no letter leaves the latest hint as it is, and so does another tab's, unless it lowers the count.
+  No move, no note and no step of a trial changes the count.
 - A hint that's showing is about the board as it stands, and has been counted. Each new hint counts
-  once, up to 2^56, and reopening the latest one is free until the marks change or the puzzle is left.
-  The count falls only on playing a solved puzzle again, or on taking over what another tab has saved.
+  once, up to 2^56, and reopening the latest one is free until the marks change, the count falls or
+  the puzzle is left.
+- The count falls only on starting over, on Redo, on playing a solved puzzle again, or on taking over
+  what another tab has saved. The first three then leave no mark, note, trial or hint in sight. That
+  Redo lowers it only for a Start over is only tested.
 - A star is given exactly for a solved board whose count of hints is 0, both in this tab and as it
-  was last saved. A best result never falls, and saving one puzzle never changes another's record.
+  was last recorded. A best result never falls, and saving one puzzle or clearing its record never
+  changes another's.
   That the page saves after each change, with the right count, is only tested.
 - When unsaved changes are joined with another tab's save, a puzzle that only one tab has changed is
-  as that tab has it. Where both have, the saved marks, notes and trial win. Neither tab loses a
-  better result or a higher count of hints that it has reached.
+  as that tab has it. Where both have, the saved marks, notes and trial win, with at least the
+  saved count. Neither tab loses a better result or a higher count of hints that it has reached.
 - Whatever marks and count were loaded, nothing panics in making a move, changing notes, beginning
   or ending a trial, taking a hint, starting over, playing again, taking over another tab's board or
   recording one's own.
@@ -168,7 +174,7 @@ top one may go in either book. Both ways round count as solved.
 - Each time that a puzzle is loaded, its answers are found by deduction and checked against the
   rules. The proofs about the page's state are for puzzles that load, and a test loads all 96.
 - A board that undo or redo brings back is checked to be of the open puzzle. That it's the right one
-  is only tested.
+  is only tested. Redoing Start over is checked not to raise the count.
 
 ## What's only tested
 
@@ -188,12 +194,14 @@ top one may go in either book. Both ways round count as solved.
 - Two tabs that play at random agree with a plain model of the marks, notes, trials, undo, hints and
   stars, also while storage fills up and empties, and then each change is saved or brings the
   notice. A tab that missed another's save ends up as it would have if it had heard.
+- No mark that a hint gave outlasts that hint's count, in two tabs that take hints, start over, undo
+  and redo at random while some of their saves fail.
 - That the tile in hand is spare while Pencil is off, and that the address names the open puzzle.
   Both are checked after every event of every page test.
 - All that the page draws and does: pressing, dragging, keys, the hint's card, the circles, the
   layout on a phone, what stays in sight in a small window, and where the books end up. The
-  animations were checked by eye. What a screen reader is told is read back from labels and live
-  regions, and hasn't been tried with a real one.
+  animations, and that a struck note reads as its letter, were checked by eye. What a screen reader
+  is told is read back from labels and live regions, and hasn't been tried with a real one.
 - That a hint's page is in sight with its clue and its answer, for all 87 hints of City 1, City 2 and
   Town 1 at 390 by 700 and 844 by 390, and for Hamlet 3 in three other windows.
 
