@@ -93,6 +93,10 @@ top one may go in either book. Both ways round count as solved.
 
 ## What's proved
 
+The proofs are about the game's rules, and what one tab holds in memory. Three jobs around them are
+only tested: turning a press or a key into the right step, drawing and wording the result, and
+writing each change to the browser's storage and reading it back.
+
 **The board**
 
 - A move is made exactly when it's allowed. Any page can be filed or taken out, a letter can be
@@ -102,8 +106,9 @@ top one may go in either book. Both ways round count as solved.
   letter or a column's list, and nor does loading saved marks, however damaged they are.
 - A board counts as solved exactly when it keeps the three rules, with its headings read from the
   cells and compared letter by letter.
-- Two pages are found to clash exactly when they share a book and are out of order before either has
-  an open smudge. That never happens while your marks can still lead to an answer.
+- Two pages are found to clash exactly when they share a book, and are the same or out of order as
+  far as they can be read without meeting an open smudge. That never happens while your marks can
+  still lead to an answer.
 - A puzzle starts with no marks, and has exactly two answers, which differ only in color.
 
 **Notes and trials**
@@ -112,19 +117,19 @@ top one may go in either book. Both ways round count as solved.
   Clearing takes away all of one open smudge's notes. Neither changes another note, the board or the
   trial, and no move changes a note. Every note is a listed letter in a smudge, whatever was loaded.
 - The notes to show are an open smudge's own, once each and in alphabetical order. One is to be struck
-  through exactly when every listed copy is written. Drawing them is only tested.
+  through exactly when every listed copy is written.
 - A trial can begin exactly when none is open and the board isn't solved. No move or note changes the
   board that it began with. Keep leaves the board alone, Go back restores that board's books and
   letters, and both end the trial and leave the notes. No trial is open on a solved board.
 - What's to be flagged is exactly what Go back would change.
-- That a trial and notes come through Undo, Redo and a save unchanged is only tested. So is that a
-  press or a key with Pencil on makes a note and not a move.
+- That a trial and notes come through Undo, Redo and a save unchanged is only tested.
 
 **Hints,** on any board of any puzzle, whatever smudge is picked
 
 - You're told of a mistake exactly when your marks can't be finished. A letter that's called wrong is
   in no answer. A page that's said to be in the wrong book can't be there together with some other
-  page where you've filed it. Which of those two gets the blame is only tested.
+  page where you've filed it. Which of those two gets the blame is only tested, and it can be one
+  that an earlier hint filed.
 - A letter or a book is deduced only while your marks can be finished, and every way of finishing
   them agrees with it.
 - The top page's book is the only one that fits your marks, or else no page is filed and either does.
@@ -135,8 +140,8 @@ top one may go in either book. Both ways round count as solved.
   neighbor, it's at the smudge, and the two lines are alike until then.
 - The picture is enough. Reading only what it shows rules out the book, or every spare letter but the
   one that's offered. (A column's last letter needs no picture.)
-- A picked smudge has to wait only if no deduction gives its letter yet. That the card then says so
-  is only tested.
+- Once any mistakes are mended, a picked smudge has to wait only if it can't be filled by a squeeze
+  in its page's book, or by its column's last letter. You may still see another way to work it out.
 - The move that's offered can be made, and choosing and explaining a hint never panics.
 - None of this says that there's always a hint to give. That's only tested.
 
@@ -144,30 +149,32 @@ top one may go in either book. Both ways round count as solved.
 
 - The board is always a board of the open puzzle, through moves, undo, redo, starting over, choosing
   another puzzle and another tab's changes. Only such a board is saved under that puzzle's name.
-- Writing a letter over its twin, or starting over with no marks, notes, trial or hints, changes
-  nothing, not even what can be undone. Every other allowed move or Start over is made, until the
-  board is solved. Starting over and playing again leave no mark, note or trial, and a count of 0.
-- Undo straight after Start over adds back the hints that it cleared, up to 2^56. That the count is
-  right after a longer run of Undo and Redo is only tested.
+- Writing the letter that's already there, or starting over with nothing to clear, changes nothing,
+  not even what can be undone. Every other allowed move or Start over is made, until the board is
+  solved. Starting over and playing again leave no mark, note or trial, and a count of 0 hints.
+- When Undo takes back the Start over that you've just pressed, it adds back the hints that were
+  cleared. That Undo and Redo work when they should, bring back the right marks, and leave the right
+  count after a longer run, is only tested.
 - A new hint is chosen from the board and the picked smudge alone. A step that changes no book and
   no letter leaves the latest hint as it is, and so does another tab's, unless it lowers the count.
   No move, no note and no step of a trial changes the count.
-- A hint that's showing is about the board as it stands, and has been counted. Each new hint counts
-  once, up to 2^56, and reopening the latest one is free until the marks change, the count falls or
-  the puzzle is left.
-- The count falls only on starting over, on Redo, on playing a solved puzzle again, or on taking over
-  what another tab has saved. The first three then leave no mark, note, trial or hint in sight. That
-  Redo lowers it only for a Start over is only tested.
+- A hint that's showing is about the board as it stands, and has been counted. Each hint adds 1 to
+  the count, up to 2^56, unless it's the latest one over again. That one stays free until a book or a
+  letter changes, the count falls or the puzzle is left. An earlier hint counts again.
+- While a puzzle is open, its count falls only on starting over, on Redo, on playing it again, or on
+  taking over what another tab has saved. The first three leave the board blank at that moment, with
+  no note, trial or hint. That Redo lowers it only for a Start over is only tested.
 - A star is given exactly for a solved board whose count of hints is 0, both in this tab and as it
-  was last recorded. A best result never falls, and saving one puzzle or clearing its record never
-  changes another's.
-  That the page saves after each change, with the right count, is only tested.
+  was last recorded. Playing, starting over and playing again never take away a star or a solved
+  mark, and never change another puzzle's record. A save that's damaged or cleared can still lose
+  them, or lose the count.
 - When unsaved changes are joined with another tab's save, a puzzle that only one tab has changed is
   as that tab has it. Where both have, the saved marks, notes and trial win, with at least the
-  saved count. Neither tab loses a better result or a higher count of hints that it has reached.
+  saved count. If either tab has raised a puzzle's best result or its count of hints since the save
+  that they last shared, the joined one is at least as high.
 - Whatever marks and count were loaded, nothing panics in making a move, changing notes, beginning
   or ending a trial, taking a hint, starting over, playing again, taking over another tab's board or
-  recording one's own.
+  recording one's own. That Undo and Redo never panic is only tested.
 
 ## What's checked as it runs
 
