@@ -64,3 +64,61 @@ I saw each of these, and README.md allows it. All are in Hamlet 1 unless another
   that some progress couldn't be read, keeps the marks and counts 0 hints, so solving earns the star.
 - **The books can end up out of sight.** Solve City 2 by hints at 844 by 390. Once they've slid apart
   they're above the window, which shows only the telephone and the card.
+
+## 2027-01-09, a second look, of 05b3d4e
+
+I played the released site in Chromium, where the review above hadn't looked. I found three more
+bugs. None loses saved progress or gives a wrong answer to a puzzle.
+
+### What I tried
+
+- Storage that the browser refuses outright, and where the notices lie in five small windows.
+- Tiles of a letter that's listed twice, two fingers dragging at once, a cancelled touch, and double
+  taps on the tray, on a notice and on the solved card.
+- Forced colors, a 24-pixel default font, windows as small as a high zoom makes them, and turning
+  the screen while a hint is showing.
+- Keys while a dialog is open, and keys as French, German and Russian keyboards send them.
+- A frozen tab whose hint was showing while another started over, and 603 Undos in a row.
+- 4,400 random presses, drags and keys in four windows. After each, the board, the used tiles and
+  the save agreed, and nothing panicked.
+
+### Bugs
+
+**1. On a phone, a notice lies over all the controls until it's dismissed.**
+
+- Input: at 390 by 700 with a touch screen, and with Chromium set to let no site save data, open
+  Hamlet 1 and file page 1. Then tap Hint, Pencil or Try something. Opening `?puzzle=city-99` puts
+  its notice in the same place, with storage working.
+- Right answer: the notice is clear of the controls, and they work. README.md lets play go on while
+  saves fail, and style.css asks for notices above the controls, or at the top during a hint.
+- What it did: "Your changes couldn't be saved on this device" covered the middle of all six
+  controls, and those three taps did nothing. After OK, the next move brought it back, so a player who
+  can't save has to dismiss it before every use of a control. It covered all six at 360 by 640 and
+  390 by 844 too, and Hint, Undo, Redo and Start over at 600 by 900 and 844 by 390.
+
+**2. Pressing a tile a second time can rub out a letter on another page.**
+
+- Input: in Hamlet 3, column 3 lists N, R and R. Press letter 3 of page 4, and the upper R. Press
+  letter 3 of page 3, and the lower R. Press that lower R again to take it back.
+- Right answer: the R that this tile has just written on page 3 is rubbed out, as it would be if the
+  letter were listed once. That smudge is still picked.
+- What it did: it rubbed out page 4's R, and left page 3's. The two tiles had swapped pages, which
+  only their labels for a screen reader show. Undo brings the letter back. 92 of the 96 puzzles list
+  some letter twice in a column.
+
+**3. In a high-contrast theme, used tiles look spare, and Pencil looks off when it's on.**
+
+- Input: turn on forced colors, as a Windows contrast theme does (I used Chromium's emulation). In
+  Hamlet 1, type I at letter 2 of page 4, and look at column 2's tiles. Then switch Pencil on.
+- Right answer: a player can see which letters are spare, since the puzzle is worked out from them,
+  and whether Pencil is on.
+- What it did: the I tile was the same to the pixel before and after it was used, and so was the
+  Pencil switch on and off, in both the dark and the light theme. In the dark one, a written letter
+  was dark green on black, and the list showed a begun puzzle, and one solved with hints, just like a
+  new one.
+
+### For the owner to decide
+
+- **A hint can cover the tiles that it says to look at.** In Hamlet 1 at 390 by 700, follow eight
+  hints and ask for the ninth. It says "Look at what's still spare below column 1", and its card hides
+  that letter. README.md promises only that the hint's page is in sight.
