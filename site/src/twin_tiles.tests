@@ -1,12 +1,17 @@
 // Where a column lists a letter twice, each tile stands for the smudge that it was put in.
+import random
 import test_tabs { BrowserTab, css, open_tab }
-import ./player { headings, smudge }
+import ./player { headings, is_trying, smudge }
 
 with test_tabs
 
 // Hamlet 3's third column lists N, R and R, for pages 3, 4 and 5.
-const upper_r = css(".rack:nth-child(3) .tile:nth-of-type(2)")
-const lower_r = css(".rack:nth-child(3) .tile:nth-of-type(3)")
+const listed: List<Text> = ["N", "R", "R"]
+const pages: List<Int> = [3, 4, 5]
+const upper_r = tile_at(1)
+const lower_r = tile_at(2)
+
+fn tile_at(place: Int) -> Text { css(".rack:nth-child(3) .tile:nth-of-type({place + 1})") }
 
 fn is_used(tab: BrowserTab, tile: Str) -> Bool {
   (tab.attribute(tile, "class") else "").words().list().has("used")
@@ -30,4 +35,76 @@ test "a dragged tile keeps its smudge while its twin is typed, taken back and un
   expect headings(tab) == "NIR RU NIR NRI EU EB"
   tab.click(lower_r)
   expect headings(tab) == "NIR RU NI NRI EU EB"
+}
+
+// The column as the player sees it: each page's letter, and the page that each tile stands for.
+data Seen { letters: Map<Int, Text>, homes: List<Int?> }
+
+fn look_at(tab: BrowserTab) -> Seen {
+  var seen = Seen { letters: Map(), homes: [] }
+  for place, page in pages {
+    written = tab.texts(smudge(page, 3)).join("")
+    if written != "" { seen.letters[page] = written }
+    label = tab.name_of(tile_at(place))
+    seen.homes.push(pages.first_where(it => label.contains("back from page {it},")))
+  }
+
+  seen
+}
+
+type Deed =
+  | smudge_then_tile
+  | tile_then_smudge
+  | drag
+  | type_letter
+  | type_elsewhere
+  | rub_out
+  | undo
+  | redo
+  | try_or_go_back
+
+fn carry_out(deed: Deed, tab: BrowserTab, other: BrowserTab, page: Int, place: Int) {
+  (target, tile, key) = (smudge(page, 3), tile_at(place), listed[place].lower_ascii())
+  match deed {
+    :smudge_then_tile => for it in [target, tile] { tab.click(it) }
+    :tile_then_smudge => for it in [tile, target] { tab.click(it) }
+    :drag => tab.drag(tile, target)
+    :type_letter => tab.press_in(target, key)
+    :type_elsewhere => other.press_in(target, key)
+    :rub_out => tab.press_in(target, "backspace")
+    :undo => tab.press("ctrl+z")
+    :redo => tab.press("ctrl+shift+z")
+    :try_or_go_back => tab.click(if is_trying(tab) { "Go back" } else { "Try something" })
+  }
+
+  tab.press("escape")
+}
+
+test "however letters come and go, a tile goes where it's put, and stays as long as its letter" {
+  set_time_limit(240s)
+  var rng = random.new(each(0..4))
+  (tab, other) = (open_tab("/?puzzle=hamlet-3"), open_tab("/?puzzle=hamlet-3"))
+  var before = look_at(tab)
+  for _ in 0..40 {
+    (deed, page, place) = (Deed.all[rng.below(Deed.all.size)], pages[rng.below(3)], rng.below(3))
+    carry_out(deed, tab, other, page, place)
+    after = look_at(tab)
+
+    // Each written letter has one tile, which bears that letter, and no other tile is used.
+    expect after.homes.filter_map(it => it).sorted() == after.letters.keys()
+    for at, home in after.homes {
+      if home is some(it) { expect after.letters[it] == listed[at] }
+      if before.homes[at] is some(it) and after.letters.get(it) == listed[at] { expect home == it }
+    }
+
+    if before.homes[place] is some(home) {
+      if deed is :smudge_then_tile | :tile_then_smudge {
+        expect after.letters == before.letters.filter((it, _) => it != home)
+      }
+    } else if deed is :smudge_then_tile | :tile_then_smudge | :drag {
+      if before.letters.get(page) != listed[place] { expect after.homes[place] == page }
+    }
+
+    before = after
+  }
 }
