@@ -18,6 +18,11 @@ It's written in Stet, whose pages are experimental. It has only been tried in Ch
 - **File a page** with the arrows on either side of it. Press again to take it out.
 - **Write a letter** by pressing a smudge and a tile from below its column, by dragging the tile, or
   by typing. Press the letter again to rub it out. The help button lists the keys.
+- **The tile that you press or drag is the one that's used,** even if its letter is listed twice.
+  **It stands for that smudge as long as its letter stays there, and pressing it changes no other.**
+  So putting its twin in the same smudge does nothing. A letter that comes by typing, a hint, Undo or
+  another tab takes any spare copy. Which tile went where isn't saved, so it lasts only until you
+  reload or open another puzzle.
 - **Hint** shows the headings that squeeze a smudge or keep a page out of a book, and the letter
   where they first differ. A squeeze says which letter of which page it's about. It gives the answer
   only if you ask for more. If you've made a mistake, it points to that first.
@@ -111,6 +116,14 @@ writing each change to the browser's storage and reading it back.
   still lead to an answer.
 - A puzzle starts with no marks, and has exactly two answers, which differ only in color.
 
+**Tiles**
+
+- Each written letter has exactly one tile, which bears that letter, and every other tile is spare.
+- A spare tile that's put in a smudge is the one that's used there, unless the smudge has that letter
+  already.
+- While a puzzle is open, a used tile stands for the same smudge until its letter goes, whatever is
+  played, undone or done in another tab. Taking it back rubs out that letter, and no other mark.
+
 **Notes and trials**
 
 - A note is added or removed exactly when its smudge is open and its letter is listed for the column.
@@ -203,6 +216,7 @@ writing each change to the browser's storage and reading it back.
   notice. A tab that missed another's save ends up as it would have if it had heard.
 - No mark that a hint gave outlasts that hint's count, in two tabs that take hints, start over, undo
   and redo at random while some of their saves fail.
+- That a press or a drag acts on the tile that's under it, with twins played at random in two tabs.
 - That the tile in hand is spare while Pencil is off, and that the address names the open puzzle.
   Both are checked after every event of every page test.
 - All that the page draws and does: pressing, dragging, keys, the hint's card, the circles, the
@@ -226,7 +240,7 @@ writing each change to the browser's storage and reading it back.
 
 | Where | What it has |
 |-|-|
-| site/src/rules | The board, its notes and trial, the deductions and the choice of a hint, with their claims |
+| site/src/rules | The board, its tiles, notes and trial, the deductions and the choice of a hint, with their claims |
 | site/src/hints | The headings and the words that explain a hint. reading.stet says what a picture has to show |
 | site/src/puzzles | The puzzles, one to a line, with small letters for the smudges |
 | site/src | The page's state, whose rules are in sitting.stet and progress.stet, its saving, and what's picked and pressed |

@@ -6,6 +6,7 @@ import ./hand
 import ./puzzles/catalog { PuzzleId, first_puzzle }
 import ./rules/board { Book, Move, Spot }
 import ./rules/clash
+import ./rules/tiles { Tile }
 import ./rules/worksheet { Step }
 import ./saving
 import ./sitting { Sitting }
@@ -20,6 +21,7 @@ pub live id = @sitting.id
 pub live puzzle = @sitting.puzzle
 pub live sheet = @sitting.sheet
 pub live board = @sitting.sheet.board
+pub live tiles = @sitting.tiles
 pub live hints = @sitting.hints
 pub live advice = @sitting.advice
 pub live is_solved = @board.is_solved()
@@ -65,9 +67,14 @@ pub fn open(chosen: PuzzleId) {
   save()
 }
 
-pub fn play(move: Move) {
+pub fn play(move: Move, pressed: Tile? = none) {
   catch_up()
-  if @sitting.play(move) { save() }
+  if @sitting.play(move, pressed) { save() }
+}
+
+pub fn take_back(tile: Tile) {
+  catch_up()
+  if @sitting.take_back(tile) { save() }
 }
 
 pub fn take_step(step: Step) {

@@ -176,8 +176,7 @@ test "moves are undone and redone in order, and a new move ends the redoing" {
 test "writing a letter over its twin isn't a move, so it leaves Undo and Redo alone" {
   tab = open_tab("/?puzzle=city-1")
   second_v = css(".rack:first-child .tile:last-child")
-  tab.click(smudge(2, 1))
-  tab.click(second_v)
+  tab.press_in(smudge(2, 1), "v")
   file(tab, 1, "red")
   for target in ["Undo", second_v] { tab.click(target) }
   expect headings(tab).starts_with("NUD VASON") and not tab.is_disabled("Redo")

@@ -3,10 +3,8 @@
 import ./game
 import ./rules/board { Spot }
 import ./rules/column { Letter }
+import ./rules/tiles { Tile }
 import ./rules/worksheet { Note }
-
-// A tile is one place in a column's list of letters.
-pub data Tile { column: Size, place: Size }
 
 type Pick = nothing | smudge(Spot) | tile(Tile)
 
@@ -32,14 +30,11 @@ tested claim if @tile is some(held) and not @is_penciling {
 // The column whose smudges could take the tile that's in hand.
 pub live offered_column = @carried?.column else @tile?.column
 
-pub fn letter_on(picked: Tile) -> Letter { game.board.columns[picked.column].listed[picked.place] }
+pub fn letter_on(picked: Tile) -> Letter { picked.letter(game.board) }
 
-// The row in which a tile is written, or none if it's spare.
-pub fn row_using(picked: Tile) -> Size? {
-  game.board.columns[picked.column].row_using(picked.place)
-}
+pub fn is_spare(picked: Tile) -> Bool { game.tiles.row_using(picked) is none }
 
-pub fn can_hold(picked: Tile) -> Bool { @is_penciling or row_using(picked) is none }
+pub fn can_hold(picked: Tile) -> Bool { @is_penciling or is_spare(picked) }
 
 // Whether a letter from this column could be written or noted in a smudge.
 pub fn can_put(column: Size, target: Spot) -> Bool {
@@ -77,8 +72,16 @@ pub fn drop_on(target: Spot?) {
   if target is some(spot) { put_down(dropped, spot) }
 }
 
-pub fn put(letter: Letter, target: Spot) {
-  if not @is_penciling { return game.play(:write(target, letter)) }
+pub fn put(held: Tile, target: Spot) {
+  letter = letter_on(held)
+  if @is_penciling {
+    note(letter, target)
+  } else {
+    game.play(:write(target, letter), pressed: held)
+  }
+}
+
+pub fn note(letter: Letter, target: Spot) {
   game.take_step(:toggle_note(Note { spot: target, letter }))
   @last_noted = target
 }
@@ -90,7 +93,7 @@ pub fn rub_out(target: Spot) {
 
 // A note leaves a picked smudge alone, since the latest hint may have been chosen for it.
 fn put_down(held: Tile, target: Spot) {
-  put(letter_on(held), target)
+  put(held, target)
   if not @is_penciling or @spot is none { let_go() }
 }
 
@@ -107,10 +110,10 @@ pub fn press_smudge(pressed: Spot) {
 }
 
 pub fn press_tile(pressed: Tile) {
-  if not @is_penciling and row_using(pressed) is some(row) {
-    game.play(:erase(Spot { row, column: pressed.column }))
+  if not can_hold(pressed) {
+    game.take_back(pressed)
   } else if @spot is some(picked) and can_put(pressed.column, picked) {
-    put(letter_on(pressed), picked)
+    put(pressed, picked)
   } else {
     @pick = if @tile == pressed { :nothing } else { :tile(pressed) }
   }

@@ -114,7 +114,7 @@ fn type_note(spot: Spot, letter: Letter) {
   if not game.sheet.is_open(spot) {
     toasts.show("Pencil is on, and notes go only in open smudges.", duration: 3s)
   } else if game.board.columns[spot.column].listed.has(letter) {
-    hand.put(letter, spot)
+    hand.note(letter, spot)
   } else {
     say_unlisted(spot, letter)
   }

@@ -8,6 +8,7 @@ import ./rules/answers { is_marked_alike }
 import ./rules/board { Move, Spot }
 import ./rules/hint { hint_for }
 import ./rules/puzzle { Puzzle }
+import ./rules/tiles { Tile, Tiles, pressed_tile_is_used }
 import ./rules/worksheet { Step, Worksheet }
 
 // What Undo or Redo can go back to. Just after Start over the sheet is blank, and the hints matter
@@ -20,6 +21,7 @@ pub type Sitting {
   pub readonly id: PuzzleId,
   pub readonly puzzle: Puzzle,
   pub readonly sheet: Worksheet,
+  pub readonly tiles: Tiles,
   pub readonly hints: Size,
   pub readonly advice: Advice? = none,
   cleared: Size? = none,
@@ -28,6 +30,10 @@ pub type Sitting {
   // The board is always a board of the open puzzle.
   claim @puzzle == @id.load() and @sheet.board.is_same_puzzle_as(@puzzle.start)
   claim every method { @id == old @id }
+
+  // The used tiles are the letters that are written, and each stays for as long as its letter does.
+  claim @tiles.suit(@sheet.board)
+  claim every method { @tiles.stay(old @tiles, @sheet.board) }
 
   // A hint is always about the board as it stands, and has always been counted.
   claim if @advice is some(advice) { advice.suits(@sheet.board, @puzzle.start) and @hints > 0 }
@@ -68,7 +74,8 @@ pub fn Sitting.new(id: PuzzleId, progress: Progress) -> Sitting {
 
   puzzle = id.load()
   attempt = progress.attempt(id)
-  Sitting { id, sheet: attempt.restore(puzzle.start), puzzle, hints: attempt.hints }
+  sheet = attempt.restore(puzzle.start)
+  Sitting { id, tiles: Tiles(sheet.board), sheet, puzzle, hints: attempt.hints }
 }
 
 pub fn Sitting.can_undo(self) -> Bool { @history.can_undo() and not @sheet.board.is_solved() }
@@ -84,18 +91,44 @@ pub fn Sitting.can_start_over(self) -> Bool {
 }
 
 // A solved board takes no more moves, and a mark that's already there isn't made again.
-pub fn Sitting.play(edit self, move: Move) -> Bool {
+// `pressed` is the tile that a letter is written with, if it's written with one.
+pub fn Sitting.play(edit self, move: Move, pressed: Tile? = none) -> Bool {
   spec was = old @sheet.board
   claim result == (not was.keeps_the_rules() and was.allows(move) and not was.follows(was, move))
   claim if result { @sheet.board.follows(was, move) } else { identical(self, old self) }
   claim @hints == old @hints and @sheet.notes == old @sheet.notes
   claim @sheet.trial == if @sheet.board.keeps_the_rules() { none } else { old @sheet.trial }
+
+  // A spare tile that's put in a smudge is the one that's used there.
+  spec is_put = pressed is some(it) and (old @tiles).row_using(it) is none and it.writes(move, was)
+  claim if result and is_put and pressed is some(tile) { @tiles.row_using(tile) == move.row() }
   claim never panics
 
   var next = copy @sheet
   if @sheet.board.is_solved() or not next.play(move) or next.is_like(@sheet) { return false }
-  @advance_to(next)
+  @advance_to(next, pressed)
+  proof if is_put and pressed is some(tile) {
+    pressed_tile_is_used(old @tiles, was, @tiles, @sheet.board, tile, move.row())
+  }
+
   true
+}
+
+// Rubs out the letter that a used tile stands for.
+pub fn Sitting.take_back(edit self, tile: Tile) -> Bool {
+  spec was = old @sheet.board
+  spec home = (old @tiles).row_using(tile)
+  claim result == (home is not none and not was.keeps_the_rules())
+  claim if result and home is some(row) {
+    @sheet.board.follows(was, :erase(Spot { row, column: tile.column }))
+  } else {
+    identical(self, old self)
+  }
+
+  claim never panics
+
+  row = @tiles.row_using(tile) else return false
+  @play(:erase(Spot { row, column: tile.column }))
 }
 
 pub fn Sitting.take_step(edit self, step: Step) -> Bool {
@@ -149,18 +182,19 @@ fn Sitting.version(self) -> Version {
 }
 
 // Makes a change as one step for Undo.
-fn Sitting.advance_to(edit self, next: Worksheet) {
+fn Sitting.advance_to(edit self, next: Worksheet, pressed: Tile? = none) {
   proved require next.board.is_same_puzzle_as(@puzzle.start)
 
   @history.record(@version())
-  @go_to(next)
+  @go_to(next, pressed)
 }
 
 // No claim can say what a History holds, so a board that comes out of one is checked.
-fn Sitting.go_to(edit self, sheet: Worksheet) {
+fn Sitting.go_to(edit self, sheet: Worksheet, pressed: Tile? = none) {
   require sheet.board.is_same_puzzle_as(@puzzle.start)
 
   if @sheet.become(sheet) { @advice = none }
+  @tiles.follow(@sheet.board, pressed)
   @cleared = none
 }
 
@@ -200,6 +234,7 @@ pub fn Sitting.play_again(edit self) -> Bool {
   if not @sheet.board.is_solved() { return false }
   @history.clear()
   @sheet = Worksheet(@puzzle.start)
+  @tiles.follow(@sheet.board)
   @hints = 0
   @advice = none
   true
@@ -240,6 +275,7 @@ pub fn Sitting.follow(edit self, progress: Progress) -> Bool {
 
   is_disturbed = @sheet.become(saved) or is_afresh
   if is_disturbed { @advice = none }
+  @tiles.follow(@sheet.board)
   @hints = attempt.hints
   is_disturbed
 }

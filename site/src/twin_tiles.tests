@@ -1,7 +1,7 @@
 // Where a column lists a letter twice, each tile stands for the smudge that it was put in.
 import random
 import test_tabs { BrowserTab, css, open_tab }
-import ./player { headings, is_trying, smudge }
+import ./player { headings, is_trying, open_phone, smudge }
 
 with test_tabs
 
@@ -35,6 +35,24 @@ test "a dragged tile keeps its smudge while its twin is typed, taken back and un
   expect headings(tab) == "NIR RU NIR NRI EU EB"
   tab.click(lower_r)
   expect headings(tab) == "NIR RU NI NRI EU EB"
+}
+
+test "a tile that's pressed in the tray is the one that's used" {
+  tab = open_phone("city-1", (390, 700))
+  tab.tap(smudge(2, 1))
+  expect tab.texts(css(".tray button")) == ["D", "H", "N", "V", "V"]
+  tab.tap(css(".tray button:last-child"))
+  expect tab.count(css(".tile.used")) == 1
+  expect is_used(tab, css(".rack:first-child .tile:last-child"))
+}
+
+test "a tile doesn't rub out a letter that another tab has written over its own, unheard" {
+  (tab, other) = (open_tab("/?puzzle=hamlet-3"), open_tab("/?puzzle=hamlet-3", browser: "other"))
+  tab.drag(lower_r, smudge(3, 3))
+  other.press_in(smudge(3, 3), "n")
+  tab.store(:unsent, "progress", other.stored(:unsent, "progress"), is_heard: false)
+  tab.click(lower_r)
+  expect headings(tab) == "NIR RU NIN NI EU EB"
 }
 
 // The column as the player sees it: each page's letter, and the page that each tile stands for.

@@ -62,11 +62,3 @@ test "every smudge has to be filled in, and in the right order" {
   backward.play(write(1, 1, 'A'))
   expect not backward.is_solved()
 }
-
-test "each copy of a listed letter knows where it's written" {
-  var board = board_of("BaT BoG BaD")
-  board.play(write(2, 1, 'A'))
-  expect [0, 1, 2].map(place => board.columns[1].row_using(place)) == [2, none, none]
-  board.play(write(1, 1, 'A'))
-  expect [0, 1, 2].map(place => board.columns[1].row_using(place)) == [1, 2, none]
-}

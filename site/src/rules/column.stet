@@ -85,19 +85,3 @@ pub fn Column.is_restored(self) -> Bool {
 
   @spare.is_empty() and not @cells.has(:smudged)
 }
-
-// The row in which the letter at this place in the list is written, or none if it's spare. Where a
-// letter is listed twice, the first copy stands for the higher row.
-pub fn Column.row_using(self, place: Size) -> Size? {
-  require place < @listed.size
-
-  letter = @listed[place]
-  var copies_to_skip = @listed[..place].count(it => it == letter)
-  for row, cell in @cells {
-    if cell != :written(letter) { continue }
-    if copies_to_skip == 0 { return row }
-    copies_to_skip -= 1
-  }
-
-  none
-}

@@ -2,8 +2,9 @@
 import page
 import extra/sortable/dragging { Point }
 import ../game
-import ../hand { Tile }
+import ../hand
 import ../rules/board { Spot }
+import ../rules/tiles { Tile }
 
 pub view Racks() {
   live drag = dragging.drag<Tile>(
@@ -46,7 +47,7 @@ fn smudge_under(pointer: Point) -> Spot? {
 
 view TileButton(tile: Tile, on.grab: EventHandle) {
   live letter = Char(hand.letter_on(tile))
-  live row = hand.row_using(tile)
+  live row = game.tiles.row_using(tile)
   live label = match @row {
     some(_) if hand.is_penciling => "Used {@letter} for column {tile.column + 1}"
     some(used_on) => "Take {@letter} back from page {used_on + 1}, letter {tile.column + 1}"

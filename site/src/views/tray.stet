@@ -2,6 +2,7 @@
 // in the smudge that's picked, or be noted there.
 import ../game
 import ../hand
+import ../rules/tiles { Tile }
 
 const most_rows_that_fit = 8
 
@@ -22,14 +23,16 @@ pub view Tray() {
         <button
           class="plain penciled"
           aria-pressed={game.sheet.notes_at(spot).has(letter)}
-          on.click={hand.put(letter, spot)}
+          on.click={hand.note(letter, spot)}
         >
           {Char(letter)}
         </button>
       }
     } else {
-      for at, letter in column.spare.sorted() key at {
-        <button class="plain" on.click={hand.put(letter, spot)}>{Char(letter)}</button>
+      for place, letter in column.listed key place {
+        tile = Tile { column: spot.column, place }
+        if not hand.is_spare(tile) { continue }
+        <button class="plain" on.click={hand.put(tile, spot)}>{Char(letter)}</button>
       }
     }
   </div>
