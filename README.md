@@ -33,6 +33,9 @@ It's written in Stet, whose pages are experimental. It has only been tried in Ch
   - If you've picked an open smudge and the hint is about something else, it says that other things
     must be worked out first, unless it's about a mistake.
   - As each part of a hint is given, the page that it's about is scrolled into sight on the board.
+- **No notice covers the controls, a trial's Keep and Go back, the tiles that come up for a picked
+  smudge, or a hint's buttons.** Notices lie at the top of the window, above the board, and a hint's
+  card and its page make room for them. In a window too small to hold them all, their list scrolls.
 - The address always names the open puzzle, as in `?puzzle=town-12`, and adds no step to Back. The
   plain address leads to the puzzle that was last played or chosen. So does one that names no puzzle,
   and the page says so.
@@ -225,6 +228,8 @@ writing each change to the browser's storage and reading it back.
   is told is read back from labels and live regions, and hasn't been tried with a real one.
 - That a hint's page is in sight with its clue and its answer, for all 87 hints of City 1, City 2 and
   Town 1 at 390 by 700 and 844 by 390, and for Hamlet 3 in three other windows.
+- That one, three or all six notices are whole, and clear of the controls, the tray and a hint, in
+  twelve windows from 320 by 568 to 1280 by 800.
 
 ## What can be lost
 

@@ -22,6 +22,7 @@
   --alarm: #c81e1e;
   --strike: #e8402f;
   --dock: 3.6rem;
+  --least-hint: 4.5rem;
 }
 
 body {
@@ -96,16 +97,46 @@ section.index-card {
   gap: 0.5rem;
 }
 
+/* Notices lie above the board, where no control is, and side by side if there's room. */
+.toasts {
+  --toasts-inset: 1rem max(24.5rem, 50% - 12.5rem) auto max(1rem, 50% - 36rem);
+  display: grid;
+  grid-template-columns: repeat(auto-fit, minmax(min(15rem, 100%), 1fr));
+  gap: 0.25rem;
+  width: auto;
+  pointer-events: none;
+}
+
+.toast {
+  gap: 0.3rem;
+  width: 100%;
+  max-width: 28rem;
+  margin: 0;
+  padding-block: 0.15rem;
+  font-size: 0.875rem;
+  line-height: 1.15;
+  pointer-events: auto;
+}
+
 @media (width < 56rem) {
   /* The controls and the tray lie over the foot of the window, so scrolling has to clear them. */
   :root {
     scroll-padding-bottom: calc(var(--dock) + var(--tray, 0rem));
-    --toasts-inset: auto 0.5rem calc(var(--dock) + 0.5rem) auto;
   }
 
-  /* A hint's card is there too, and a notice stays until it's dismissed. */
-  :root:has(.hint) {
-    --toasts-inset: 0.25rem 0.5rem auto auto;
+  /* However many there are, they stop short of the tray or a hint's button. */
+  .toasts {
+    --top: 3.4rem;
+    --toasts-inset: var(--top) 0.5rem auto;
+    max-height: calc(100dvh - var(--top) - var(--least-hint) - var(--dock) - 0.5rem) !important;
+    justify-items: center;
+    overflow-y: auto;
+    scrollbar-width: none;
+  }
+
+  /* They leave the masthead's buttons free, unless its room is needed. */
+  .toasts:is(.above-hint, :has(.toast:nth-child(3))) {
+    --top: 0.25rem;
   }
 }
 

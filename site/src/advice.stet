@@ -2,6 +2,7 @@
 import page
 import ./game
 import ./hand
+import ./notices
 import ./rules/board { Spot }
 import ./rules/hint { Hint, hint_for }
 
@@ -75,6 +76,13 @@ action show_page() {
   }
 
   Window.scroll_into_view("page-{showing.move().row()}")
+}
+
+// A notice takes room from both the card and the board.
+task make_room_for_notices {
+  restart on notices.reach
+
+  show_page()
 }
 
 pub fn accept() {

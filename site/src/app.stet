@@ -3,6 +3,7 @@ import widgets/tooltips
 import ./advice
 import ./game
 import ./keys
+import ./notices
 import ./saving
 import ./views/cards { RulesCard, SolvedCard }
 import ./views/hint_card { HintCard }
@@ -17,7 +18,7 @@ import ./views/workbench { Workbench }
 claim never uses Storage.set except [saving.write]
 
 view Page() {
-  <div class="desk" style.--cover="{advice.cover}px" on.keydown={keys.press(event)}>
+  <div class="desk" style.--cover="{advice.cover}px" style.--notices="{notices.reach}px" on.keydown={keys.press(event)}>
     <Masthead/>
     <main>
       <Tangle key={game.id.slug()}/>
@@ -39,7 +40,7 @@ view Page() {
       </aside>
     </main>
     <Tray/>
-    <toasts.ToastList/>
+    <toasts.ToastList class.above-hint={advice.hint is not none}/>
     <tooltips.Tooltips/>
   </div>
 }

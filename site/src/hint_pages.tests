@@ -11,7 +11,7 @@ fn expect_page_in_sight(tab: BrowserTab, page: Int, window_height: Int) {
 
   // A page scrolls by whole pixels.
   expect leaf.y > -1.0 and leaf.y + leaf.height < F64(window_height) + 1.0
-  expect not tab.bounding_boxes(css(".hint, .docked, .tray")).any(it => it.overlaps(leaf))
+  expect not tab.bounding_boxes(css(".hint, .docked, .tray, .toast")).any(it => it.overlaps(leaf))
 }
 
 // The page that each hint is about, for a player who follows hints alone.
@@ -26,8 +26,9 @@ fn pages_hinted(slug: Str) -> List<Int> {
   pages
 }
 
-fn follow_and_watch(slug: Str, size: (Int, Int)) {
+fn follow_and_watch(slug: Str, size: (Int, Int), is_storage_full: Bool = false) {
   tab = open_phone(slug, size)
+  tab.set_storage_full(is_storage_full)
   for at, page in pages_hinted(slug) {
     for button in ["Hint", "Tell me more"] {
       tab.tap(button)
@@ -52,6 +53,11 @@ test "on a phone held either way, every hint's page is in sight with its clue an
 test "so it is with the wordiest hints, in a smaller window, and beside the card in a wider one" {
   set_time_limit(240s)
   follow_and_watch("hamlet-3", each((375, 553), (740, 360), (915, 412)))
+}
+
+test "so it is below the notice that saves are failing" {
+  set_time_limit(240s)
+  follow_and_watch("hamlet-3", each((360, 640), (844, 390), (915, 412)), is_storage_full: true)
 }
 
 test "the page comes back into sight with the answer, if the player has scrolled away" {

@@ -126,6 +126,13 @@ figcaption {
   scroll-margin-bottom: 3.2rem;
 }
 
+/* The button is taller for a finger. */
+@media (pointer: coarse) {
+  .words {
+    scroll-margin-bottom: 3.8rem;
+  }
+}
+
 .verdict {
   font-weight: 600;
 }
@@ -139,6 +146,7 @@ figcaption {
 footer {
   position: sticky;
   bottom: 0;
+  z-index: 1;
   padding-block: 0.3rem 0.7rem;
   background: var(--paper);
 }
@@ -166,7 +174,7 @@ footer {
     position: fixed;
     inset: auto max(0.5rem, 50% - 14rem) calc(var(--dock) + 0.3rem);
     z-index: 1;
-    max-height: calc(100dvh - var(--dock) - var(--tallest-page) - 0.45rem);
+    max-height: max(var(--least-hint), 100dvh - var(--dock) - var(--notices) - var(--tallest-page) - 0.45rem);
     padding: 0.8rem 1rem 0;
     overflow-y: auto;
     scroll-padding-top: 0.8rem;

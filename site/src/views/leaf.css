@@ -11,6 +11,10 @@
   transition: filter 0.25s;
 }
 
+.leaf, .blank, .binding {
+  scroll-margin-top: var(--notices);
+}
+
 @media (width < 56rem) {
   .leaf, .blank, .binding {
     scroll-margin-bottom: calc(var(--cover) + 0.4rem);
