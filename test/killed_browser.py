@@ -1,5 +1,6 @@
 #!/usr/bin/env -S python3 -B
 """After the browser is killed, an address leads where it would have if the browser had quit."""
+import shutil
 import tempfile
 import time
 
@@ -8,34 +9,56 @@ from chromium import Browser, Tab, serve_site
 site = serve_site()
 
 
-def play(browser, slug):
+def play(browser, slug, then_choose=None):
     tab = Tab(browser, f"{site}/?puzzle={slug}")
     time.sleep(1)
     tab.follow_hints(2)
+    if then_choose:
+        tab.click("#choose", f".key[aria-label^='{then_choose},']")
     time.sleep(1)
 
 
-def expect_open(tab, title):
+def expect_open(tab, title, marks, notices):
     tab.wait_for(f"document.querySelector('#choose').textContent == '{title}'")
+    tab.wait_for(f"document.querySelectorAll('.leaf.red, .leaf.blue, .pen').length == {marks}")
+    tab.wait_for(f"document.querySelectorAll('.toast').length == {len(notices)}")
 
-    # It has to stay open once the browser has put back what it lost.
+    # It has to stay that way once the browser has put back what it lost.
     time.sleep(1.5)
     assert tab.texts("#choose") == [title]
     assert tab.run("location.search") == "?puzzle=" + title.lower().replace(" ", "-")
+    assert tab.texts(".toast > span") == notices
 
 
-def count_marks(tab):
-    return len(tab.texts(".leaf.red, .leaf.blue, .pen"))
-
-
-with tempfile.TemporaryDirectory(ignore_cleanup_errors=True) as profile:
-    with Browser(profile) as browser:
-        play(browser, "town-1")
-        browser.quit()
-    with Browser(profile) as browser:
-        play(browser, "city-1")
+def check_crash(folder, has_played_town, chosen):
+    killed = f"{folder}/killed"
+    if has_played_town:
+        with Browser(killed) as browser:
+            play(browser, "town-1")
+            browser.quit()
+    with Browser(killed) as browser:
+        play(browser, "city-1", then_choose=chosen)
         browser.kill()
-    with Browser(profile) as browser:
-        tab = Tab(browser, site)
-        expect_open(tab, "City 1")
-        assert count_marks(tab) == 2
+
+    latest, marks = (chosen, 0) if chosen else ("City 1", 2)
+    no_such_puzzle = f"There’s no such puzzle, so {latest} was opened instead."
+    for at, (address, expected) in enumerate([
+        ("/", (latest, marks, [])),
+        ("/?puzzle=city-99", (latest, marks, [no_such_puzzle])),
+        ("/?puzzle=town-1", ("Town 1", 2 if has_played_town else 0, [])),
+        ("/?puzzle=city-1", ("City 1", 2, [])),
+    ]):
+        print(f"{has_played_town=} {chosen=} {address}", flush=True)
+        with Browser(shutil.copytree(killed, f"{folder}/{at}", symlinks=True)) as browser:
+            tab = Tab(browser, site + address)
+            expect_open(tab, *expected)
+
+            # What another tab saves later is no reason to change the puzzle.
+            if address == "/":
+                play(browser, "village-1")
+                expect_open(tab, *expected)
+
+
+for has_played_town, chosen in [(True, None), (False, None), (False, "City 5")]:
+    with tempfile.TemporaryDirectory(ignore_cleanup_errors=True) as folder:
+        check_crash(folder, has_played_town, chosen)
