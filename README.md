@@ -9,6 +9,7 @@ There are 96 puzzles in four sizes. The names are invented, and none of the puzz
     stet run --watch    # serves it at http://127.0.0.1:8080
     stet prove          # proves the claims
     stet test           # runs the tests, many of them in Chromium
+    stet test --scripts # also runs the scripts in test/
     stet release        # writes the site to site/dist
 
 It's written in Stet, whose pages are experimental. It has only been tried in Chromium.
@@ -38,7 +39,8 @@ It's written in Stet, whose pages are experimental. It has only been tried in Ch
   card and its page make room for them. In a window too small to hold them all, their list scrolls.
 - The address always names the open puzzle, as in `?puzzle=town-12`, and adds no step to Back. The
   plain address leads to the puzzle that was last played or chosen. So does one that names no puzzle,
-  and the page says so.
+  and the page says so. After a browser is killed, its save comes back a moment after the page opens,
+  and the page then turns to that puzzle, unless you've already begun to play.
 - A puzzle that's solved without hints earns a star. Starting over, or playing a solved puzzle again,
   sets its count of hints to 0, and so gives another chance at it. Emptying the board in any other way
   leaves the count.
@@ -210,8 +212,9 @@ writing each change to the browser's storage and reading it back.
 - A search that tries everything, and shares no code with the rules, finds one answer to each puzzle
   with its top page in the first book.
 - Reading a puzzle's line into a grid, and that saved marks, notes and trials come back as they
-  were, including the marks of the first releases. That marks outlast a browser that's killed was
-  tried by hand.
+  were, including the marks of the first releases.
+- That marks outlast a Chromium that's killed, and where each kind of address leads afterward. Waiting
+  for the save to come back rests on an order that Stet keeps but doesn't promise.
 - Reading damaged text. An entry is damaged in many ways, and at each of its bytes in turn, and the
   entries on each side come back as they were.
 - Two tabs that play at random agree with a plain model of the marks, notes, trials, undo, hints and
@@ -237,6 +240,7 @@ writing each change to the browser's storage and reading it back.
 - Changes that couldn't be saved go when their tab is closed or reloaded.
 - If two tabs save within a few milliseconds, one change can go, even on different puzzles. Only a
   press or a key leads to a save, so that takes a script.
+- A move that's made in the moment before a killed browser's save comes back gives way to that save.
 - A release from before saves moved to the area `:unsent` doesn't see what has been saved since.
 - A tab that's still running a release from before notes and trials takes them for damage. It says
   so, and its next save drops them in every puzzle, but keeps the marks.
@@ -250,6 +254,7 @@ writing each change to the browser's storage and reading it back.
 | site/src/puzzles | The puzzles, one to a line, with small letters for the smudges |
 | site/src | The page's state, whose rules are in sitting.stet and progress.stet, its saving, and what's picked and pressed |
 | site/src/views | The views, each beside its style sheet |
+| test | Scripts, in Python, that check the built site in ways that a page test can't |
 | setter | The program that wrote the puzzles |
 
 Smudging letters at random gives dull puzzles, so the setter searches for ones that are rich in

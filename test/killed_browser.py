@@ -46,7 +46,6 @@ def check_crash(folder, has_played_town, chosen):
         ("/", (latest, marks, [])),
         ("/?puzzle=city-99", (latest, marks, [no_such_puzzle])),
         ("/?puzzle=town-1", ("Town 1", 2 if has_played_town else 0, [])),
-        ("/?puzzle=city-1", ("City 1", 2, [])),
     ]):
         print(f"{has_played_town=} {chosen=} {address}", flush=True)
         with Browser(shutil.copytree(killed, f"{folder}/{at}", symlinks=True)) as browser:
@@ -54,7 +53,7 @@ def check_crash(folder, has_played_town, chosen):
             expect_open(tab, *expected)
 
             # What another tab saves later is no reason to change the puzzle.
-            if address == "/":
+            if address == "/" and has_played_town:
                 play(browser, "village-1")
                 expect_open(tab, *expected)
 

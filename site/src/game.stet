@@ -15,6 +15,9 @@ live other_tabs = storage.watch(saving.key, on.outside_change: catch_up())
 
 pub live progress = saving.progress
 
+// What the address asked for when the page opened.
+var first_asked = router.query("puzzle")
+
 var sitting = Sitting(first_to_open(), @progress)
 
 pub live id = @sitting.id
@@ -35,21 +38,30 @@ pub live clashes = clash.clashes(@board)
 tested claim router.query("puzzle") == @id.slug()
 
 fn first_to_open() -> PuzzleId {
-  PuzzleId.parse(router.query("puzzle") else "")
-    else PuzzleId.parse(@progress.latest)
-    else first_puzzle
+  PuzzleId.parse(@first_asked else "") else PuzzleId.parse(@progress.latest) else first_puzzle
+}
+
+// After a crash, which puzzle was the latest isn't known until a moment after the page opens.
+task open_latest {
+  if PuzzleId.parse(@first_asked else "") is not none { return }
+  await saving.wait_for_recovery()
+  catch_up()
+  latest = first_to_open()
+  if latest != @id and not saving.has_recorded {
+    hand.start_afresh()
+    @sitting = Sitting(latest, @progress)
+  }
+
+  if @first_asked is not none {
+    text = "There’s no such puzzle, so {@id.title()} was opened instead."
+    toasts.show(text, kind: :warning, duration: 0s)
+  }
 }
 
 task keep_address {
   restart on @id, router.url
 
-  asked = router.query("puzzle")
-  if asked is some(slug) and PuzzleId.parse(slug) is none {
-    text = "There’s no such puzzle, so {@id.title()} was opened instead."
-    toasts.show(text, kind: :warning, duration: 0s)
-  }
-
-  if asked != @id.slug() { router.replace("?puzzle={@id.slug()}") }
+  if router.query("puzzle") != @id.slug() { router.replace("?puzzle={@id.slug()}") }
 }
 
 fn save() { saving.record(@sitting) }

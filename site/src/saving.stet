@@ -15,6 +15,9 @@ var stored = decode(@stored_text)
 // That, with any changes that couldn't be saved yet.
 pub var progress = @stored.progress
 
+// Whether anything has been played or chosen in this tab.
+pub var has_recorded = false
+
 task report_on_opening {
   if @stored.is_damaged { warn_unread() }
 }
@@ -26,6 +29,11 @@ fn newest_text() -> Text? { Storage.get(:unsent, key) else Storage.get(:local, k
 fn decode(text: Str?) -> Salvage {
   salvage(text else `{}`, older: Storage.get(:local, key) else "")
 }
+
+// What a crash took from :unsent is put back a moment after the page opens, and nothing says when
+// there's none to come. But reading a file waits its turn behind that, even if the file is missing.
+// test/killed_browser.py checks that it still does.
+pub fn wait_for_recovery() { _ = await Storage.get_file(key) }
 
 // Takes in what another tab has saved. Returns false if there's nothing new.
 pub fn read_again() -> Bool {
@@ -41,6 +49,7 @@ pub fn read_again() -> Bool {
 
 pub fn record(sitting: Sitting) {
   @progress.record(sitting.id, sitting.sheet, sitting.hints)
+  @has_recorded = true
   write()
 }
 
