@@ -93,6 +93,11 @@ pub fn solve(tab: BrowserTab) {
 
 pub fn status(tab: BrowserTab) -> Text { tab.texts(css("aside [role=status]")).join("") }
 
+// The count of hints, where a screen reader is told of it, or "" if none is shown.
+pub fn count_shown(tab: BrowserTab) -> Text {
+  tab.texts(css("[aria-live=polite] .hint-count")).join("")
+}
+
 pub fn tally(tab: BrowserTab) -> Text { tab.texts(css(".tally")).join("") }
 
 pub fn choose(tab: BrowserTab, level: Str, number: Int) {

@@ -1,0 +1,42 @@
+// The count of hints that decides the star is in sight for as long as it isn't 0.
+import test_tabs { css, open_tab }
+import ./player { count_shown, file, follow_hints, is_listed_as, open_phone, solve }
+
+with test_tabs
+
+test "the count shows when Undo brings a hint back, and a solve with none showing earns the star" {
+  set_time_limit(120s)
+  tab = open_tab("/")
+  expect count_shown(tab) == ""
+  tab.click("Hint")
+  expect count_shown(tab) == "1 hint"
+  tab.click("Start over")
+  expect count_shown(tab) == ""
+  file(tab, 1, "red")
+  for expected in ["", "1 hint"] {
+    tab.click("Undo")
+    expect count_shown(tab) == expected
+  }
+
+  tab.click("Redo")
+  expect count_shown(tab) == ""
+  solve(tab)
+  expect is_listed_as(tab, "Hamlet 1, solved without hints")
+}
+
+test "on a phone the count outlasts a reload, and goes when another tab starts over" {
+  set_time_limit(120s)
+  tab = open_phone("city-2", (390, 700))
+  follow_hints(tab, 12)
+  tab.reload()
+  for target in ["Try something", "Keep"] {
+    box = tab.bounding_box(css(".controls .hint-count"))
+    expect count_shown(tab) == "12 hints" and box.y > 0.0 and box.y + box.height <= 700.0
+    tab.tap(target)
+  }
+
+  other = open_tab("/?puzzle=city-2")
+  expect count_shown(other) == "12 hints"
+  other.click("Start over")
+  expect count_shown(tab) == "" and count_shown(other) == ""
+}
