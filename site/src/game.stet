@@ -34,6 +34,9 @@ pub live can_redo = @sitting.can_redo()
 pub live can_start_over = @sitting.can_start_over()
 pub live clashes = clash.clashes(@board)
 
+// The count that's shown is the one that's recorded, and so the one that decides the star.
+tested claim @hints == @progress.attempt(@id).hints
+
 // A reload never changes the puzzle.
 tested claim router.query("puzzle") == @id.slug()
 

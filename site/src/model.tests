@@ -3,7 +3,8 @@
 import random { Rng }
 import test_tabs { BrowserTab, css, open_tab, wait }
 import ./player {
-  choose, file, flags, headings, is_trying, note, notes_at, pages_in, says_unsaved, smudge, title,
+  choose, count_shown, file, flags, headings, is_trying, note, notes_at, pages_in, says_unsaved,
+  smudge, title,
 }
 
 with test_tabs
@@ -341,6 +342,8 @@ fn Model.check_board(self, seat: Int, tab: BrowserTab) {
     expect pages_in(tab, book) == pages.map(page => "{page}").join(" ")
   }
 
+  is_counting = record.hints > 0 and not @is_finished(seat)
+  expect count_shown(tab) == if is_counting { record.hints.with_noun("hint", "hints") } else { "" }
   if @is_finished(seat) {
     tally = if record.hints == 0 { "without a single hint" } else { "with {record.hints} hint" }
     expect tab.has_text(css(".tally"), tally)
@@ -424,7 +427,7 @@ fn play_game(seed: Int, storage_chance: F64, has_working: Bool = false) {
     }
   }
 
-  // Finishing each puzzle brings its count of hints into sight.
+  // Finishing each puzzle shows that its count of hints is the one that decides the star.
   model.check_keypad(0, tabs[0])
   for sample in Sample.all.filter(it => model.records[0][Int(it)].hints > 0) {
     model.take_turn(0, tabs[0], :open(sample))
