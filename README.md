@@ -44,6 +44,8 @@ It's written in Stet, whose pages are experimental. It has only been tried in Ch
 - A puzzle that's solved without hints earns a star. Starting over, or playing a solved puzzle again,
   sets its count of hints to 0, and so gives another chance at it. Emptying the board in any other way
   leaves the count.
+- **The count that decides the star is shown** below Hint, as in "3 hints", while it isn't 0 and the
+  puzzle is unsolved. A screen reader is told when it changes.
 - **Start over leaves no marks, notes, trial or hints.** It can be pressed whenever there's any of
   those, and puts away the latest hint, even on a blank board. **It never takes away a star or a
   solved mark, and never changes another puzzle.**
@@ -223,8 +225,9 @@ writing each change to the browser's storage and reading it back.
 - No mark that a hint gave outlasts that hint's count, in two tabs that take hints, start over, undo
   and redo at random while some of their saves fail.
 - That a press or a drag acts on the tile that's under it, with twins played at random in two tabs.
-- That the tile in hand is spare while Pencil is off, and that the address names the open puzzle.
-  Both are checked after every event of every page test.
+- That the tile in hand is spare while Pencil is off, that the address names the open puzzle, and that
+  the tab's count of hints is the recorded one. These are checked after every event of every page
+  test. The model also says what count is shown after each step.
 - All that the page draws and does: pressing, dragging, keys, the hint's card, the circles, the
   layout on a phone, what stays in sight in a small window, and where the books end up. The
   animations, and that a struck note reads as its letter, were checked by eye. What a screen reader

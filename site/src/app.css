@@ -53,6 +53,11 @@ aside, .controls {
     background: #141e1c;
   }
 
+  /* This keeps the buttons in line with those that have the count below them. */
+  .docked:has(:global(.hint-count)) > :global(.workbench) {
+    align-self: start;
+  }
+
   main {
     grid-template-columns: minmax(0, 1fr);
   }

@@ -1,7 +1,7 @@
 // What the player is working on stays in sight, although the controls lie over the foot of the
 // page.
 import test_tabs { BrowserTab, css, open_tab }
-import ./player { follow_hints, note, notes_at, open_phone, smudge }
+import ./player { count_shown, follow_hints, note, notes_at, open_phone, smudge }
 
 with test_tabs
 
@@ -160,13 +160,17 @@ test "the tray offers a letter to note once, even if it's listed twice or in use
 }
 
 test "every control fits, in a trial or out of one, and is big enough for a finger" {
+  set_time_limit(120s)
   (width, height) = each((390, 700), (844, 390), (340, 600), (640, 400), (900, 700))
+  hints = each(0, 12, Size.largest())
   tab = open_phone("city-2", (width, height))
+  tab.store(:unsent, "progress", `{"attempts":{"city-2":{"hints":` + "{hints}" + "}}}")
+  expect count_shown(tab) == if hints == 0 { "" } else { hints.with_noun("hint", "hints") }
   for count in [6, 7] {
     (dock, buttons) =
       (tab.bounding_box(css(".controls")), tab.bounding_boxes(css(".controls button")))
     expect buttons.size == count and dock.y + dock.height < F64(height) + 1.0
-    parts = buttons + tab.bounding_boxes(css(".controls :is([role=status], b)"))
+    parts = buttons + tab.bounding_boxes(css(".controls :is([role=status], b, .hint-count)"))
     for at, box in parts {
       expect dock.x <= box.x and box.x + box.width <= min(dock.x + dock.width, F64(width)) + 0.5
       expect dock.y <= box.y and box.y + box.height <= dock.y + dock.height + 0.5

@@ -1,23 +1,45 @@
 .tools {
-  display: flex;
-  gap: 0.4rem;
+  display: grid;
+  grid-template-columns: 1fr repeat(3, auto);
+  column-gap: 0.4rem;
 }
 
 .tools > :global(button) {
   min-height: 2.6rem;
 }
 
-.primary {
-  flex: 1;
-}
-
 .tools > :global(.icon) {
   width: 3.2rem;
 }
 
+.counter {
+  grid-column: 1 / -1;
+}
+
+.hint-count {
+  margin: 0.25rem 0 0 0.5rem;
+  color: var(--gold);
+  font-size: 0.9rem;
+  font-weight: 600;
+  line-height: 1;
+}
+
+/* The dock keeps its height, so that the board stays still, and the buttons give up a little. */
+@media (width < 56rem) {
+  .tools:has(.hint-count) > :global(button) {
+    height: 2.3rem;
+    min-height: 0;
+  }
+
+  .hint-count {
+    margin-top: 1px;
+    font-size: 0.76rem;
+  }
+}
+
 @media (width < 30rem), (40rem <= width < 50rem) {
   .tools {
-    gap: 0.25rem;
+    column-gap: 0.25rem;
   }
 
   .tools > :global(.icon) {

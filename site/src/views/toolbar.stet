@@ -1,4 +1,4 @@
-// The buttons that act on the board.
+// The buttons that act on the board, and the count of hints below them.
 import icons { Icon }
 import ../advice
 import ../game
@@ -18,5 +18,8 @@ pub view Toolbar() {
     <DeskButton label="Start over" disabled={not game.can_start_over} on.click={game.start_over()}>
       <Icon name={icons.eraser}/>
     </DeskButton>
+    <div class="counter" aria-live="polite" aria-atomic="true">
+      if game.hints > 0 { <p class="hint-count">{game.hints.with_noun("hint", "hints")}</p> }
+    </div>
   </div>
 }
