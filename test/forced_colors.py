@@ -3,14 +3,10 @@
 import itertools
 import tempfile
 
-from chromium import Browser, Tab, serve_site
+from chromium import Browser, Tab, presses_to_solve_hamlet_4, serve_site
 from pictures import box_of, contrast, difference, look, set_theme
 
 site = serve_site()
-
-
-def write(tab, row, column, letter):
-    tab.click(f"#smudge-{row}-{column}", f"[aria-label='Spare {letter} for column {column + 1}']")
 
 
 def change_from(tab, selector, *presses):
@@ -23,12 +19,7 @@ def change_from(tab, selector, *presses):
 def play_other_hamlets(browser):
     Tab(browser, f"{site}/?puzzle=hamlet-2").follow_hints(17)
     Tab(browser, f"{site}/?puzzle=hamlet-3").click(".binding")
-    tab = Tab(browser, f"{site}/?puzzle=hamlet-4")
-    for row, heading in enumerate("pUdA tONE PiMe PImi TonI PiMo".split()):
-        tab.click(f"#page-{row} .to-{'red' if row in (0, 1, 4) else 'blue'}")
-        for column, letter in enumerate(heading):
-            if letter.islower():
-                write(tab, row, column, letter.upper())
+    Tab(browser, f"{site}/?puzzle=hamlet-4").click(*presses_to_solve_hamlet_4())
 
 
 def check_board(tab):
