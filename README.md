@@ -37,6 +37,9 @@ It's written in Stet, whose pages are experimental. It has only been tried in Ch
 - **No notice covers the controls, a trial's Keep and Go back, the tiles that come up for a picked
   smudge, or a hint's buttons.** Notices lie at the top of the window, above the board, and a hint's
   card and its page make room for them. In a window too small to hold them all, their list scrolls.
+- **A high-contrast theme shows all that the usual colors do.** The books, and a hint's picture, keep
+  their own colors. The rest takes the theme's: a spare tile is solid and a used one is a dashed
+  outline, and in the list a begun puzzle is partly filled in and a solved one wholly.
 - The address always names the open puzzle, as in `?puzzle=town-12`, and adds no step to Back. The
   plain address leads to the puzzle that was last played or chosen. So does one that names no puzzle,
   and the page says so. After a browser is killed, its save comes back a moment after the page opens,
@@ -236,6 +239,8 @@ writing each change to the browser's storage and reading it back.
   Town 1 at 390 by 700 and 844 by 390, and for Hamlet 3 in three other windows.
 - That one, three or all six notices are whole, and clear of the controls, the tray and a hint, in
   twelve windows from 320 by 568 to 1280 by 800.
+- That with Chromium's forced colors, dark and light, each state that shows in the usual colors still
+  shows, and text keeps its contrast. That's measured in eight scenes, and wasn't tried on Windows.
 
 ## What can be lost
 

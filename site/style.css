@@ -153,6 +153,28 @@ section.index-card {
   }
 }
 
+/* A high-contrast theme takes away backgrounds and shadows, so lines stand in for them. */
+@media (forced-colors: active) {
+  section.index-card, .docked {
+    outline: 1px solid;
+  }
+
+  /* A button that draws itself in the theme's colors would otherwise keep its gold ring. */
+  :focus-visible:not(.books *) {
+    outline-color: Highlight;
+  }
+
+  .toast[data-kind="error"] {
+    outline: 3px solid;
+    outline-offset: -3px;
+  }
+
+  .toast[data-kind="warning"] {
+    outline: 3px dashed;
+    outline-offset: -3px;
+  }
+}
+
 @media (prefers-reduced-motion: reduce) {
   *, ::before, ::after {
     animation: none !important;

@@ -17,7 +17,8 @@ site = serve_site()
 # The views' own conditional classes are included, so a new one fails until a scene has it.
 views = "".join(open(path).read() for path in glob.glob("site/src/**/*.stet", recursive=True))
 classes = set(re.findall(r"class\.([a-z-]+)=", views)) | {"solved", "unaided"}
-attributes = ["aria-pressed=true", "aria-checked=true", "aria-current=true", "aria-selected=true", "disabled"]
+attributes = ["aria-pressed=true", "aria-checked=true", "aria-current=true", "aria-selected=true",
+              "disabled", "data-kind=warning"]
 states = sorted(f".{it}" for it in classes) + [f"[{it}]" for it in attributes]
 
 # A curve that is drawn again can differ by this many.
@@ -38,7 +39,7 @@ SCENES = [
     ("hamlet-4", DESKTOP, 0, presses_to_solve_hamlet_4()),
     ("hamlet-1", DESKTOP, 0, ["#choose"]),
     ("city-2", PHONE, 0, [".pencil", "#smudge-6-4", ".tray button"]),
-    ("city-99", PHONE, 0, hint),
+    ("city-99", PHONE, 0, [".toast", *hint]),
 ]
 
 HELPERS = """

@@ -17,3 +17,12 @@ dd {
 .tally :global(svg) {
   fill: var(--gold);
 }
+
+@media (forced-colors: active) {
+  dt {
+    forced-color-adjust: none;
+    padding-inline: 0.3rem;
+    background: var(--cloth);
+    color: #fff;
+  }
+}

@@ -213,3 +213,16 @@ footer {
     align-self: start;
   }
 }
+
+/* The headings are pages of the books, and keep their colors as those do. */
+@media (forced-colors: active) {
+  .line {
+    forced-color-adjust: none;
+    color: var(--ink);
+  }
+
+  .pointer::before {
+    forced-color-adjust: none;
+    border-bottom-color: CanvasText;
+  }
+}

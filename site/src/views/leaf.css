@@ -237,7 +237,6 @@
   inset-block: -0.1em;
   width: 0.15em;
   background: var(--strike);
-  forced-color-adjust: none;
   rotate: 42deg;
 }
 
@@ -356,4 +355,10 @@
 
 @keyframes appear {
   from { opacity: 0; }
+}
+
+@media (forced-colors: active) {
+  .blank, .binding {
+    border: none;
+  }
 }

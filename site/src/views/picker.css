@@ -54,3 +54,27 @@ p {
   min-height: 0;
   color: var(--faint-ink);
 }
+
+/* A begun puzzle is partly filled in, and a solved one wholly. */
+@media (forced-colors: active) {
+  .keypad > .key {
+    forced-color-adjust: none;
+    border: 1px solid CanvasText;
+    background: Canvas;
+    box-shadow: none;
+    color: CanvasText;
+  }
+
+  .keypad > .key[aria-current="true"] {
+    box-shadow: 0 0 0 2px Canvas, 0 0 0 5px Highlight;
+  }
+
+  .keypad > .begun {
+    background: linear-gradient(Canvas 72%, CanvasText 0);
+  }
+
+  .keypad > :is(.solved, .unaided) {
+    background: CanvasText;
+    color: Canvas;
+  }
+}

@@ -85,3 +85,38 @@
   box-shadow: inset 0 -0.1em 0 #c9b88c, 0 0.3em 0.5em #0009;
   pointer-events: none;
 }
+
+/* A spare tile is solid, and a used one is only an outline. */
+@media (forced-colors: active) {
+  .rack.inviting {
+    outline: 3px solid Highlight;
+  }
+
+  .tile, .penciling .tile, .tile.carried {
+    forced-color-adjust: none;
+    border: 1px solid Canvas;
+    background: CanvasText;
+    box-shadow: none;
+    color: Canvas;
+  }
+
+  .tile[aria-pressed="true"] {
+    background: Highlight;
+    color: HighlightText;
+  }
+
+  .tile.used, .penciling .tile.used {
+    border: 1px dashed;
+    background: Canvas;
+    box-shadow: none;
+    color: GrayText;
+  }
+
+  .penciling .tile.used {
+    color: CanvasText;
+  }
+
+  .penciling .used[aria-pressed="true"] {
+    outline: 3px solid Highlight;
+  }
+}

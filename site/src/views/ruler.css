@@ -17,3 +17,11 @@ text {
 .fits .band { fill: var(--highlighter); }
 .fits .mark { fill: var(--ink); font-weight: 700; }
 .fits .pin { fill: var(--pen); }
+
+/* A drawing keeps its colors, so it needs its paper. */
+@media (forced-colors: active) {
+  svg {
+    forced-color-adjust: none;
+    background: var(--paper);
+  }
+}

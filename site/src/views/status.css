@@ -20,3 +20,11 @@ p {
     line-height: 1.2;
   }
 }
+
+@media (forced-colors: active) {
+  .clashing {
+    forced-color-adjust: none;
+    background: CanvasText;
+    color: Canvas;
+  }
+}

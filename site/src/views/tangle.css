@@ -135,3 +135,14 @@ h2 small {
   20%, 60% { scale: 1.012 1; rotate: 0.3deg; }
   40%, 80% { scale: 1.022 1; rotate: -0.3deg; }
 }
+
+/* Red, blue, pen and highlighter all mean something, so the books keep their own colors. */
+@media (forced-colors: active) {
+  .books {
+    forced-color-adjust: none;
+  }
+
+  .trying .books::after {
+    border-color: CanvasText;
+  }
+}

@@ -46,3 +46,11 @@
     width: 2.5rem;
   }
 }
+
+/* The browser's backing for text would cut into the button above. */
+@media (forced-colors: active) {
+  .hint-count {
+    forced-color-adjust: none;
+    color: CanvasText;
+  }
+}

@@ -36,3 +36,22 @@
     display: flex;
   }
 }
+
+@media (forced-colors: active) {
+  .tray {
+    border: 1px solid;
+  }
+
+  .tray > button, .tray > .penciled {
+    forced-color-adjust: none;
+    background: CanvasText;
+    box-shadow: none;
+    color: Canvas;
+  }
+
+  .tray > [aria-pressed="true"] {
+    background: Highlight;
+    box-shadow: inset 0 0 0 2px Highlight, inset 0 0 0 4px HighlightText;
+    color: HighlightText;
+  }
+}

@@ -93,3 +93,26 @@ button {
     grid-area: 1 / 1 / auto / -1;
   }
 }
+
+@media (forced-colors: active) {
+  .pencil[aria-checked="true"], .pencil[aria-checked="true"]:hover {
+    forced-color-adjust: none;
+    background: Highlight;
+    color: HighlightText;
+  }
+
+  .toggle {
+    forced-color-adjust: none;
+    color: ButtonText;
+  }
+
+  [aria-checked="true"] > .toggle {
+    border-color: HighlightText;
+    background-color: HighlightText;
+    color: Highlight;
+  }
+
+  .trial {
+    outline: 2px dashed;
+  }
+}
