@@ -18,7 +18,12 @@ import ./views/workbench { Workbench }
 claim never uses Storage.set except [saving.write]
 
 view Page() {
-  <div class="desk" style.--cover="{advice.cover}px" style.--notices="{notices.reach}px" on.keydown={keys.press(event)}>
+  <div
+    class="desk"
+    style.--cover="{advice.cover}px"
+    style.--notices="{notices.reach}px"
+    on.keydown={keys.press(event)}
+  >
     <Masthead/>
     <main>
       <Tangle key={game.id.slug()}/>

@@ -108,7 +108,7 @@ pub fn Sitting.play(edit self, move: Move, pressed: Tile? = none) -> Bool {
   if @sheet.board.is_solved() or not next.play(move) or next.is_like(@sheet) { return false }
   @advance_to(next, pressed)
   proof if is_put and pressed is some(tile) {
-    pressed_tile_is_used(old @tiles, was, @tiles, @sheet.board, tile, move.row())
+    pressed_tile_is_used(old @tiles, was, @tiles, @sheet.board, tile, move)
   }
 
   true

@@ -100,14 +100,14 @@ pub fn Tiles.follow(edit self, board: Board, pressed: Tile? = none) {
 
   @rows.retain((tile, row) => tile.matches(row, board))
   if pressed is some(tile) { @settle(tile, board) }
+
+  // No tile moves from here on, so this lasts.
   prove if pressed is some(tile) { @prefer(tile, old self, board) }
   spec first = self
   for column in 0..board.width() {
     invariant @extend(first, board)
-    invariant every done: Tile { done.column >= column or @is_settled(done, board) }
 
     for place in 0..board.columns[column].listed.size {
-      invariant @extend(first, board)
       invariant every done: Tile {
         (done.column, done.place) >= (column, place) or @is_settled(done, board)
       }

@@ -19,7 +19,9 @@ pub view Toolbar() {
       <Icon name={icons.eraser}/>
     </DeskButton>
     <div class="counter" aria-live="polite" aria-atomic="true">
-      if game.hints > 0 { <p class="hint-count">{game.hints.with_noun("hint", "hints")}</p> }
+      if game.hints > 0 {
+        <p class="hint-count">{game.hints.with_noun("hint", "hints")}</p>
+      }
     </div>
   </div>
 }

@@ -12,12 +12,6 @@ proof fn tiles_go_round(tiles: Tiles, board: Board) {
         and board.cell(spot) is :written(letter)
         and not tiles.has_one_for(spot) {
       column = board.columns[spot.column]
-      prove every place, it in column.listed {
-        if it == letter { tiles.rows.has(Tile { column: spot.column, place }) }
-      } by {
-        prove tiles.is_settled(Tile { column: spot.column, place }, board)
-      }
-
       others = column.cells.with_item_at(spot.row, :smudged)
       copies_need_smudges(tiles, spot.column, column.listed, others, letter)
     }
@@ -58,20 +52,14 @@ pub proof fn pressed_tile_is_used(
   tiles: Tiles,
   board: Board,
   tile: Tile,
-  row: Size,
+  move: Move,
 ) {
-  spec spot = Spot { row, column: tile.column }
-
-  require earlier.suit(was), earlier.row_using(tile) is none, tile.matches(row, board)
-  require board.is_same_puzzle_as(was), was.cell(spot) != board.cell(spot)
-  require board.follows(was, :write(spot, tile.letter(board)))
+  require earlier.suit(was), earlier.row_using(tile) is none, tile.writes(move, was)
+  require was.allows(move), not was.follows(was, move)
+  require board.is_same_puzzle_as(was), board.follows(was, move)
   require tiles.prefer(tile, earlier, board)
+  claim tiles.row_using(tile) == move.row()
 
-  claim tiles.row_using(tile) == row
-
-  prove earlier.leave_room(tile, row, board)
-  if tiles.row_using(tile) is some(home) and home != row {
-    prove was.cell(Spot { row: home, column: tile.column }) == :written(tile.letter(board))
-    prove earlier.has_one_for(Spot { row: home, column: tile.column })
-  }
+  // No other row has room for it, since their letters had tiles before.
+  prove earlier.leave_room(tile, move.row(), board)
 }
