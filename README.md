@@ -36,7 +36,8 @@ It's written in Stet, whose pages are experimental. It has only been tried in Ch
   - As each part of a hint is given, the page that it's about is scrolled into sight on the board.
 - **No notice covers the controls, a trial's Keep and Go back, the tiles that come up for a picked
   smudge, or a hint's buttons.** Notices lie at the top of the window, above the board, and a hint's
-  card and its page make room for them. In a window too small to hold them all, their list scrolls.
+  card and its page make room for them, as a dialog does on a phone. In a window too small to hold
+  them all, their list scrolls.
 - **A high-contrast theme shows all that the usual colors do.** The books, and a hint's picture, keep
   their own colors. The rest takes the theme's: a spare tile is solid and a used one is a dashed
   outline, and in the list a begun puzzle is partly filled in and a solved one wholly.

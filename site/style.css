@@ -138,6 +138,12 @@ section.index-card {
   .toasts:is(.above-hint, :has(.toast:nth-child(3))) {
     --top: 0.25rem;
   }
+
+  /* They move into a dialog while it's open, and would cover its Close. */
+  dialog:has(.toast) {
+    top: var(--notices);
+    max-height: calc(100dvh - var(--notices) - 1rem);
+  }
 }
 
 /* The controls take two lines here. */

@@ -1,4 +1,4 @@
-// The notices lie at the head of the window, and a hint and the board make room for them.
+// The notices lie at the head of the window, and a hint, the board and a dialog make room for them.
 import page
 
 // A page scrolls by whole pixels, so it needs a little to spare.

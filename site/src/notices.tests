@@ -44,6 +44,17 @@ test "the notices of an unknown puzzle and an unlisted letter cover no control, 
   expect_clear_of(tab, ".controls button, .tray button")
 }
 
+test "on a phone, a notice leaves the masthead's buttons and their dialogs free" {
+  set_time_limit(120s)
+  tab = open_phone("city-99", each((390, 700), (844, 390)))
+  expect_clear_of(tab, "header button")
+  for opener in ["How to play", css("#choose")] {
+    tab.tap(opener)
+    expect_clear_of(tab, "dialog")
+    tab.tap("Close")
+  }
+}
+
 // These are phones held each way, tablets, and windows on each side of where the layout changes.
 const windows: List<(Int, Int)> = [
   (320, 568), (360, 640), (390, 700), (568, 320), (600, 900), (640, 400),
