@@ -54,11 +54,19 @@ fn Tiles.has_one_for(self, spot: Spot) -> Bool {
   @rows.any((tile, row) => tile.column == spot.column and row == spot.row)
 }
 
-// Whether each used tile's letter is in its smudge, and each written letter has a tile.
+// Whether each used tile's letter is in its smudge, and each written letter has a tile. This reads
+// the board for itself, so that a slip in the code's reading can't hide in both.
 pub spec fn Tiles.suit(self, board: Board) -> Bool {
-  (every tile, row in @rows { tile.matches(row, board) }) and every spot: Spot {
-    if board.contains(spot) and board.cell(spot) is :written(_) { @has_one_for(spot) }
-  }
+  (every tile, row in @rows {
+    board.columns.get(tile.column) is some(column)
+      and column.listed.get(tile.place) is some(letter)
+      and column.cells.get(row) == :written(letter)
+  })
+    and every spot: Spot {
+      if board.contains(spot) and board.cell(spot) is :written(_) {
+        any tile, row in @rows { tile.column == spot.column and row == spot.row }
+      }
+    }
 }
 
 // Whether a tile is used, or else its letter is written nowhere without one.
