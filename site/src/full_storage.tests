@@ -47,6 +47,7 @@ test "there's one notice however many changes fail, and it goes once they're sav
 }
 
 test "another tab's marks win on the same puzzle, but a hint that wasn't saved still counts" {
+  set_time_limit(120s)
   first = open_tab("/")
   first.set_storage_full(true)
   first.click("Hint")

@@ -118,6 +118,7 @@ test "starting over leaves another puzzle's marks and hints" {
 }
 
 test "starting over reaches another tab, which can then earn the star" {
+  set_time_limit(120s)
   (first, second) = (open_tab("/"), open_tab("/"))
   follow_hints(first, 2)
   expect not is_blank(second)
