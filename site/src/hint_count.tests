@@ -29,10 +29,10 @@ test "on a phone the count outlasts a reload, and goes when another tab starts o
   tab = open_phone("city-2", (390, 700))
   follow_hints(tab, 12)
   tab.reload()
-  for target in ["Try something", "Keep"] {
+  for is_in_trial in [false, true] {
+    if is_in_trial { tab.tap("Try something") }
     box = tab.bounding_box(css(".controls .hint-count"))
     expect count_shown(tab) == "12 hints" and box.y > 0.0 and box.y + box.height <= 700.0
-    tab.tap(target)
   }
 
   other = open_tab("/?puzzle=city-2")
