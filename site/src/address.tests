@@ -1,6 +1,6 @@
 // The address always names the open puzzle.
 import test_tabs { BrowserTab, css, open_tab }
-import ./player { choose, file, title }
+import ./player { choose, count_shown, file, follow_hints, is_penciling, tally, title }
 
 with test_tabs
 
@@ -45,4 +45,15 @@ test "the address still names the open puzzle after going Back over a fragment" 
   choose(tab, "Hamlet", 2)
   tab.back()
   expect tab.address() == "/?puzzle=hamlet-2" and title(tab) == "Hamlet 2"
+}
+
+test "the last puzzle leads on to the first, which opens with nothing left over" {
+  set_time_limit(120s)
+  tab = open_tab("/?puzzle=city-24")
+  tab.click("Pencil")
+  follow_hints(tab, 40)
+  expect tally(tab) == "You parted them with 40 hints."
+  tab.click("On to Hamlet 1")
+  expect tab.address() == "/?puzzle=hamlet-1" and not is_penciling(tab) and count_shown(tab) == ""
+  for control in ["Undo", "Redo", "Start over"] { expect tab.is_disabled(control) }
 }

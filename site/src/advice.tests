@@ -1,5 +1,7 @@
 import test_tabs { BrowserTab, css, open_tab }
-import ./player { file, follow_hints, headings, pages_in, smudge, solve, status, write }
+import ./player {
+  count_shown, file, follow_hints, headings, pages_in, smudge, solve, status, write,
+}
 
 with test_tabs
 
@@ -182,4 +184,19 @@ test "hints alone solve the puzzle" {
   follow_hints(tab, 17)
   expect status(tab) == "Both books are in order."
   expect pages_in(tab, "red") == "1 4 5" and not tab.is_visible("Hint")
+}
+
+test "Escape closes a hint and then lets its pick go, and the same hint is still free" {
+  tab = open_tab("/")
+  follow_hints(tab, 10)
+
+  // Each is a key, or else the Hint button, and whether the card and the pick then show.
+  for (press, has_card, has_pick) in [
+    ("Hint", true, true), ("escape", false, true), ("escape", false, false), ("Hint", true, true),
+  ] {
+    if press == "Hint" { tab.click(press) } else { tab.press(press) }
+    expect tab.is_visible("A squeeze on page 3") == has_card
+    expect (tab.attribute(smudge(3, 3), "aria-pressed") == "true") == has_pick
+    expect count_shown(tab) == "11 hints"
+  }
 }

@@ -132,6 +132,17 @@ test "pages that are out of order are circled where they first differ, until tha
   expect tab.count(css(".cell.clashing")) == 0
 }
 
+test "pages that have the same heading are circled all along it" {
+  tab = open_tab("/?puzzle=hamlet-6")
+  for page in [1, 3] { file(tab, page, "red") }
+  for (page, column, key) in [(1, 1, "k"), (1, 4, "y"), (3, 1, "k"), (3, 2, "o")] {
+    tab.press_in(smudge(page, column), key)
+  }
+
+  expect status(tab) == "Pages 1 and 3 have the same heading."
+  expect tab.texts(css(".cell.clashing")).join("") == "KODYKODY"
+}
+
 test "a full board that's out of order stays tangled, and says why" {
   tab = open_tab("/")
   nearly_solve(tab)

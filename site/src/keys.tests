@@ -88,3 +88,16 @@ test "the help explains notes and trials, and lists their keys" {
   press_all(tab, ". ( escape")
   expect not is_penciling(tab) and not is_trying(tab)
 }
+
+test "Shift writes a letter as Alt and Ctrl don't, and a second Shift+Right takes the page out" {
+  tab = open_tab("/")
+  tab.click(smudge(1, 3))
+  press_all(tab, "alt+v ctrl+v")
+  expect headings(tab) == "WII EN LE WE LE LN"
+  tab.press("shift+v")
+  expect headings(tab) == "WIVI EN LE WE LE LN"
+  for filed in ["1", ""] {
+    tab.press("shift+right")
+    expect pages_in(tab, "blue") == filed and headings(tab) == "WIVI EN LE WE LE LN"
+  }
+}

@@ -1,7 +1,9 @@
 // What the player is working on stays in sight, although the controls lie over the foot of the
 // page.
 import test_tabs { BrowserTab, css, open_tab }
-import ./player { count_shown, follow_hints, note, notes_at, open_phone, smudge }
+import ./player {
+  count_shown, follow_hints, nearly_solve, note, notes_at, open_phone, smudge, write,
+}
 
 with test_tabs
 
@@ -182,4 +184,37 @@ test "every control fits, in a trial or out of one, and is big enough for a fing
   }
 
   expect not tab.overflows_horizontally(css("html"))
+}
+
+test "the tray comes up only in a window that's too small for a large puzzle's tiles" {
+  set_time_limit(120s)
+  tab = open_phone("city-2", (390, 700))
+  tab.tap(smudge(7, 5))
+  for (width, height) in [(390, 791), (700, 751), (895, 700)] {
+    tab.resize(width, height)
+    expect tab.is_visible(css(".tray")) and tab.texts(css(".tray button")) == ["E", "I", "O", "O"]
+  }
+
+  for (width, height) in [(390, 792), (700, 752), (896, 700)] {
+    tab.resize(width, height)
+    expect not tab.is_visible(css(".tray"))
+  }
+
+  village = open_phone("village-1", (390, 600))
+  village.tap(smudge(1, 3))
+  expect village.attribute(smudge(1, 3), "aria-pressed") == "true"
+  expect not village.is_visible(css(".tray"))
+}
+
+test "a narrow window gives the gist of the rules above a Hamlet, until it's solved" {
+  set_time_limit(120s)
+  gist = "Sort the pages and restore the names, so that each book reads from A to Z."
+  expect not open_phone("village-1", (390, 700)).is_visible(gist)
+  expect not open_phone("hamlet-1", (1280, 800)).is_visible(gist)
+  tab = open_phone("hamlet-1", (390, 700))
+  expect tab.is_visible(gist)
+  nearly_solve(tab)
+  expect tab.is_visible(gist)
+  write(tab, 6, 4, "U")
+  expect not tab.is_visible(gist)
 }

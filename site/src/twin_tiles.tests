@@ -37,6 +37,19 @@ test "a dragged tile keeps its smudge while its twin is typed, taken back and un
   expect headings(tab) == "NIR RU NI NRI EU EB"
 }
 
+test "a letter that Go back returns to its smudge has one tile, which rubs it out" {
+  tab = open_tab("/?puzzle=hamlet-3")
+  for target in [smudge(3, 3), lower_r, "Try something", lower_r, smudge(4, 3), lower_r] {
+    tab.click(target)
+  }
+
+  expect headings(tab) == "NIR RU NI NRI EU EB"
+  tab.click("Go back")
+  expect headings(tab) == "NIR RU NIR NI EU EB" and is_used(tab, upper_r) != is_used(tab, lower_r)
+  tab.click(css(".tile.used"))
+  expect headings(tab) == "NIR RU NI NI EU EB"
+}
+
 test "a tile that's pressed in the tray is the one that's used" {
   tab = open_phone("city-1", (390, 700))
   tab.tap(smudge(2, 1))
