@@ -5,18 +5,16 @@ import ./hints/wording { Advice, advise }
 import ./progress { Progress }
 import ./puzzles/catalog { PuzzleId }
 import ./rules/answers { is_marked_alike }
-import ./rules/board { Move, Spot }
+import ./rules/board { Board, Move, Spot }
 import ./rules/hint { hint_for }
 import ./rules/puzzle { Puzzle }
 import ./rules/tiles { Tile, Tiles, pressed_tile_is_used }
 import ./rules/worksheet { Step, Worksheet }
 
-// What Undo or Redo can go back to. Just after Start over the sheet is blank, and the hints matter
-// instead: Redo needs the count as it stood, and a further Undo needs those that were cleared.
-type Version = worked(Worksheet) | started_over(hints: Size, cleared: Size)
+part version
 
 // `advice` is the latest hint, until a book or a letter changes or the count falls.
-// `cleared` is there while the latest step is Start over, and is how many hints that took away.
+// `sheet`, `hints` and `arrival` are the present Version, and `history` has the others.
 pub type Sitting {
   pub readonly id: PuzzleId,
   pub readonly puzzle: Puzzle,
@@ -24,7 +22,7 @@ pub type Sitting {
   pub readonly tiles: Tiles,
   pub readonly hints: Size,
   pub readonly advice: Advice? = none,
-  cleared: Size? = none,
+  arrival: Arrival = :played,
   history: undo.History<Version> = undo.History<Version>.new(),
 }
   // The board is always a board of the open puzzle.
@@ -40,17 +38,17 @@ pub type Sitting {
 
   // The count of hints falls only when the puzzle is started over or played again, here or in
   // another tab.
-  claim every method except [start_over, redo, go_to_start, play_again, follow] {
+  claim every method except [start_over, redo, play_again, follow, advance_to, go_to] {
     @hints >= old @hints
   }
 
   // Nothing that a hint gave is left in sight once it no longer counts.
-  claim every method except [follow] {
+  claim every method except [follow, advance_to, go_to] {
     if @hints < old @hints { @sheet.has_nothing_on_it() and @advice is none }
   }
 
-  // So Undo and Redo lose nothing by keeping no sheet for a fresh start.
-  claim if @cleared is not none { @sheet.has_nothing_on_it() }
+  // Start over is the latest step only while the sheet is as it left it.
+  claim if @arrival is :started_over(_) { @sheet.has_nothing_on_it() }
 
   // What changes no book and no letter, and clears no hints, leaves the hint as it is, and the
   // board that it's chosen by.
@@ -63,7 +61,7 @@ pub type Sitting {
   // What leaves the whole sheet and the count alone leaves Undo and Redo alone too. That leaves out
   // taking a hint, another tab's count of them, and undo and redo, since no claim can say what
   // History holds.
-  claim every method except [undo, redo, go_to, go_to_start, advance_to, take_hint, follow] {
+  claim every method except [undo, redo, go_to, advance_to, take_hint, follow] {
     if @sheet.is_like(old @sheet) and @hints == old @hints { identical(self, old self) }
   }
 
@@ -106,7 +104,7 @@ pub fn Sitting.play(edit self, move: Move, pressed: Tile? = none) -> Bool {
 
   var next = copy @sheet
   if @sheet.board.is_solved() or not next.play(move) or next.is_like(@sheet) { return false }
-  @advance_to(next, pressed)
+  @advance_to(Version { sheet: next, hints: @hints }, pressed)
   proof if is_put and pressed is some(tile) {
     pressed_tile_is_used(old @tiles, was, @tiles, @sheet.board, tile, move)
   }
@@ -139,80 +137,18 @@ pub fn Sitting.take_step(edit self, step: Step) -> Bool {
 
   var next = copy @sheet
   if not next.take_step(step) { return false }
-  @advance_to(next)
+  @advance_to(Version { sheet: next, hints: @hints })
   true
-}
-
-// Undoing Start over brings back its hints, or the marks that they gave could earn a star.
-pub fn Sitting.undo(edit self) -> Bool {
-  spec returned = if result { (old @cleared) else 0 } else { 0 }
-  claim @hints == min(old @hints + returned, Size.largest())
-
-  var earlier = @version()
-  if not @can_undo() or not @history.undo(edit earlier) { return false }
-  @hints.add_capped(@cleared else 0)
-  match earlier {
-    :worked(sheet) => @go_to(sheet)
-    :started_over(_, cleared) => {
-      @go_to(Worksheet(@puzzle.start))
-      @cleared = cleared
-    }
-  }
-
-  true
-}
-
-// Redoing Start over keeps the hints that were taken after it, since further Redos bring back the
-// marks that those gave.
-pub fn Sitting.redo(edit self) -> Bool {
-  claim @hints == old @hints or (result and @cleared == old @hints - @hints)
-
-  var later = @version()
-  if not @history.redo(edit later) { return false }
-  match later {
-    :worked(sheet) => @go_to(sheet)
-    :started_over(hints, _) => @go_to_start(hints)
-  }
-
-  true
-}
-
-fn Sitting.version(self) -> Version {
-  if @cleared is some(cleared) { :started_over(@hints, cleared) } else { :worked(copy @sheet) }
-}
-
-// Makes a change as one step for Undo.
-fn Sitting.advance_to(edit self, next: Worksheet, pressed: Tile? = none) {
-  proved require next.board.is_same_puzzle_as(@puzzle.start)
-
-  @history.record(@version())
-  @go_to(next, pressed)
-}
-
-// No claim can say what a History holds, so a board that comes out of one is checked.
-fn Sitting.go_to(edit self, sheet: Worksheet, pressed: Tile? = none) {
-  require sheet.board.is_same_puzzle_as(@puzzle.start)
-
-  if @sheet.become(sheet) { @advice = none }
-  @tiles.follow(@sheet.board, pressed)
-  @cleared = none
-}
-
-// Clears the sheet, and all the hints but those that are kept.
-fn Sitting.go_to_start(edit self, kept: Size) {
-  require kept <= @hints
-
-  @go_to(Worksheet(@puzzle.start))
-  if kept < @hints { @advice = none }
-  @cleared = @hints - kept
-  @hints = kept
 }
 
 // This can be undone, so it needs no question first.
 pub fn Sitting.start_over(edit self) -> Bool {
   claim result == (old self).can_start_over()
   claim if result {
-    @sheet.has_nothing_on_it() and @hints == 0 and @advice is none and @cleared == old @hints
+    @sheet.has_nothing_on_it()
+      and @hints == 0
+      and @advice is none
+      and @arrival == :started_over(old @hints)
   } else {
     identical(self, old self)
   }
@@ -220,8 +156,27 @@ pub fn Sitting.start_over(edit self) -> Bool {
   claim never panics
 
   if not @can_start_over() { return false }
-  @history.record(@version())
-  @go_to_start(kept: 0)
+  @advance_to(@version().start_over(@puzzle.start))
+  true
+}
+
+pub fn Sitting.undo(edit self) -> Bool {
+  spec returned = if result and (old @arrival) is :started_over(cleared) { cleared } else { 0 }
+  claim @hints == min(old @hints + returned, Size.largest())
+
+  var earlier = @version()
+  if not @can_undo() or not @history.undo(edit earlier) { return false }
+  @go_to(@version().undo_to(earlier))
+  true
+}
+
+pub fn Sitting.redo(edit self) -> Bool {
+  claim @hints == old @hints
+    or (result and @arrival is :started_over(cleared) and cleared == old @hints - @hints)
+
+  var later = @version()
+  if not @history.redo(edit later) { return false }
+  @go_to(@version().redo_to(later))
   true
 }
 
@@ -233,10 +188,7 @@ pub fn Sitting.play_again(edit self) -> Bool {
 
   if not @sheet.board.is_solved() { return false }
   @history.clear()
-  @sheet = Worksheet(@puzzle.start)
-  @tiles.follow(@sheet.board)
-  @hints = 0
-  @advice = none
+  @go_to(Version { sheet: Worksheet(@puzzle.start), hints: 0 })
   true
 }
 
@@ -267,15 +219,36 @@ pub fn Sitting.follow(edit self, progress: Progress) -> Bool {
 
   attempt = progress.attempt(@id)
   saved = attempt.restore(@puzzle.start)
-  is_afresh = attempt.hints < @hints
-  if is_afresh or not saved.is_like(@sheet) {
+  if attempt.hints < @hints or not saved.is_like(@sheet) {
     @history.clear()
-    @cleared = none
+    @arrival = :played
   }
 
-  is_disturbed = @sheet.become(saved) or is_afresh
+  @go_to(Version { sheet: saved, hints: attempt.hints, arrival: @arrival })
+}
+
+fn Sitting.version(self) -> Version { Version { sheet: @sheet, hints: @hints, arrival: @arrival } }
+
+// Makes a change as one step for Undo.
+fn Sitting.advance_to(edit self, next: Version, pressed: Tile? = none) {
+  proved require next.sheet.board.is_same_puzzle_as(@puzzle.start)
+
+  @history.record(@version())
+  @go_to(next, pressed)
+}
+
+// Every change of the sheet comes through here. Returns true if a book or a letter changed or the
+// count fell, which puts the latest hint away.
+fn Sitting.go_to(edit self, next: Version, pressed: Tile? = none) -> ignorable Bool {
+  // No claim can say what a History holds, so a board that comes out of one is checked.
+  require next.sheet.board.is_same_puzzle_as(@puzzle.start)
+  claim @sheet.is_like(next.sheet) and @hints == next.hints and @arrival == next.arrival
+  claim result == (not is_marked_alike(@sheet.board, old @sheet.board) or @hints < old @hints)
+
+  is_disturbed = @sheet.become(next.sheet) or next.hints < @hints
   if is_disturbed { @advice = none }
-  @tiles.follow(@sheet.board)
-  @hints = attempt.hints
+  @tiles.follow(@sheet.board, pressed)
+  @hints = next.hints
+  @arrival = next.arrival
   is_disturbed
 }
