@@ -3,7 +3,6 @@
 import json
 import widgets/toasts
 import ./progress { Progress, Salvage, merge, salvage }
-import ./puzzles/catalog { PuzzleId }
 import ./sitting { Sitting }
 
 pub const key = "progress"
@@ -14,9 +13,6 @@ var stored = decode(@stored_text)
 
 // That, with any changes that couldn't be saved yet.
 pub var progress = @stored.progress
-
-// Whether anything has been played or chosen in this tab.
-pub var has_recorded = false
 
 task report_on_opening {
   if @stored.is_damaged { warn_unread() }
@@ -47,16 +43,11 @@ pub fn read_again() -> Bool {
   true
 }
 
-pub fn record(sitting: Sitting) {
+// Progress keeps the higher count of hints, unless it's told that the puzzle has been begun again.
+pub fn record(sitting: Sitting, has_count_fallen: Bool) {
+  if has_count_fallen { @progress.begin_again(sitting.id) }
   @progress.record(sitting.id, sitting.sheet, sitting.hints)
-  @has_recorded = true
   write()
-}
-
-// Records a sitting whose count of hints may have fallen, which `record` alone would raise again.
-pub fn begin_again(sitting: Sitting) {
-  @progress.begin_again(sitting.id)
-  record(sitting)
 }
 
 fn write() {

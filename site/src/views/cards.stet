@@ -1,5 +1,6 @@
 // The index cards that lie beside the board.
 import icons { Icon }
+import ../current
 import ../game
 import ../rules/board { Book }
 import ../towns { town }
@@ -29,7 +30,7 @@ pub view SolvedCard() {
       }
     </dl>
     <footer>
-      <button class="primary" on.click={game.open(game.id.next())}>
+      <button class="primary" on.click={current.choose(game.id.next())}>
         "On to {game.id.next().title()}"
       </button>
       <button on.click={game.play_again()}>"Play it again"</button>

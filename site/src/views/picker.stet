@@ -2,6 +2,7 @@
 import icons { Icon }
 import widgets/dialog
 import widgets/tabs
+import ../current
 import ../game
 import ../puzzles/catalog { PuzzleId, puzzles_of, puzzles_per_level }
 import ../rules/level { Level }
@@ -19,7 +20,7 @@ pub view Picker(on.close) {
   live solved = puzzles_of(@level).count(id => game.progress.attempt(id).best != :unsolved)
 
   fn choose(id: PuzzleId) {
-    game.open(id)
+    current.choose(id)
     on.close()
   }
 
