@@ -1,6 +1,6 @@
 import test_tabs { BrowserTab, css, open_tab }
 import ./player {
-  count_shown, file, follow_hints, headings, pages_in, smudge, solve, status, write,
+  count_shown, file, follow_hints, headings, pages_in, smudge, solve, status, tally, write,
 }
 
 with test_tabs
@@ -143,7 +143,7 @@ test "a hint that isn't about the picked smudge says why, and counts once" {
   expect not tab.is_visible(reason)
   file(tab, 1, "red")
   solve(tab)
-  expect text_of(tab, ".tally") == "You parted them with 1 hint."
+  expect tally(tab) == "You parted them with 1 hint."
 }
 
 test "no smudge is said to wait for a mistake, or once it has been filled" {

@@ -1,7 +1,8 @@
 // Damage to what's saved costs only the puzzle that it's in, and the player is told of it.
 import test_tabs { BrowserTab, css }
 import ./player {
-  file, flags, follow_hints, is_trying, notes_at, open_with, pages_in, says_unread, title,
+  file, flags, follow_hints, is_listed_as, is_trying, notes_at, open_with, pages_in, says_unread,
+  tally, title,
 }
 
 with test_tabs
@@ -18,21 +19,15 @@ fn saved_text(entries: [Str]) -> Text {
   "\{\"latest\":\"hamlet-3\",\"attempts\":\{{named.join(",")}}}"
 }
 
-fn expect_keys(tab: BrowserTab, labels: [Str]) {
-  tab.click(css("#choose"))
-  for label in labels { expect tab.is_visible(label) }
-  tab.click("Close")
-}
-
 test "a count of hints that can't be read costs only its own puzzle, and the page says so" {
   stars = ["Hamlet 1, solved without hints", "Hamlet 2, solved without hints"]
   damaged = `{"pages":["rNIR?"],"hints":"x","best":"unsolved"}`
   tab = open_with(saved_text([hamlet_1, hamlet_2, damaged]), "/", area: each(:unsent, :local))
-  expect_keys(tab, stars)
+  for star in stars { expect is_listed_as(tab, star) }
   expect says_unread(tab) and title(tab) == "Hamlet 3" and pages_in(tab, "red") == ""
   file(tab, 2, "blue")
   tab.reload()
-  expect_keys(tab, stars)
+  for star in stars { expect is_listed_as(tab, star) }
   expect not says_unread(tab) and pages_in(tab, "blue") == "2"
 }
 
@@ -72,9 +67,9 @@ test "with a saved count of 2^56, Hint still gives hints, and a solve earns no s
   tab = open_with(saved_text([hamlet_1, hamlet_2, entry]), "/")
   expect title(tab) == "Hamlet 3" and pages_in(tab, "red") == "1"
   follow_hints(tab, 16)
-  expect tab.texts(css(".tally")) == ["You parted them with 72,057,594,037,927,936 hints."]
+  expect tally(tab) == "You parted them with 72,057,594,037,927,936 hints."
   tab.reload()
-  expect_keys(tab, ["Hamlet 3, solved"])
+  expect is_listed_as(tab, "Hamlet 3, solved")
   expect not says_unread(tab)
 }
 
@@ -86,7 +81,7 @@ test "a count of 2^56 can be started over, and Undo stops at it" {
   for target in presses { tab.click(target) }
   tab.reload()
   follow_hints(tab, if presses.has("Redo") { 17 } else { 16 })
-  expect tab.texts(css(".tally")) == ["You parted them with {count} hints."]
+  expect tally(tab) == "You parted them with {count} hints."
   expect not says_unread(tab)
 }
 
@@ -116,5 +111,5 @@ test "damage to notes or a trial is reported, and costs no more than damage to m
   tab.store(:unsent, "progress", saved_text([entry.replace(part, injury), hamlet_2]))
   expect says_unread(tab) and notes_at(tab, 1, 3) == notes and flags(tab) == flagged
   expect pages_in(tab, "blue") == if injury == "7" { "" } else { "2" }
-  expect_keys(tab, ["Hamlet 2, solved without hints"])
+  expect is_listed_as(tab, "Hamlet 2, solved without hints")
 }

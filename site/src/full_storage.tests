@@ -58,7 +58,7 @@ test "another tab's marks win on the same puzzle, but a hint that wasn't saved s
   first.reload()
   expect pages_in(first, "red") == "2 3"
   solve(first)
-  expect first.texts(css(".tally")) == ["You parted them with 1 hint."]
+  expect tally(first) == "You parted them with 1 hint."
 }
 
 test "a Start over that couldn't be saved says so, and is saved with the next change" {

@@ -1,6 +1,6 @@
 import test_tabs { css, open_blank_tab, open_tab }
 import ./player {
-  choose, file, headings, nearly_solve, pages_in, smudge, solve, status, title, write,
+  choose, file, headings, nearly_solve, pages_in, smudge, solve, status, tally, title, write,
 }
 
 with test_tabs
@@ -91,7 +91,7 @@ test "the keypad shows what's begun and solved, and stars a solve without hints"
   choose(tab, "Hamlet", 2)
   choose(tab, "Hamlet", 1)
   solve(tab)
-  expect tab.texts(css(".tally")) == ["You parted them without a single hint."]
+  expect tally(tab) == "You parted them without a single hint."
   tab.click("Play it again")
   tab.click(css("#choose"))
   for label in ["Hamlet 1, solved without hints", "Hamlet 2, new", "Hamlet 3, begun"] {
@@ -112,7 +112,7 @@ test "each hint is counted once, however often it's looked at" {
   tab.reload()
   nearly_solve(tab)
   for target in ["Hint", "Tell me more", "Write U"] { tab.click(target) }
-  expect tab.texts(css(".tally")) == ["You parted them with 2 hints."]
+  expect tally(tab) == "You parted them with 2 hints."
   tab.click(css("#choose"))
   expect tab.is_visible("Hamlet 1, solved")
 }
@@ -121,10 +121,10 @@ test "playing again counts hints afresh" {
   tab = open_tab("/")
   tab.click("Hint")
   solve(tab)
-  expect tab.texts(css(".tally")) == ["You parted them with 1 hint."]
+  expect tally(tab) == "You parted them with 1 hint."
   tab.click("Play it again")
   solve(tab)
-  expect tab.texts(css(".tally")) == ["You parted them without a single hint."]
+  expect tally(tab) == "You parted them without a single hint."
 }
 
 test "two tabs share one puzzle's marks, and leave each other's puzzles alone" {

@@ -1,6 +1,6 @@
 // The count of hints that decides the star is in sight for as long as it isn't 0.
 import test_tabs { css, open_tab }
-import ./player { count_shown, file, follow_hints, is_listed_as, open_phone, solve }
+import ./player { count_shown, file, follow_hints, is_listed_as, open_window, solve }
 
 with test_tabs
 
@@ -26,7 +26,7 @@ test "the count shows when Undo brings a hint back, and a solve with none showin
 
 test "on a phone the count outlasts a reload, and goes when another tab starts over" {
   set_time_limit(120s)
-  tab = open_phone("city-2", (390, 700))
+  tab = open_window("city-2", (390, 700))
   follow_hints(tab, 12)
   tab.reload()
   for is_in_trial in [false, true] {

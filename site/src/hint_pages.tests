@@ -1,18 +1,12 @@
 // As each part of a hint is given, the page that it's about is in sight on the board.
 import test_tabs { BrowserTab, css }
-import ./player { open_phone, smudge }
+import ./player { expect_in_sight, open_window, smudge }
 import ./puzzles/catalog { PuzzleId }
 import ./rules/hint { hint_for }
 
 with test_tabs
 
-fn expect_page_in_sight(tab: BrowserTab, page: Int, window_height: Int) {
-  leaf = tab.bounding_box(css(".leaf:nth-child({page})"))
-
-  // A page scrolls by whole pixels.
-  expect leaf.y > -1.0 and leaf.y + leaf.height < F64(window_height) + 1.0
-  expect not tab.bounding_boxes(css(".hint, .docked, .tray, .toast")).any(it => it.overlaps(leaf))
-}
+fn leaf(page: Int) -> Text { css(".leaf:nth-child({page})") }
 
 // The page that each hint is about, for a player who follows hints alone.
 fn pages_hinted(slug: Str) -> List<Int> {
@@ -27,12 +21,12 @@ fn pages_hinted(slug: Str) -> List<Int> {
 }
 
 fn follow_and_watch(slug: Str, size: (Int, Int), is_storage_full: Bool = false) {
-  tab = open_phone(slug, size)
+  tab = open_window(slug, size)
   tab.set_storage_full(is_storage_full)
   for at, page in pages_hinted(slug) {
     for button in ["Hint", "Tell me more"] {
       tab.tap(button)
-      expect_page_in_sight(tab, page, size.1)
+      expect_in_sight(tab, leaf(page), size)
     }
 
     if slug == "city-1" and at == 13 {
@@ -62,12 +56,12 @@ test "so it is below the notice that saves are failing" {
 
 test "the page comes back into sight with the answer, if the player has scrolled away" {
   size = each((390, 700), (844, 390), (915, 412))
-  tab = open_phone("city-1", size)
+  tab = open_window("city-1", size)
   tab.set_reduced_motion(false)
   tab.press_in(smudge(12, 4), "?")
-  expect_page_in_sight(tab, 1, size.1)
+  expect_in_sight(tab, leaf(1), size)
   tab.press_in(smudge(12, 4), "left")
   tab.press("?")
   expect tab.count(css(".verdict")) == 1
-  expect_page_in_sight(tab, 1, size.1)
+  expect_in_sight(tab, leaf(1), size)
 }

@@ -4,7 +4,7 @@ import random { Rng }
 import test_tabs { BrowserTab, css, open_tab, wait }
 import ./player {
   choose, count_shown, file, flags, headings, is_trying, note, notes_at, pages_in, says_unsaved,
-  smudge, title,
+  smudge, tally, title,
 }
 
 with test_tabs
@@ -345,8 +345,8 @@ fn Model.check_board(self, seat: Int, tab: BrowserTab) {
   is_counting = record.hints > 0 and not @is_finished(seat)
   expect count_shown(tab) == if is_counting { record.hints.with_noun("hint", "hints") } else { "" }
   if @is_finished(seat) {
-    tally = if record.hints == 0 { "without a single hint" } else { "with {record.hints} hint" }
-    expect tab.has_text(css(".tally"), tally)
+    words = if record.hints == 0 { "without a single hint" } else { "with {record.hints} hint" }
+    expect tally(tab).contains(words)
   } else {
     expect tab.is_disabled("Undo") == @seats[seat].past.is_empty()
     expect tab.is_disabled("Redo") == @seats[seat].future.is_empty()

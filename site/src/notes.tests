@@ -2,7 +2,7 @@
 import test_tabs { css, open_tab }
 import ./player {
   choose, file, follow_hints, headings, is_listed_as, is_penciling, nearly_solve, note, notes_at,
-  pages_in, smudge, spare_letters, status, write,
+  pages_in, smudge, spare_letters, status, tally, write,
 }
 
 with test_tabs
@@ -110,7 +110,7 @@ test "notes don't cost the star, and playing again begins with none, and with Pe
   write(tab, 6, 4, "U")
   tab.click("Pencil")
   file(tab, 1, "red")
-  expect tab.texts(css(".tally")) == ["You parted them without a single hint."]
+  expect tally(tab) == "You parted them without a single hint."
   tab.click("Play it again")
   expect notes_at(tab, 1, 3) == "" and not is_penciling(tab) and tab.is_disabled("Start over")
 }

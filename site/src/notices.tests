@@ -1,7 +1,7 @@
 // A notice can be read, and covers nothing that the player needs in order to go on.
 import test_tabs { BrowserTab, css }
 import ./player {
-  choose, file, follow_hints, is_penciling, is_trying, open_phone, pages_in, says_unsaved, smudge,
+  choose, file, follow_hints, is_penciling, is_trying, open_window, pages_in, says_unsaved, smudge,
 }
 
 with test_tabs
@@ -15,7 +15,7 @@ fn expect_clear_of(tab: BrowserTab, selector: Str) {
 
 test "on a phone, every control works while the notice that saves are failing shows" {
   set_time_limit(120s)
-  tab = open_phone("hamlet-1", each((360, 640), (390, 700), (600, 900), (844, 390)))
+  tab = open_window("hamlet-1", each((360, 640), (390, 700), (600, 900), (844, 390)))
   tab.set_storage_full(true)
   file(tab, 1, "red")
   expect_clear_of(tab, ".controls button")
@@ -34,7 +34,7 @@ test "on a phone, every control works while the notice that saves are failing sh
 }
 
 test "the notices of an unknown puzzle and an unlisted letter cover no control, and no tray" {
-  tab = open_phone("city-99", (390, 700))
+  tab = open_window("city-99", (390, 700))
   expect tab.has_text(css(".toasts"), "There’s no such puzzle")
   expect_clear_of(tab, ".controls button")
   choose(tab, "City", 2)
@@ -46,7 +46,7 @@ test "the notices of an unknown puzzle and an unlisted letter cover no control, 
 
 test "on a phone, a notice leaves the masthead's buttons and their dialogs free" {
   set_time_limit(120s)
-  tab = open_phone("city-99", each((390, 700), (844, 390)))
+  tab = open_window("city-99", each((390, 700), (844, 390)))
   expect_clear_of(tab, "header button")
   for opener in ["How to play", css("#choose")] {
     tab.tap(opener)
@@ -78,7 +78,7 @@ fn expect_all_clear(tab: BrowserTab, count: Int, size: (Int, Int)) {
 test "one notice or all at once, in any window, are clear of the controls, the tray and a hint" {
   set_time_limit(240s)
   size = windows[each(0..windows.size)]
-  tab = open_phone("city-2", size)
+  tab = open_window("city-2", size)
   follow_hints(tab, 3)
   for count in [1, 3, 6] {
     if count == 3 {

@@ -1,10 +1,23 @@
 // What a player does and sees, for the page tests. Pages and letters count from 1, as on the page.
-//
-// Most tests play Hamlet 1. Its answer is below, with small letters for the smudges.
-//
-//     1 WIlI  red     3 LEno  blue    5 wuLE  red
-//     2 lENi  blue    4 WivE  red     6 LeNu  blue
-import test_tabs { BrowserTab, TabStorageArea, css, open_blank_tab, open_tab }
+import test_tabs { BoundingBox, BrowserTab, TabStorageArea, css, open_blank_tab, open_tab }
+
+// `headings` has small letters for the smudges, and `books` has the initial of each page's book.
+pub data Answer { headings: Text, books: Text }
+
+// Most tests play this one.
+const hamlet_1 = Answer { headings: "WIlI lENi LEno WivE wuLE LeNu", books: "rbbrrb" }
+
+// The page, the column and the letter of each smudge, from the top down.
+fn Answer.letters(self) -> List<(Int, Int, u8)> {
+  var found = List<(Int, Int, u8)>()
+  for row, heading in @headings.words().list() {
+    for column, letter in heading.bytes {
+      if letter >= 'a' { found.push((row + 1, column + 1, letter)) }
+    }
+  }
+
+  found
+}
 
 pub fn smudge(page: Int, letter: Int) -> Text { css("#smudge-{page - 1}-{letter - 1}") }
 
@@ -74,21 +87,33 @@ pub fn pages_in(tab: BrowserTab, book: Str) -> Text {
 
 pub fn spare_letters(tab: BrowserTab) -> Text { tab.texts(css(".tile:not(.used)")).join("") }
 
-// Makes every mark of Hamlet 1 but one, which is the U of page 6.
+// Presses in every mark of Hamlet 1 but the last, which is the U of page 6.
 pub fn nearly_solve(tab: BrowserTab, top: Str = "red", other: Str = "blue") {
-  for page in [1, 4, 5] { file(tab, page, top) }
-  for page in [2, 3, 6] { file(tab, page, other) }
-  for (page, column, letter) in [
-    (1, 3, "L"), (2, 1, "L"), (2, 4, "I"), (3, 3, "N"), (3, 4, "O"),
-    (4, 2, "I"), (4, 3, "V"), (5, 1, "W"), (5, 2, "U"), (6, 2, "E"),
-  ] {
-    write(tab, page, column, letter)
+  for row, initial in hamlet_1.books.bytes {
+    file(tab, row + 1, if initial == 'r' { top } else { other })
+  }
+
+  letters = hamlet_1.letters()
+  for (page, column, letter) in letters[..letters.size - 1] {
+    write(tab, page, column, "{Char(letter.upper_ascii())}")
   }
 }
 
 pub fn solve(tab: BrowserTab) {
   nearly_solve(tab)
   write(tab, 6, 4, "U")
+}
+
+// Unlike `solve`, this types, and can go on from a board that already has some right marks.
+pub fn finish(tab: BrowserTab, answer: Answer = hamlet_1) {
+  for (page, column, letter) in answer.letters() {
+    tab.press_in(smudge(page, column), "{Char(letter)}")
+  }
+
+  for row, initial in answer.books.bytes {
+    book = if initial == 'r' { "red" } else { "blue" }
+    if not pages_in(tab, book).contains("{row + 1}") { file(tab, row + 1, book) }
+  }
 }
 
 pub fn status(tab: BrowserTab) -> Text { tab.texts(css("aside [role=status]")).join("") }
@@ -132,11 +157,25 @@ pub fn open_with(saved: Str, address: Str, area: TabStorageArea = :unsent) -> Br
   tab
 }
 
-pub fn open_phone(slug: Str, size: (Int, Int)) -> BrowserTab {
+// `size` is the window's width and height. Nothing is animated, so boxes can be measured at once.
+pub fn open_window(slug: Str, size: (Int, Int), has_touch: Bool = true) -> BrowserTab {
   tab = open_blank_tab()
-  tab.add_touch_screen()
+  if has_touch { tab.add_touch_screen() }
   tab.set_reduced_motion(true)
   tab.resize(size.0, size.1)
   tab.visit("/?puzzle={slug}")
   tab
+}
+
+// The target is inside a window of this size, is above the tray, and has nothing lying over it,
+// but for `slack` pixels at its foot.
+pub fn expect_in_sight(tab: BrowserTab, target: Str, size: (Int, Int), slack: F64 = 0.0) {
+  box = tab.bounding_box(target)
+  tray = css(".tray")
+  floor = if tab.is_visible(tray) { tab.bounding_box(tray).y } else { F64(size.1) }
+
+  // A page scrolls by whole pixels.
+  expect box.y > -1.0 and box.y + box.height < floor + 1.0
+  clear = BoundingBox { ..box, height: box.height - slack }
+  expect not tab.bounding_boxes(css(".hint, .docked, .tray, .toast")).any(it => it.overlaps(clear))
 }

@@ -1,8 +1,9 @@
 // What the player is working on stays in sight, although the controls lie over the foot of the
 // page.
-import test_tabs { BrowserTab, css, open_tab }
+import test_tabs { BrowserTab, css }
 import ./player {
-  count_shown, follow_hints, nearly_solve, note, notes_at, open_phone, smudge, write,
+  count_shown, expect_in_sight, follow_hints, nearly_solve, note, notes_at, open_window, smudge,
+  write,
 }
 
 with test_tabs
@@ -10,49 +11,39 @@ with test_tabs
 // These are a phone held each way, and a laptop that's zoomed in.
 const windows: List<(Int, Int)> = [(375, 553), (740, 360), (640, 400)]
 
-fn open_small(slug: Str, window: Int) -> BrowserTab {
-  tab = open_tab("/?puzzle={slug}")
-  tab.set_reduced_motion(true)
-  tab.resize(windows[window].0, windows[window].1)
-  tab
-}
-
-fn expect_in_sight(tab: BrowserTab, target: Str) {
-  box = tab.bounding_box(target)
-  floor = tab.bounding_boxes(css(".docked, .tray")).map(cover => cover.y).min() else 0.0
-
-  // A page scrolls by whole pixels.
-  expect box.y > -1.0 and box.y + box.height < floor + 1.0
-}
-
 test "the smudge that the arrows pick is in sight" {
   set_time_limit(120s)
-  tab = open_small(each("village-1", "city-1"), each(0..windows.size))
+  (slug, size) = (each("village-1", "city-1"), windows[each(0..windows.size)])
+  tab = open_window(slug, size, has_touch: false)
   for key in ["down", "up"] {
     for _ in 0..tab.count(css(".leaf")) {
       tab.press(key)
-      expect_in_sight(tab, css(".blank[aria-pressed=true]"))
+      expect_in_sight(tab, css(".blank[aria-pressed=true]"), size)
     }
   }
 }
 
 test "the smudge that's pressed is in sight" {
   set_time_limit(120s)
-  tab = open_small("city-1", each(0..windows.size))
+  size = windows[each(0..windows.size)]
+  tab = open_window("city-1", size, has_touch: false)
   for page, letter in [3, 1, 1, 2, 2, 3, 1, 1, 1, 2, 2, 4] {
     tab.click(smudge(page + 1, letter))
-    expect_in_sight(tab, smudge(page + 1, letter))
+    expect_in_sight(tab, smudge(page + 1, letter), size)
     tab.press("escape")
   }
 }
 
 test "each button of the board is in sight when Tab reaches it" {
   set_time_limit(120s)
-  tab = open_small("village-1", each(0..windows.size))
+  size = windows[each(0..windows.size)]
+  tab = open_window("village-1", size, has_touch: false)
   tab.focus("How to play")
   for _ in 0..tab.count(css(".tangle button")) {
     tab.press("tab")
-    expect_in_sight(tab, css(".tangle :focus"))
+
+    // A tile is scrolled right up to the controls, whose edge lies between two pixels.
+    expect_in_sight(tab, css(".tangle :focus"), size, slack: 1.0)
   }
 }
 
@@ -68,7 +59,7 @@ fn expect_on_card(tab: BrowserTab, target: Str) {
 
 test "a hint shows its headings as it opens, and then its verdict, and always its button" {
   set_time_limit(120s)
-  tab = open_small("city-3", each(0..windows.size))
+  tab = open_window("city-3", windows[each(0..windows.size)], has_touch: false)
   follow_hints(tab, 1)
 
   // These have pages that are out of order, squeezes, and a page with no room.
@@ -89,7 +80,7 @@ test "all of each part of the wordiest hints is in sight, with the reason that a
   // Following hints alone, these have the longest captions and footnotes, and the longest clue.
   (slug, earlier_hints, picked) =
     each(("hamlet-3", 11, smudge(5, 3)), ("city-14", 19, smudge(12, 3)))
-  tab = open_small(slug, each(0..windows.size))
+  tab = open_window(slug, windows[each(0..windows.size)], has_touch: false)
   follow_hints(tab, earlier_hints)
   tab.press_in(picked, "?")
   for part in ["h2", ".not-yet", "figure", ".clue"] { expect_on_card(tab, css(".hint {part}")) }
@@ -100,7 +91,7 @@ test "all of each part of the wordiest hints is in sight, with the reason that a
 
 test "beside the board too, a hint's button stays in the window, below its newest part" {
   set_time_limit(120s)
-  tab = open_small("hamlet-3", 0)
+  tab = open_window("hamlet-3", windows[0], has_touch: false)
   (width, height) = each((915, 412), (1280, 720))
   tab.resize(width, height)
   follow_hints(tab, 11)
@@ -112,7 +103,10 @@ test "beside the board too, a hint's button stays in the window, below its newes
 }
 
 test "the notice that a hint wasn't saved doesn't cover its clue or its button" {
-  tab = open_small("hamlet-1", each(0..windows.size))
+  // The window begins large, since notices are only measured once it has been small.
+  tab = open_window("hamlet-1", (1280, 800), has_touch: false)
+  (width, height) = windows[each(0..windows.size)]
+  tab.resize(width, height)
   follow_hints(tab, 1)
   tab.set_storage_full(true)
   tab.click("Hint")
@@ -122,11 +116,12 @@ test "the notice that a hint wasn't saved doesn't cover its clue or its button" 
 }
 
 test "five notes are made by touch, and each can be read inside its own smudge" {
-  tab = open_phone("city-2", each((390, 700), (844, 390)))
+  size = each((390, 700), (844, 390))
+  tab = open_window("city-2", size)
   for target in ["Pencil", smudge(1, 3)] { tab.tap(target) }
   for letter in ["S", "D", "R", "L", "M"] { tab.tap(css(".tray button", text: letter)) }
   expect notes_at(tab, 1, 3) == "DLMRS" and tab.count(css(".tray [aria-pressed=true]")) == 5
-  expect_in_sight(tab, smudge(1, 3))
+  expect_in_sight(tab, smudge(1, 3), size)
 
   (cell, notes) = (tab.bounding_box(smudge(1, 3)), tab.bounding_boxes(css(".note")))
   for at, box in notes {
@@ -139,7 +134,7 @@ test "five notes are made by touch, and each can be read inside its own smudge" 
 
 // No test can see the stroke, so look at the picture after changing it.
 test "an L and an I are struck through on a phone, and keep their size and place" {
-  tab = open_phone("city-2", (390, 700))
+  tab = open_window("city-2", (390, 700))
   note(tab, 8, 4, "L")
   note(tab, 7, 5, "I")
   plain = tab.bounding_boxes(css(".note"))
@@ -151,7 +146,7 @@ test "an L and an I are struck through on a phone, and keep their size and place
 }
 
 test "the tray offers a letter to note once, even if it's listed twice or in use" {
-  tab = open_phone("city-2", (390, 700))
+  tab = open_window("city-2", (390, 700))
   for target in [smudge(2, 1), css(".tray button", text: "M"), "Pencil", smudge(4, 1)] {
     tab.tap(target)
   }
@@ -165,7 +160,7 @@ test "every control fits, in a trial or out of one, and is big enough for a fing
   set_time_limit(120s)
   (width, height) = each((390, 700), (844, 390), (340, 600), (640, 400), (900, 700))
   hints = each(0, 12, Size.largest())
-  tab = open_phone("city-2", (width, height))
+  tab = open_window("city-2", (width, height))
   tab.store(:unsent, "progress", `{"attempts":{"city-2":{"hints":` + "{hints}" + "}}}")
   expect count_shown(tab) == if hints == 0 { "" } else { hints.with_noun("hint", "hints") }
   for count in [6, 7] {
@@ -188,7 +183,7 @@ test "every control fits, in a trial or out of one, and is big enough for a fing
 
 test "the tray comes up only in a window that's too small for a large puzzle's tiles" {
   set_time_limit(120s)
-  tab = open_phone("city-2", (390, 700))
+  tab = open_window("city-2", (390, 700))
   tab.tap(smudge(7, 5))
   for (width, height) in [(390, 791), (700, 751), (895, 700)] {
     tab.resize(width, height)
@@ -200,7 +195,7 @@ test "the tray comes up only in a window that's too small for a large puzzle's t
     expect not tab.is_visible(css(".tray"))
   }
 
-  village = open_phone("village-1", (390, 600))
+  village = open_window("village-1", (390, 600))
   village.tap(smudge(1, 3))
   expect village.attribute(smudge(1, 3), "aria-pressed") == "true"
   expect not village.is_visible(css(".tray"))
@@ -209,9 +204,9 @@ test "the tray comes up only in a window that's too small for a large puzzle's t
 test "a narrow window gives the gist of the rules above a Hamlet, until it's solved" {
   set_time_limit(120s)
   gist = "Sort the pages and restore the names, so that each book reads from A to Z."
-  expect not open_phone("village-1", (390, 700)).is_visible(gist)
-  expect not open_phone("hamlet-1", (1280, 800)).is_visible(gist)
-  tab = open_phone("hamlet-1", (390, 700))
+  expect not open_window("village-1", (390, 700)).is_visible(gist)
+  expect not open_window("hamlet-1", (1280, 800)).is_visible(gist)
+  tab = open_window("hamlet-1", (390, 700))
   expect tab.is_visible(gist)
   nearly_solve(tab)
   expect tab.is_visible(gist)

@@ -1,7 +1,8 @@
 // Start over gives another chance at the star.
 import test_tabs { BrowserTab, css, open_tab }
 import ./player {
-  choose, file, follow_hints, is_listed_as, is_trying, note, pages_in, smudge, solve, status, tally,
+  Answer, choose, file, finish, follow_hints, is_listed_as, is_trying, note, pages_in, solve,
+  status, tally,
 }
 
 with test_tabs
@@ -16,20 +17,6 @@ fn is_blank(tab: BrowserTab) -> Bool {
 }
 
 fn has_star(tab: BrowserTab) -> Bool { is_listed_as(tab, "Hamlet 1, solved without hints") }
-
-// Makes the marks that are missing from an answer, which has small letters for the smudges.
-fn finish(tab: BrowserTab, answer: Str = "WIlI lENi LEno WivE wuLE LeNu", books: Str = "rbbrrb") {
-  for row, heading in answer.words().list() {
-    for column, letter in heading.bytes {
-      if letter >= 'a' { tab.press_in(smudge(row + 1, column + 1), "{Char(letter)}") }
-    }
-  }
-
-  for row, initial in books.bytes {
-    book = if initial == 'r' { "red" } else { "blue" }
-    if not pages_in(tab, book).contains("{row + 1}") { file(tab, row + 1, book) }
-  }
-}
 
 test "a hint on a blank board can be started over, and then a solve earns the star" {
   tab = open_tab("/")
@@ -113,7 +100,7 @@ test "starting over leaves another puzzle's marks and hints" {
   tab.click("Start over")
   choose(tab, "Hamlet", 2)
   expect pages_in(tab, "red") == "1"
-  finish(tab, answer: "MUmA LaNa muNY wOvA LAni lANy", books: "rbrrbb")
+  finish(tab, answer: Answer { headings: "MUmA LaNa muNY wOvA LAni lANy", books: "rbrrbb" })
   expect tally(tab) == one_hint and is_listed_as(tab, "Hamlet 2, solved")
 }
 

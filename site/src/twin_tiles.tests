@@ -1,7 +1,7 @@
 // Where a column lists a letter twice, each tile stands for the smudge that it was put in.
 import random
 import test_tabs { BrowserTab, css, open_tab }
-import ./player { headings, is_trying, open_phone, smudge }
+import ./player { headings, is_trying, open_window, smudge }
 
 with test_tabs
 
@@ -51,7 +51,7 @@ test "a letter that Go back returns to its smudge has one tile, which rubs it ou
 }
 
 test "a tile that's pressed in the tray is the one that's used" {
-  tab = open_phone("city-1", (390, 700))
+  tab = open_window("city-1", (390, 700))
   tab.tap(smudge(2, 1))
   expect tab.texts(css(".tray button")) == ["D", "H", "N", "V", "V"]
   tab.tap(css(".tray button:last-child"))
