@@ -1,6 +1,8 @@
 // The address always names the open puzzle.
 import test_tabs { BrowserTab, css, open_tab }
-import ./player { choose, count_shown, file, follow_hints, is_penciling, tally, title }
+import ./player {
+  choose, count_shown, file, follow_hints, headings, is_penciling, solve, tally, title,
+}
 
 with test_tabs
 
@@ -47,6 +49,13 @@ test "the address still names the open puzzle after going Back over a fragment" 
   expect tab.address() == "/?puzzle=hamlet-2" and title(tab) == "Hamlet 2"
 }
 
+test "a solved puzzle leads on to the next" {
+  tab = open_tab("/")
+  solve(tab)
+  tab.click("On to Hamlet 2")
+  expect headings(tab) == "MUA LN NY OA LA AN" and tab.count(css(".apart")) == 0
+}
+
 test "the last puzzle leads on to the first, which opens with nothing left over" {
   set_time_limit(120s)
   tab = open_tab("/?puzzle=city-24")
@@ -56,4 +65,14 @@ test "the last puzzle leads on to the first, which opens with nothing left over"
   tab.click("On to Hamlet 1")
   expect tab.address() == "/?puzzle=hamlet-1" and not is_penciling(tab) and count_shown(tab) == ""
   for control in ["Undo", "Redo", "Start over"] { expect tab.is_disabled(control) }
+}
+
+test "an address opens its puzzle, and a bad one opens the first" {
+  expect title(open_tab("/?puzzle=city-24")) == "City 24"
+  expect title(open_tab("/?puzzle=city-25", browser: "other")) == "Hamlet 1"
+}
+
+test "a plain address goes back to the latest puzzle" {
+  choose(open_tab("/"), "Town", 2)
+  expect title(open_tab("/")) == "Town 2"
 }

@@ -1,6 +1,6 @@
 // A change is either saved, or the player is told that it isn't.
 import test_tabs { css, open_tab, wait }
-import ./player { file, pages_in, says_unsaved, solve, tally }
+import ./player { file, pages_in, says_unsaved, solve, status, tally }
 
 with test_tabs
 
@@ -85,4 +85,13 @@ test "marks that weren't saved outlast making room by clearing the storage" {
   file(tab, 5, "red")
   tab.reload()
   expect pages_in(tab, "red") == "1 4 5"
+}
+
+test "the game goes on if storage is damaged or full" {
+  tab = open_tab("/")
+  tab.store(each(:local, :unsent), "progress", "[not json")
+  tab.reload()
+  tab.set_storage_full(true)
+  solve(tab)
+  expect status(tab) == "Both books are in order."
 }

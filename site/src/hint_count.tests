@@ -1,6 +1,8 @@
-// The count of hints that decides the star is in sight for as long as it isn't 0.
+// The count of hints decides the star, and is in sight for as long as it isn't 0.
 import test_tabs { css, open_tab }
-import ./player { count_shown, file, follow_hints, is_listed_as, open_window, solve }
+import ./player {
+  count_shown, file, follow_hints, is_listed_as, nearly_solve, open_window, solve, tally,
+}
 
 with test_tabs
 
@@ -39,4 +41,28 @@ test "on a phone the count outlasts a reload, and goes when another tab starts o
   expect count_shown(other) == "12 hints"
   other.click("Start over")
   expect count_shown(tab) == "" and count_shown(other) == ""
+}
+
+test "each hint is counted once, however often it's looked at" {
+  tab = open_tab("/")
+  tab.click("Hint")
+  tab.click("Close the hint")
+  tab.click("Hint")
+  tab.click("Hint")
+  tab.reload()
+  nearly_solve(tab)
+  for target in ["Hint", "Tell me more", "Write U"] { tab.click(target) }
+  expect tally(tab) == "You parted them with 2 hints."
+  tab.click(css("#choose"))
+  expect tab.is_visible("Hamlet 1, solved")
+}
+
+test "playing again counts hints afresh" {
+  tab = open_tab("/")
+  tab.click("Hint")
+  solve(tab)
+  expect tally(tab) == "You parted them with 1 hint."
+  tab.click("Play it again")
+  solve(tab)
+  expect tally(tab) == "You parted them without a single hint."
 }

@@ -113,3 +113,12 @@ test "whatever is done in a tab that missed a save ends as it does in one that h
   carry_out(missed, deed)
   expect outcome(missed) == outcome(heard)
 }
+
+test "a tab that missed another's save doesn't erase it by opening that puzzle" {
+  tab = open_tab("/?puzzle=town-1")
+  theirs = `{"latest":"hamlet-1","attempts":{"hamlet-1":{"pages":["rWIVI"]}}}`
+  tab.store(:unsent, "progress", theirs, is_heard: false)
+  choose(tab, "Hamlet", 1)
+  tab.reload()
+  expect headings(tab) == "WIVI EN LE WE LE LN" and pages_in(tab, "red") == "1"
+}

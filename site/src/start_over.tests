@@ -1,8 +1,8 @@
 // Start over gives another chance at the star.
 import test_tabs { BrowserTab, css, open_tab }
 import ./player {
-  Answer, choose, file, finish, follow_hints, is_listed_as, is_trying, note, pages_in, solve,
-  status, tally,
+  Answer, choose, file, finish, follow_hints, is_listed_as, is_trying, nearly_solve, note, pages_in,
+  solve, status, tally,
 }
 
 with test_tabs
@@ -159,4 +159,23 @@ test "the help says what earns a star, and that Start over gives another chance"
   words =
     "Solving a puzzle without a hint earns a star, and Start over gives you another chance at it"
   expect tab.has_text(css("dialog"), words)
+}
+
+test "starting over can be undone" {
+  tab = open_tab("/")
+  nearly_solve(tab)
+  tab.click("Start over")
+  expect status(tab) == "6 pages to file, 11 smudges to restore"
+  tab.click("Undo")
+  expect status(tab) == "1 smudge to restore"
+}
+
+test "starting over can still be undone after choosing the puzzle that's already open" {
+  tab = open_tab("/")
+  file(tab, 1, "red")
+  tab.click("Start over")
+  choose(tab, "Hamlet", 1)
+  expect tab.address() == "/?puzzle=hamlet-1" and not tab.is_disabled("Undo")
+  tab.click("Undo")
+  expect pages_in(tab, "red") == "1"
 }
