@@ -98,16 +98,3 @@ class Tab:
 
     def texts(self, selector):
         return self.run(f"[...document.querySelectorAll({json.dumps(selector)})].map(it => it.textContent)")
-
-    def follow_hints(self, count):
-        for _ in range(count):
-            self.click(".tools .primary", ".hint .primary", ".hint:has(.verdict) .primary")
-
-
-def presses_to_solve_hamlet_4():
-    for row, heading in enumerate("pUdA tONE PiMe PImi TonI PiMo".split()):
-        yield f"#page-{row} .to-{'red' if row in (0, 1, 4) else 'blue'}"
-        for column, letter in enumerate(heading):
-            if letter.islower():
-                yield f"#smudge-{row}-{column}"
-                yield f"[aria-label='Spare {letter.upper()} for column {column + 1}']"

@@ -5,6 +5,7 @@ import tempfile
 import time
 
 from chromium import Browser, Tab, serve_site
+from player import follow_hints
 
 site = serve_site()
 
@@ -12,7 +13,7 @@ site = serve_site()
 def play(browser, slug, then_choose=None):
     tab = Tab(browser, f"{site}/?puzzle={slug}")
     time.sleep(1)
-    tab.follow_hints(2)
+    follow_hints(tab, 2)
     if then_choose:
         tab.click("#choose", f".key[aria-label^='{then_choose},']")
     time.sleep(1)

@@ -1,10 +1,15 @@
 #!/usr/bin/env -S python3 -B
-"""In a high-contrast theme, a player can read a letter, and tell tiles, Pencil and puzzles apart."""
+"""In a high-contrast theme, a player can read a letter, and tell tiles, Pencil and puzzles apart.
+
+These few examples are held to fixed bounds. high_contrast_every_state.py looks at everything, but
+only compares it with the usual colors.
+"""
 import itertools
 import tempfile
 
-from chromium import Browser, Tab, presses_to_solve_hamlet_4, serve_site
+from chromium import Browser, Tab, serve_site
 from pictures import box_of, contrast, difference, look, set_theme
+from player import HAMLET_4, follow_hints, presses_to_solve
 
 site = serve_site()
 
@@ -17,9 +22,9 @@ def change_from(tab, selector, *presses):
 
 
 def play_other_hamlets(browser):
-    Tab(browser, f"{site}/?puzzle=hamlet-2").follow_hints(17)
+    follow_hints(Tab(browser, f"{site}/?puzzle=hamlet-2"), 17)
     Tab(browser, f"{site}/?puzzle=hamlet-3").click(".binding")
-    Tab(browser, f"{site}/?puzzle=hamlet-4").click(*presses_to_solve_hamlet_4())
+    Tab(browser, f"{site}/?puzzle=hamlet-4").click(*presses_to_solve(HAMLET_4))
 
 
 def check_board(tab):

@@ -9,8 +9,9 @@ import json
 import re
 import tempfile
 
-from chromium import Browser, Tab, presses_to_solve_hamlet_4, serve_site
+from chromium import Browser, Tab, serve_site
 from pictures import THEMES, box_of, contrast, difference, look, set_theme
+from player import HAMLET_4, follow_hints, presses_to_solve
 
 site = serve_site()
 
@@ -36,7 +37,7 @@ SCENES = [
     ("hamlet-1", DESKTOP, 0, [".pencil", "#smudge-4-1", tile(2, 1), tile(2, 2), "#smudge-4-1", tile(2, 2)]),
     ("hamlet-3", DESKTOP, 5, hint),
     ("hamlet-2", DESKTOP, 17, []),
-    ("hamlet-4", DESKTOP, 0, presses_to_solve_hamlet_4()),
+    ("hamlet-4", DESKTOP, 0, presses_to_solve(HAMLET_4)),
     ("hamlet-1", DESKTOP, 0, ["#choose"]),
     ("city-2", PHONE, 0, [".pencil", "#smudge-6-4", ".tray button"]),
     ("city-99", PHONE, 0, [".toast", *hint]),
@@ -135,7 +136,7 @@ with tempfile.TemporaryDirectory(ignore_cleanup_errors=True) as profile, Browser
     for slug, size, hints, presses in SCENES:
         tab = Tab(browser, f"{site}/?puzzle={slug}", size)
         set_theme(tab, "usual")
-        tab.follow_hints(hints)
+        follow_hints(tab, hints)
         tab.click(*presses)
         faults += [f"{slug}, {it}" for it in faults_in(tab, seen)]
 
