@@ -1,8 +1,8 @@
 // Which puzzle an address leads to, and keeping the address on the puzzle that's open.
 import router
-import widgets/toasts
 import ./current
 import ./game
+import ./notices
 import ./puzzles/catalog { PuzzleId, first_puzzle }
 import ./saving
 
@@ -22,10 +22,7 @@ pub fn puzzle_to_open() -> PuzzleId { named_puzzle() else latest_puzzle() }
 task stand_in_for_missing_puzzle {
   if named_puzzle() is not none { return }
   await recover_latest()
-  if @asked is not none {
-    text = "There’s no such puzzle, so {game.id.title()} was opened instead."
-    toasts.show(text, kind: :warning, duration: 0s)
-  }
+  if @asked is not none { notices.say_no_such_puzzle(game.id) }
 }
 
 // After a crash, which puzzle was the latest isn't known until a moment after the page opens.

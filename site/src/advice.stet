@@ -1,8 +1,7 @@
 // The hint that's showing. It gives a clue first, and the answer only when that's asked for too.
-import page
 import ./game
 import ./hand
-import ./notices
+import ./layout
 import ./rules/board { Spot }
 import ./rules/hint { Hint, hint_for }
 
@@ -14,14 +13,9 @@ var stage = Stage.closed
 // The smudge that the player asked about, if this hint has to come first.
 pub var put_off: Spot? = none
 
-// How much of the board the card covers, in pixels, in a window that has no room for it at the
-// side.
-var card_height = 0.0
-
 live current = if @stage == :closed { none } else { game.advice }
 
 pub live hint = @current?.hint
-pub live cover = if @hint is none { 0.0 } else { @card_height }
 pub live is_revealed = @stage == :verdict
 pub live explanation = @current?.explanation
 
@@ -38,11 +32,7 @@ pub fn ask() {
   fresh = game.advice?.hint else return
   @stage = :clue
   @put_off = pick_put_off_by(fresh)
-
-  // The title comes last, so that it wins if they don't both fit.
-  Window.scroll_into_view("hint-words")
-  Window.scroll_into_view("hint-title")
-  show_page()
+  layout.scroll_to_clue()
   if fresh.move() is :write(spot, _) { hand.pick_smudge(spot) } else { hand.let_go() }
 }
 
@@ -58,31 +48,7 @@ fn has_hint_for_pick(besides: Hint) -> Bool {
 
 pub fn tell_more() {
   @stage = :verdict
-  Window.scroll_into_view("answer")
-  show_page()
-}
-
-// Scrolls the page that the hint is about clear of the card, whose height depends on its words.
-action show_page() {
-  restart if running
-
-  await next_draw()
-  showing = @hint else return
-  if Window.matches_media("(width < 56rem)") {
-    card = page.rect(".hint") else return
-    @card_height = card.height
-  } else {
-    Window.scroll_into_view("beside-board")
-  }
-
-  Window.scroll_into_view("page-{showing.move().row()}")
-}
-
-// A notice takes room from both the card and the board.
-task make_room_for_notices {
-  restart on notices.reach
-
-  show_page()
+  layout.scroll_to_answer()
 }
 
 pub fn accept() {

@@ -3,7 +3,7 @@ import widgets/tooltips
 import ./advice
 import ./game
 import ./keys
-import ./notices
+import ./layout
 import ./saving
 import ./views/cards { RulesCard, SolvedCard }
 import ./views/hint_card { HintCard }
@@ -20,8 +20,8 @@ claim never uses Storage.set except [saving.write]
 view Page() {
   <div
     class="desk"
-    style.--cover="{advice.cover}px"
-    style.--notices="{notices.reach}px"
+    style.--cover="{layout.hint_cover}px"
+    style.--notices="{layout.notices_reach}px"
     on.keydown={keys.press(event)}
   >
     <Masthead/>

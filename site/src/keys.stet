@@ -1,9 +1,9 @@
 // Playing by keyboard.
 import widgets/shortcuts { Command }
-import widgets/toasts
 import ./advice
 import ./game
 import ./hand
+import ./notices
 import ./rules/board { Book, Spot }
 import ./rules/column { Letter }
 import ./rules/walk { Direction, first_blank, next_blank }
@@ -101,25 +101,18 @@ fn type_letter(spot: Spot, letter: Letter) {
   if column.spare.has(letter) {
     game.play(:write(spot, letter))
   } else if column.cells.find(:written(letter)) is some(row) {
-    toasts.show(
-      "Column {spot.column + 1}’s {Char(letter)} is already on page {row + 1}.",
-      duration: 3s,
-    )
+    notices.say_in_use(letter, spot.column, row)
   } else {
-    say_unlisted(spot, letter)
+    notices.say_unlisted(letter, spot.column)
   }
 }
 
 fn type_note(spot: Spot, letter: Letter) {
   if not game.sheet.is_open(spot) {
-    toasts.show("Pencil is on, and notes go only in open smudges.", duration: 3s)
+    notices.say_not_open()
   } else if game.board.columns[spot.column].listed.has(letter) {
     hand.note(letter, spot)
   } else {
-    say_unlisted(spot, letter)
+    notices.say_unlisted(letter, spot.column)
   }
-}
-
-fn say_unlisted(spot: Spot, letter: Letter) {
-  toasts.show("There’s no {Char(letter)} below column {spot.column + 1}.", duration: 3s)
 }

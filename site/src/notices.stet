@@ -1,19 +1,41 @@
-// The notices lie at the head of the window, and a hint, the board and a dialog make room for them.
-import page
+// Every notice that the page raises. Those about a key go by themselves, and the rest stay.
+import widgets/toasts
+import ./puzzles/catalog { PuzzleId }
+import ./rules/column { Letter }
 
-// A page scrolls by whole pixels, so it needs a little to spare.
-const gap = 2.0
+pub fn say_no_such_puzzle(opened: PuzzleId) {
+  text = "There’s no such puzzle, so {opened.title()} was opened instead."
+  toasts.show(text, kind: :warning, duration: 0s)
+}
 
-// How far down the window they reach, in pixels.
-pub var reach = 0.0
+pub fn say_unlisted(letter: Letter, column: Size) {
+  say_briefly("There’s no {Char(letter)} below column {column + 1}.")
+}
 
-task measure {
-  // A large window has room for them as it is, and so its tests need no browser with a layout.
-  while not Window.matches_media("(width < 56rem), (height < 47rem)") {
-    await Window.wait_for(["resize"])
-  }
+pub fn say_in_use(letter: Letter, column: Size, row: Size) {
+  say_briefly("Column {column + 1}’s {Char(letter)} is already on page {row + 1}.")
+}
 
-  await page.watch_rect(".toasts", list => {
-    @reach = if list is some(box) and box.height > 0.0 { box.y + box.height + gap } else { 0.0 }
-  })
+pub fn say_not_open() {
+  say_briefly("Pencil is on, and notes go only in open smudges.")
+}
+
+fn say_briefly(text: Str) { toasts.show(text, duration: 3s) }
+
+// Stopping this takes the notice away.
+pub action warn_unsaved() {
+  skip if running
+
+  await warn("Your changes couldn't be saved on this device.")
+}
+
+pub action warn_unread() {
+  skip if running
+
+  await warn("Some of your saved progress couldn’t be read.")
+}
+
+// Only a toast with a button can be waited for, and so be shown once or taken away.
+fn warn(text: Str) {
+  _ = await toasts.show_with_button(text, "OK", kind: :error, duration: 0s)
 }

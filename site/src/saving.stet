@@ -1,7 +1,7 @@
 // Keeps the progress in the browser. A storage.slot won't do, since one that has failed to save
 // neither takes in another tab's save nor saves over it.
 import json
-import widgets/toasts
+import ./notices
 import ./progress { Progress, Salvage, merge, salvage }
 import ./sitting { Sitting }
 
@@ -15,7 +15,7 @@ var stored = decode(@stored_text)
 pub var progress = @stored.progress
 
 task report_on_opening {
-  if @stored.is_damaged { warn_unread() }
+  if @stored.is_damaged { notices.warn_unread() }
 }
 
 // :unsent is the one area that outlasts a browser that's killed. The first releases saved in
@@ -36,7 +36,7 @@ pub fn read_again() -> Bool {
   text = newest_text()
   if text == @stored_text { return false }
   newest = decode(text)
-  if newest.is_damaged { warn_unread() }
+  if newest.is_damaged { notices.warn_unread() }
   @progress = merge(base: @stored.progress, ours: @progress, theirs: newest.progress)
   @stored_text = text
   @stored = newest
@@ -52,28 +52,11 @@ pub fn record(sitting: Sitting, has_count_fallen: Bool) {
 
 fn write() {
   text = json.encode(@progress)
-  if text != @stored_text and not Storage.set(:unsent, key, text) { return warn_unsaved() }
+  if text != @stored_text and not Storage.set(:unsent, key, text) { return notices.warn_unsaved() }
 
   // Damaged text is kept if there's room, in case someone can mend it by hand.
   if @stored.is_damaged { _ = Storage.set(:unsent, "{key}.unread", @stored_text) }
   @stored_text = text
   @stored = Salvage { progress: @progress, is_damaged: false }
-  warn_unsaved.stop()
-}
-
-action warn_unsaved() {
-  skip if running
-
-  await warn("Your changes couldn't be saved on this device.")
-}
-
-action warn_unread() {
-  skip if running
-
-  await warn("Some of your saved progress couldn’t be read.")
-}
-
-// Only a toast with a button can be waited for, and so be shown once or taken away.
-fn warn(text: Str) {
-  _ = await toasts.show_with_button(text, "OK", kind: :error, duration: 0s)
+  notices.warn_unsaved.stop()
 }
