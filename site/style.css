@@ -1,4 +1,5 @@
 @import "stet/look";
+@import "./layout.css";
 
 @palette { color: #e9b949; gray: warm }
 
@@ -8,9 +9,13 @@
   --font-heading: Rockwell, "Roboto Slab", "Sitka Small", Georgia, "DejaVu Serif", serif;
   --font-print: "Franklin Gothic Medium", "Helvetica Neue", Arial, "Liberation Sans", sans-serif;
   --desk: #1c2a27;
+  --dark-desk: #141e1c;
   --chalk: #f3ecd9;
   --faint-chalk: #b4bfb3;
   --paper: #f8f1de;
+  --tile-edge: #c9b88c;
+  --picked: #f7d678;
+  --picked-ring: #8a5b00;
   --ink: #27221c;
   --faint-ink: #6a6051;
   --pen: #14603f;
@@ -21,8 +26,6 @@
   --highlighter: #ffe14dcc;
   --alarm: #c81e1e;
   --strike: #e8402f;
-  --dock: 3.6rem;
-  --least-hint: 4.5rem;
 }
 
 body {
@@ -97,16 +100,6 @@ section.index-card {
   gap: 0.5rem;
 }
 
-/* Notices lie above the board, where no control is, and side by side if there's room. */
-.toasts {
-  --toasts-inset: 1rem max(24.5rem, 50% - 12.5rem) auto max(1rem, 50% - 36rem);
-  display: grid;
-  grid-template-columns: repeat(auto-fit, minmax(min(15rem, 100%), 1fr));
-  gap: 0.25rem;
-  width: auto;
-  pointer-events: none;
-}
-
 .toast {
   gap: 0.3rem;
   width: 100%;
@@ -116,47 +109,6 @@ section.index-card {
   font-size: 0.875rem;
   line-height: 1.15;
   pointer-events: auto;
-}
-
-@media (width < 56rem) {
-  /* The controls and the tray lie over the foot of the window, so scrolling has to clear them. */
-  :root {
-    scroll-padding-bottom: calc(var(--dock) + var(--tray, 0rem));
-  }
-
-  /* However many there are, they stop short of the tray or a hint's button. */
-  .toasts {
-    --top: 3.4rem;
-    --toasts-inset: var(--top) 0.5rem auto;
-    max-height: calc(100dvh - var(--top) - var(--least-hint) - var(--dock) - 0.5rem) !important;
-    justify-items: center;
-    overflow-y: auto;
-    scrollbar-width: none;
-  }
-
-  /* They leave the masthead's buttons free, unless its room is needed. */
-  .toasts:is(.above-hint, :has(.toast:nth-child(3))) {
-    --top: 0.25rem;
-  }
-
-  /* They move into a dialog while it's open, and would cover its Close. */
-  dialog:has(.toast) {
-    top: var(--notices);
-    max-height: calc(100dvh - var(--notices) - 1rem);
-  }
-}
-
-/* The controls take two lines here. */
-@media (width < 40rem) {
-  :root {
-    --dock: 6.1rem;
-  }
-}
-
-@media (width < 56rem) and (height < 47rem), (width < 40rem) and (height < 49.5rem) {
-  :root:has(.tray):not(:has(.hint)) {
-    --tray: 3.2rem;
-  }
 }
 
 /* A high-contrast theme takes away backgrounds and shadows, so lines stand in for them. */

@@ -1,4 +1,4 @@
-section.hint.index-card {
+section.hint {
   padding-bottom: 0.55rem;
   animation: deal 0.25s ease-out;
 }
@@ -153,65 +153,6 @@ footer {
 
 @keyframes deal {
   from { opacity: 0; translate: 0 0.6rem; }
-}
-
-@media (width < 56rem) or (height < 32rem) {
-  section.hint.index-card {
-    gap: 0.45rem;
-    font-size: 0.875rem;
-  }
-
-  figure {
-    --line: 1.7rem;
-  }
-}
-
-/* With no room beside the board, the card lies over the foot of it, and leaves at least one page in sight. */
-@media (width < 56rem) {
-  section.hint.index-card {
-    /* That's a Hamlet's, by the sums in tangle.css. */
-    --tallest-page: max(34px, (100dvh - var(--dock) - 4rem) / 11);
-    position: fixed;
-    inset: auto max(0.5rem, 50% - 14rem) calc(var(--dock) + 0.3rem);
-    z-index: 1;
-    max-height: max(var(--least-hint), 100dvh - var(--dock) - var(--notices) - var(--tallest-page) - 0.45rem);
-    padding: 0.8rem 1rem 0;
-    overflow-y: auto;
-    scroll-padding-top: 0.8rem;
-    box-shadow: 0 0 1.5rem #000;
-  }
-
-  .not-yet {
-    position: sticky;
-    top: -0.8rem;
-    z-index: 1;
-  }
-}
-
-/* In a window that's too short for both, the headings stay beside the words. */
-@media (35rem <= width < 56rem) and (height < 32rem) {
-  section.hint.index-card:has(figure) {
-    inset-inline: max(0.5rem, 50% - 24rem);
-    grid-template-columns: 17rem minmax(0, 1fr);
-    grid-template-rows: auto auto auto 1fr;
-    gap: 0 1rem;
-    line-height: 1.3;
-  }
-
-  .hint:has(figure) > :is(h2, .not-yet, .words, footer) {
-    grid-column: 2;
-  }
-
-  .hint:has(figure) > :is(h2, .not-yet) {
-    margin-bottom: 0.4rem;
-  }
-
-  figure {
-    position: sticky;
-    top: 0;
-    grid-area: 1 / 1 / span 4;
-    align-self: start;
-  }
 }
 
 /* The headings are pages of the books, and keep their colors as those do. */

@@ -4,12 +4,19 @@ import ../game
 import ../hints/lineup { Glyph, Lineup }
 import ../hints/wording { Explanation, captions, dotted, not_yet, offer }
 import ../rules/board { Move }
+import ../rules/level { Level }
 import ./ruler { Ruler }
 import ./smudge { Smudge }
 import ./icon_button { CloseButton }
 
 pub view HintCard(explanation: Explanation, move: Move) {
-  <section class="index-card light hint" aria-label="Hint">
+  // site/layout.css works out from a Hamlet's size how much room to leave for a page.
+  <section
+    class="index-card light hint"
+    aria-label="Hint"
+    style.--rows={Level.hamlet.height}
+    style.--deepest={Level.hamlet.deepest_list}
+  >
     <h2 id="hint-title">{explanation.title}</h2>
     <CloseButton label="Close the hint" on.click={advice.dismiss()}/>
     if advice.put_off is some(spot) { <p class="not-yet" role="alert">{not_yet(spot)}</p> }

@@ -15,12 +15,6 @@
   scroll-margin-top: var(--notices);
 }
 
-@media (width < 56rem) {
-  .leaf, .blank, .binding {
-    scroll-margin-bottom: calc(var(--cover) + 0.4rem);
-  }
-}
-
 .leaf.faded {
   filter: brightness(0.64) saturate(1.6);
 }
@@ -171,13 +165,13 @@
 }
 
 .blank[aria-pressed="true"] {
-  background: #f7d678;
-  box-shadow: inset 0 0 0 2px #8a5b00;
+  background: var(--picked);
+  box-shadow: inset 0 0 0 2px var(--picked-ring);
   scale: 0.9;
 }
 
 .blank.inviting {
-  outline: 2px dashed #8a5b00;
+  outline: 2px dashed var(--picked-ring);
   outline-offset: -4px;
 }
 
@@ -205,7 +199,7 @@
 }
 
 .blank.noted[aria-pressed="true"] {
-  box-shadow: 0 0 0 2px #8a5b00;
+  box-shadow: 0 0 0 2px var(--picked-ring);
 }
 
 /* Five notes take two lines. */

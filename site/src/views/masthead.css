@@ -19,7 +19,8 @@ header > :global(button) {
   flex: none;
 }
 
-/* A narrow screen has the rules out of sight, and only the smallest puzzles leave room for this. */
+/* site/layout.css shows this in a narrow window, which has the rules out of sight. Only the
+   smallest puzzles leave room for it. */
 .gist {
   display: none;
   margin: 0 0 0.7rem;
@@ -28,14 +29,4 @@ header > :global(button) {
   line-height: 1.3;
   text-align: center;
   text-wrap: balance;
-}
-
-@media (width < 56rem) {
-  header {
-    height: 3.4rem;
-  }
-
-  .gist {
-    display: block;
-  }
 }

@@ -35,7 +35,7 @@
   padding: 0;
   border-radius: 0.22em;
   background: var(--paper);
-  box-shadow: inset 0 -0.1em 0 #c9b88c, 0 0.06em 0.1em #0008;
+  box-shadow: inset 0 -0.1em 0 var(--tile-edge), 0 0.06em 0.1em #0008;
   color: var(--pen);
   font: 700 calc(var(--cell) * 0.5) / 1 var(--font-heading);
   scroll-margin-bottom: var(--cover);
@@ -49,7 +49,7 @@
 }
 
 .tile[aria-pressed="true"] {
-  background: #f7d678;
+  background: var(--picked);
   translate: 0 -0.12em;
 }
 
@@ -74,7 +74,7 @@
 }
 
 .penciling .used[aria-pressed="true"] {
-  outline: 2px solid #f7d678;
+  outline: 2px solid var(--picked);
 }
 
 .tile.carried {
@@ -82,7 +82,7 @@
   z-index: 3;
   translate: -50% -50%;
   rotate: -6deg;
-  box-shadow: inset 0 -0.1em 0 #c9b88c, 0 0.3em 0.5em #0009;
+  box-shadow: inset 0 -0.1em 0 var(--tile-edge), 0 0.3em 0.5em #0009;
   pointer-events: none;
 }
 

@@ -13,14 +13,6 @@ p {
   color: #fff;
 }
 
-@media (width < 30rem), (40rem <= width < 56rem) {
-  p {
-    padding: 0.25rem 0.4rem;
-    font-size: 0.76rem;
-    line-height: 1.2;
-  }
-}
-
 @media (forced-colors: active) {
   .clashing {
     forced-color-adjust: none;

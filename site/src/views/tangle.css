@@ -1,20 +1,11 @@
 .stage {
-  --around: 5.5rem;
-  --smallest: 29px;
   container-type: inline-size;
-}
-
-@media (width < 56rem) {
-  .stage {
-    --around: calc(var(--dock) + 4rem);
-    --smallest: 34px;
-  }
 }
 
 /* Everything on the board is measured in cells, which are as large as the window allows. */
 .tangle {
-  --tallest: calc((100dvh - var(--around)) / (var(--rows) + 0.86 * var(--deepest) + 2.5));
-  --cell: min(100cqw / (var(--columns) + 3.7), max(var(--tallest), var(--smallest)), 60px);
+  --tallest: calc(var(--board-height) / var(--board-cells));
+  --cell: min(100cqw / (var(--columns) + 3.7), max(var(--tallest), var(--least-cell)), 60px);
   --spine: calc(var(--cell) * 0.3);
   --side: min(var(--cell) * 3.2, (100cqw - var(--columns) * var(--cell)) / 2);
   --half: calc(var(--columns) * var(--cell) / 2 + var(--side));
@@ -121,7 +112,7 @@ h2 small {
 }
 
 .below {
-  height: calc((0.86 * var(--deepest) + 0.8) * var(--cell));
+  height: calc((var(--rack-cells) + 0.8) * var(--cell));
 }
 
 .apart .below {

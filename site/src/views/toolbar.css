@@ -24,29 +24,6 @@
   line-height: 1;
 }
 
-/* The dock keeps its height, so that the board stays still, and the buttons give up a little. */
-@media (width < 56rem) {
-  .tools:has(.hint-count) > :global(button) {
-    height: 2.3rem;
-    min-height: 0;
-  }
-
-  .hint-count {
-    margin-top: 1px;
-    font-size: 0.76rem;
-  }
-}
-
-@media (width < 30rem), (40rem <= width < 50rem) {
-  .tools {
-    column-gap: 0.25rem;
-  }
-
-  .tools > :global(.icon) {
-    width: 2.5rem;
-  }
-}
-
 /* The browser's backing for text would cut into the button above. */
 @media (forced-colors: active) {
   .hint-count {

@@ -1,3 +1,4 @@
+/* site/layout.css shows it in a short window. */
 .tray {
   position: fixed;
   bottom: var(--dock);
@@ -6,7 +7,7 @@
   gap: 0.4rem;
   padding: 0.4rem 0.5rem 0.2rem;
   border-radius: 0.8rem 0.8rem 0 0;
-  background: #141e1c;
+  background: var(--dark-desk);
   translate: -50%;
 }
 
@@ -15,7 +16,7 @@
   height: 2.5rem;
   border-radius: 0.35rem;
   background: var(--paper);
-  box-shadow: inset 0 -3px 0 #c9b88c;
+  box-shadow: inset 0 -3px 0 var(--tile-edge);
   color: var(--pen);
   font: 700 1.4rem / 1 var(--font-heading);
   text-align: center;
@@ -27,14 +28,8 @@
 }
 
 .tray > [aria-pressed="true"] {
-  background: #f7d678;
-  box-shadow: inset 0 0 0 3px #8a5b00;
-}
-
-@media (width < 56rem) and (height < 47rem), (width < 40rem) and (height < 49.5rem) {
-  .tray {
-    display: flex;
-  }
+  background: var(--picked);
+  box-shadow: inset 0 0 0 3px var(--picked-ring);
 }
 
 @media (forced-colors: active) {

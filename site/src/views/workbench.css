@@ -65,35 +65,6 @@ button {
   color: var(--paper);
 }
 
-@media (width < 56rem) {
-  button {
-    min-height: 2.4rem;
-  }
-}
-
-/* On one line, Pencil would otherwise move when a trial begins. */
-@media (40rem <= width < 56rem) {
-  #try, .trial {
-    min-width: 13rem;
-  }
-}
-
-@media (40rem <= width < 46rem) {
-  .workbench :global(svg) {
-    display: none;
-  }
-
-  #try, .trial {
-    min-width: 11.6rem;
-  }
-}
-
-@media (width < 40rem) {
-  .workbench {
-    grid-area: 1 / 1 / auto / -1;
-  }
-}
-
 @media (forced-colors: active) {
   .pencil[aria-checked="true"], .pencil[aria-checked="true"]:hover {
     forced-color-adjust: none;
