@@ -39,22 +39,6 @@ fn quoted_in(text: Str) -> List<Text> {
   List.filled_by(pieces.size / 2, at => Text(pieces[2 * at + 1]))
 }
 
-// Whether restoring this passes nothing over.
-fn Attempt.fits(self, start: Board) -> Bool {
-  sheet = @restore(start)
-  are_all_on(sheet.board, @pages)
-    and @notes == notes_of(sheet)
-    and @trial == sheet.trial.map(pages_of)
-}
-
-fn are_all_on(board: Board, pages: [Text]) -> Bool {
-  pages.size <= board.height() and every row, page in pages {
-    line = line_of(board, row)
-    page.size <= line.size
-      and every at, mark in page.bytes { mark == line[at] or (at > 0 and mark == '?') }
-  }
-}
-
 // The rest of the text, from each place where this name is given a value.
 fn values_named(name: Str, text: Str) -> List<Text> {
   text.split_text("\"{name}\"").list()[1..].filter_map(it => Text(try it.trim().strip_prefix(":")))
