@@ -92,7 +92,7 @@ aside, .controls {
     scroll-padding-bottom: calc(var(--dock) + var(--tray, 0rem));
   }
 
-  .leaf, .blank, .binding {
+  .leaf, .smudge, .binding {
     scroll-margin-bottom: calc(var(--cover) + 0.4rem);
   }
 

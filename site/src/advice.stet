@@ -13,11 +13,11 @@ var stage = Stage.closed
 // The smudge that the player asked about, if this hint has to come first.
 pub var put_off: Spot? = none
 
-live current = if @stage == :closed { none } else { game.advice }
+live shown = if @stage == :closed { none } else { game.latest_hint }
 
-pub live hint = @current?.hint
+pub live hint = @shown?.hint
 pub live is_revealed = @stage == :verdict
-pub live explanation = @current?.explanation
+pub live explanation = @shown?.explanation
 
 // Gives a clue. If one is showing it goes on to the answer, unless the player has since picked
 // another smudge that there's a hint for.
@@ -29,7 +29,7 @@ pub fn ask() {
   }
 
   game.take_hint(hand.spot)
-  fresh = game.advice?.hint else return
+  fresh = game.latest_hint?.hint else return
   @stage = :clue
   @put_off = pick_put_off_by(fresh)
   layout.scroll_to_clue()

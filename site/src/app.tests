@@ -72,7 +72,7 @@ test "a tile that Undo puts back on the board is no longer in hand" {
     tab.click(target)
   }
 
-  expect tab.count(css(".blank.inviting, .tile[aria-pressed=true]")) == 0
+  expect tab.count(css(".smudge.inviting, .tile[aria-pressed=true]")) == 0
   write(tab, 4, 3, "L")
   expect headings(tab) == "WIVI EN LE WLE LE LN"
 }
@@ -161,7 +161,7 @@ test "the largest puzzle fits a phone, above its controls" {
   controls = tab.bounding_box(css(".controls"))
   expect controls.y + controls.height <= 800.0
   expect tab.bounding_boxes(css(".tile")).all(tile => tile.y + tile.height <= controls.y)
-  expect tab.bounding_boxes(css(".blank, .binding")).all(button => button.width >= 32.0)
+  expect tab.bounding_boxes(css(".smudge, .binding")).all(button => button.width >= 32.0)
 }
 
 test "on a short phone, a picked smudge's letters come up above the controls" {

@@ -14,7 +14,7 @@ pub live sheet = current.sitting.sheet
 pub live board = current.sitting.sheet.board
 pub live tiles = current.sitting.tiles
 pub live hints = current.sitting.hints
-pub live advice = current.sitting.advice
+pub live latest_hint = current.sitting.latest_hint
 pub live is_solved = @board.is_solved()
 pub live is_trying = @sheet.trial is not none
 pub live can_undo = current.sitting.can_undo()

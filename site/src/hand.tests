@@ -15,5 +15,5 @@ test "however its letter comes to be written, a tile leaves the hand" {
   )
   for target in presses { tab.click(target) }
   expect tab.is_visible("Take W back from page 5, letter 1")
-  expect tab.count(css(".blank.inviting, .tile[aria-pressed=true]")) == 0
+  expect tab.count(css(".smudge.inviting, .tile[aria-pressed=true]")) == 0
 }

@@ -6,7 +6,7 @@ import ./hand
 import ./notices
 import ./rules/board { Book, Spot }
 import ./rules/column { Letter }
-import ./rules/walk { Direction, first_blank, next_blank }
+import ./rules/walk { Direction, first_smudge, next_smudge }
 import ./rules/worksheet { Step }
 
 pub type Deed =
@@ -87,8 +87,8 @@ fn carry_out(deed: Deed) {
 
 fn go(direction: Direction) {
   found = match hand.spot {
-    some(from) => next_blank(game.board, from, direction)
-    none => first_blank(game.board)
+    some(from) => next_smudge(game.board, from, direction)
+    none => first_smudge(game.board)
   }
 
   if found is some(spot) { hand.go_to(spot) }

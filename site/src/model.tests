@@ -49,7 +49,7 @@ data Model {
 
 type Action =
   | file(row: u8, is_red: Bool)
-  | write_or_erase(blank: u8)
+  | write_or_erase(which: u8)
   | finish
   | undo
   | redo
@@ -57,8 +57,8 @@ type Action =
   | hint
   | open(Sample)
   | reload
-  | note(blank: u8, choice: u8)
-  | rub_out(blank: u8)
+  | note(which: u8, choice: u8)
+  | rub_out(which: u8)
   | begin_or_keep
   | begin_or_go_back
   | hint_with_no_pick
@@ -91,12 +91,12 @@ fn draw_with_working(edit rng: Rng) -> Action {
     return if usual == :hint { :hint_with_no_pick } else { usual }
   }
 
-  blank = u8(rng.below(5))
+  which = u8(rng.below(5))
   choices: List<Action> = [
-    :note(blank, u8(rng.below(256))),
-    :note(blank, u8(rng.below(256))),
-    :rub_out(blank),
-    :write_or_erase(blank),
+    :note(which, u8(rng.below(256))),
+    :note(which, u8(rng.below(256))),
+    :rub_out(which),
+    :write_or_erase(which),
     :begin_or_keep,
     :begin_or_go_back,
     :hint_with_no_pick,
@@ -111,7 +111,7 @@ fn blank_marks(sample: Sample) -> Marks {
 fn blank_sheet(sample: Sample) -> Sheet { Sheet { marks: blank_marks(sample) } }
 
 // Each smudge's row, and its place in that row of the marks.
-fn blanks(sample: Sample) -> List<(Int, Int)> {
+fn smudges(sample: Sample) -> List<(Int, Int)> {
   var found = List<(Int, Int)>()
   for row, marks in blank_marks(sample) {
     for at, letter in marks {
@@ -262,12 +262,12 @@ fn Model.act(edit self, seat: Int, tab: BrowserTab, action: Action) {
       @set(seat, blank_sheet(open))
     }
     :file(row, is_red) => @file(seat, tab, row % open.books.size, if is_red { 'r' } else { 'b' })
-    :write_or_erase(blank) => {
-      (row, at) = blanks(open)[blank % blanks(open).size]
+    :write_or_erase(which) => {
+      (row, at) = smudges(open)[which % smudges(open).size]
       @write_or_erase(seat, tab, row, at)
     }
     :finish => {
-      for (row, at) in blanks(open) {
+      for (row, at) in smudges(open) {
         if @record(seat).sheet.marks[row][at] >= 'a' { @write_or_erase(seat, tab, row, at) }
       }
 
@@ -304,8 +304,8 @@ fn Model.act(edit self, seat: Int, tab: BrowserTab, action: Action) {
       @begin_go(seat, 0)
       @set(seat, blank_sheet(open))
     }
-    :note(blank, choice) => @note(seat, tab, blanks(open)[blank].0, blanks(open)[blank].1, choice)
-    :rub_out(blank) => @rub_out(seat, tab, blanks(open)[blank].0, blanks(open)[blank].1)
+    :note(which, choice) => @note(seat, tab, smudges(open)[which].0, smudges(open)[which].1, choice)
+    :rub_out(which) => @rub_out(seat, tab, smudges(open)[which].0, smudges(open)[which].1)
     :begin_or_keep => @begin_or_end_trial(seat, tab, "Keep")
     :begin_or_go_back => @begin_or_end_trial(seat, tab, "Go back")
     :hint | :hint_with_no_pick => {
@@ -357,7 +357,7 @@ fn Model.check_board(self, seat: Int, tab: BrowserTab) {
 fn Model.check_working(self, seat: Int, tab: BrowserTab) {
   Sheet { marks, notes, trial } = @record(seat).sheet
   var shown = 0, flagged = List<Text>()
-  for (row, at) in blanks(@seats[seat].open) {
+  for (row, at) in smudges(@seats[seat].open) {
     noted = notes.keys().filter(it => (it.0, it.1) == (row, at)).map(it => it.2).sorted()
     if marks[row][at] < 'a' or noted.is_empty() { continue }
 

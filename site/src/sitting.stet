@@ -1,7 +1,7 @@
 // One tab's play at one puzzle. It's a single record so that its parts can't get out of step.
 // Its marks and its count may come from any save, so what acts on them claims never to panic.
 import extra/undo
-import ./hints/wording { Advice, advise }
+import ./hints/wording { ExplainedHint, explained_hint_for }
 import ./progress { Progress }
 import ./puzzles/catalog { PuzzleId }
 import ./rules/answers { is_marked_alike }
@@ -13,15 +13,15 @@ import ./rules/worksheet { Step, Worksheet }
 
 part version
 
-// `advice` is the latest hint, until a book or a letter changes or the count falls.
-// `sheet`, `hints` and `arrival` are the present Version, and `history` has the others.
+// `latest_hint` lasts until a book or a letter changes or the count falls, even if its card is
+// closed. `sheet`, `hints` and `arrival` are the present Version, and `history` has the others.
 pub type Sitting {
   pub readonly id: PuzzleId,
   pub readonly puzzle: Puzzle,
   pub readonly sheet: Worksheet,
   pub readonly tiles: Tiles,
   pub readonly hints: Size,
-  pub readonly advice: Advice? = none,
+  pub readonly latest_hint: ExplainedHint? = none,
   arrival: Arrival = :played,
   history: undo.History<Version> = undo.History<Version>.new(),
 }
@@ -30,11 +30,11 @@ pub type Sitting {
   claim every method { @id == old @id }
 
   // The used tiles are the letters that are written, and each stays for as long as its letter does.
-  claim @tiles.suit(@sheet.board)
-  claim every method { @tiles.stay(old @tiles, @sheet.board) }
+  claim @tiles.is_true_of(@sheet.board)
+  claim every method { @tiles.has_kept_places(old @tiles, @sheet.board) }
 
   // A hint is always about the board as it stands, and has always been counted.
-  claim if @advice is some(advice) { advice.suits(@sheet.board, @puzzle.start) and @hints > 0 }
+  claim if @latest_hint is some(given) { given.suits(@sheet.board, @puzzle.start) and @hints > 0 }
 
   // The count of hints falls only when the puzzle is started over or played again, here or in
   // another tab.
@@ -44,7 +44,7 @@ pub type Sitting {
 
   // Nothing that a hint gave is left in sight once it no longer counts.
   claim every method except [follow, advance_to, go_to] {
-    if @hints < old @hints { @sheet.has_nothing_on_it() and @advice is none }
+    if @hints < old @hints { @sheet.has_nothing_on_it() and @latest_hint is none }
   }
 
   // Start over is the latest step only while the sheet is as it left it.
@@ -54,7 +54,7 @@ pub type Sitting {
   // board that it's chosen by.
   claim every method except [take_hint, follow] {
     if is_marked_alike(@sheet.board, old @sheet.board) and @hints >= old @hints {
-      @advice == old @advice and @sheet.board == old @sheet.board
+      @latest_hint == old @latest_hint and @sheet.board == old @sheet.board
     }
   }
 
@@ -67,7 +67,9 @@ pub type Sitting {
 
 // Takes a puzzle up where it was left.
 pub fn Sitting.new(id: PuzzleId, progress: Progress) -> Sitting {
-  claim result.id == id and result.hints == progress.attempt(id).hints and result.advice is none
+  claim result.id == id
+    and result.hints == progress.attempt(id).hints
+    and result.latest_hint is none
   claim result.sheet == progress.attempt(id).restore(id.load().start)
 
   puzzle = id.load()
@@ -147,7 +149,7 @@ pub fn Sitting.start_over(edit self) -> Bool {
   claim if result {
     @sheet.has_nothing_on_it()
       and @hints == 0
-      and @advice is none
+      and @latest_hint is none
       and @arrival == :started_over(old @hints)
   } else {
     identical(self, old self)
@@ -196,15 +198,15 @@ pub fn Sitting.play_again(edit self) -> Bool {
 // there, since a larger one couldn't be read back.
 pub fn Sitting.take_hint(edit self, picked: Spot?) {
   spec fresh = hint_for(old @puzzle, old @sheet.board, picked)
-  spec is_new = fresh is not none and fresh != old @advice?.hint
-  claim if fresh is some(hint) { @advice?.hint == hint }
+  spec is_new = fresh is not none and fresh != old @latest_hint?.hint
+  claim if fresh is some(hint) { @latest_hint?.hint == hint }
   claim @hints == min(old @hints + Int(is_new), Size.largest())
   claim @sheet == old @sheet
   claim never panics
 
-  advice = advise(@puzzle, @sheet.board, picked) else return
-  if @advice?.hint != advice.hint { @hints.increment_capped() }
-  @advice = advice
+  given = explained_hint_for(@puzzle, @sheet.board, picked) else return
+  if @latest_hint?.hint != given.hint { @hints.increment_capped() }
+  @latest_hint = given
 }
 
 // Takes in what another tab has saved. Returns false if that leaves the books and letters as they
@@ -214,7 +216,10 @@ pub fn Sitting.follow(edit self, progress: Progress) -> Bool {
   claim @sheet.is_like(progress.attempt(@id).restore(@puzzle.start))
   claim @hints == progress.attempt(@id).hints
   claim result == (not is_marked_alike(@sheet.board, old @sheet.board) or @hints < old @hints)
-  claim if not result { @sheet.board == old @sheet.board and @advice == old @advice }
+  claim if not result {
+    @sheet.board == old @sheet.board and @latest_hint == old @latest_hint
+  }
+
   claim never panics
 
   attempt = progress.attempt(@id)
@@ -246,7 +251,7 @@ fn Sitting.go_to(edit self, next: Version, pressed: Tile? = none) -> ignorable B
   claim result == (not is_marked_alike(@sheet.board, old @sheet.board) or @hints < old @hints)
 
   is_disturbed = @sheet.become(next.sheet) or next.hints < @hints
-  if is_disturbed { @advice = none }
+  if is_disturbed { @latest_hint = none }
   @tiles.follow(@sheet.board, pressed)
   @hints = next.hints
   @arrival = next.arrival

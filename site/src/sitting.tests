@@ -53,7 +53,7 @@ const spot = Spot { row: 0, column: 2 }
 test "a change of notes is a step for Undo that leaves the hint, even if it's another tab's" {
   var progress = Progress(), sitting = Sitting(first_puzzle, progress)
   sitting.take_hint(none)
-  given = sitting.advice else panic("a blank board has a hint")
+  given = sitting.latest_hint else panic("a blank board has a hint")
   expect sitting.take_step(:toggle_note(Note { spot, letter: 'V' }))
   expect sitting.take_step(:clear_notes(spot)) and sitting.sheet.is_blank()
   expect sitting.undo() and sitting.sheet.notes_at(spot) == "V".bytes
@@ -64,7 +64,7 @@ test "a change of notes is a step for Undo that leaves the hint, even if it's an
   save(other, edit progress)
   expect not sitting.follow(progress)
   expect sitting.sheet.is_blank() and not sitting.can_undo() and not sitting.can_redo()
-  expect sitting.advice == given
+  expect sitting.latest_hint == given
   sitting.take_hint(none)
   expect sitting.hints == 1
 }
@@ -89,7 +89,7 @@ fn Tab.press(edit self, press: Press) {
     :redo => _ = @sitting.redo()
   }
 
-  if press == :follow_hint and @sitting.advice?.hint is some(hint) {
+  if press == :follow_hint and @sitting.latest_hint?.hint is some(hint) {
     expect @sitting.play(hint.move())
   }
 

@@ -18,7 +18,7 @@ test "the smudge that the arrows pick is in sight" {
   for key in ["down", "up"] {
     for _ in 0..tab.count(css(".leaf")) {
       tab.press(key)
-      expect_in_sight(tab, css(".blank[aria-pressed=true]"), size)
+      expect_in_sight(tab, css(".smudge[aria-pressed=true]"), size)
     }
   }
 }

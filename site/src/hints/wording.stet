@@ -95,25 +95,25 @@ pub fn captions(lineup: Lineup) -> List<Text> {
   sentences
 }
 
-pub data Advice { hint: Hint, explanation: Explanation }
+pub data ExplainedHint { hint: Hint, explanation: Explanation }
 
 // Whether a hint is true of a board, and its picture is enough to show that.
-pub spec fn Advice.suits(self, board: Board, start: Board) -> Bool {
+pub spec fn ExplainedHint.suits(self, board: Board, start: Board) -> Bool {
   @hint.is_true_of(board, start)
     and if @hint is :step(deduction) { demonstrates(@explanation.lineup, deduction, board) }
 }
 
 // The hint to give, with its explanation. Returns none for a solved board.
-pub fn advise(puzzle: Puzzle, board: Board, picked: Spot?) -> Advice? {
+pub fn explained_hint_for(puzzle: Puzzle, board: Board, picked: Spot?) -> ExplainedHint? {
   require board.is_same_puzzle_as(puzzle.start)
-  claim if result is some(advice) { advice.suits(board, puzzle.start) }
+  claim if result is some(given) { given.suits(board, puzzle.start) }
   claim result?.hint == hint_for(puzzle, board, picked)
 
   // That's on any board of any puzzle, whatever is picked.
   claim never panics
 
   hint = try hint_for(puzzle, board, picked)
-  Advice { hint, explanation: explain(board, hint) }
+  ExplainedHint { hint, explanation: explain(board, hint) }
 }
 
 fn explain(board: Board, hint: Hint) -> Explanation {

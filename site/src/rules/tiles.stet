@@ -39,7 +39,7 @@ pub type Tiles { rows: Map<Tile, Size> }
   }
 
 pub fn Tiles.new(board: Board) -> Tiles {
-  claim result.suit(board)
+  claim result.is_true_of(board)
   claim never panics
 
   var tiles = Tiles { rows: Map() }
@@ -56,7 +56,7 @@ fn Tiles.has_one_for(self, spot: Spot) -> Bool {
 
 // Whether each used tile's letter is in its smudge, and each written letter has a tile. This reads
 // the board for itself, so that a slip in the code's reading can't hide in both.
-pub spec fn Tiles.suit(self, board: Board) -> Bool {
+pub spec fn Tiles.is_true_of(self, board: Board) -> Bool {
   (every tile, row in @rows {
     board.columns.get(tile.column) is some(column)
       and column.listed.get(tile.place) is some(letter)
@@ -77,24 +77,24 @@ spec fn Tiles.is_settled(self, tile: Tile, board: Board) -> Bool {
 }
 
 // Whether each tile that was used earlier is still in its smudge, if its letter is.
-pub spec fn Tiles.stay(self, earlier: Tiles, board: Board) -> Bool {
+pub spec fn Tiles.has_kept_places(self, earlier: Tiles, board: Board) -> Bool {
   every tile, row in earlier.rows {
     if tile.matches(row, board) { @rows.get(tile) == row }
   }
 }
 
 // Whether this row has a tile's letter, and no tile that was put there for it.
-spec fn Tiles.leave_room(self, tile: Tile, row: Size, board: Board) -> Bool {
+spec fn Tiles.has_room_for(self, tile: Tile, row: Size, board: Board) -> Bool {
   tile.matches(row, board) and every other, home in @rows {
     not (other.column == tile.column and home == row and other.matches(row, board))
   }
 }
 
 // Whether a tile that was spare has been used for a new letter, if there's one that it matches.
-pub spec fn Tiles.prefer(self, tile: Tile, earlier: Tiles, board: Board) -> Bool {
+pub spec fn Tiles.has_preferred(self, tile: Tile, earlier: Tiles, board: Board) -> Bool {
   earlier.rows.has(tile) or every row: Size {
-    if earlier.leave_room(tile, row, board) {
-      @rows.get(tile) is some(home) and earlier.leave_room(tile, home, board)
+    if earlier.has_room_for(tile, row, board) {
+      @rows.get(tile) is some(home) and earlier.has_room_for(tile, home, board)
     }
   }
 }
@@ -102,18 +102,18 @@ pub spec fn Tiles.prefer(self, tile: Tile, earlier: Tiles, board: Board) -> Bool
 // Frees the tiles whose letters have gone, and finds one for each letter that has come. `pressed`
 // is tried before its twins.
 pub fn Tiles.follow(edit self, board: Board, pressed: Tile? = none) {
-  claim @suit(board) and @stay(old self, board)
-  claim if pressed is some(tile) { @prefer(tile, old self, board) }
+  claim @is_true_of(board) and @has_kept_places(old self, board)
+  claim if pressed is some(tile) { @has_preferred(tile, old self, board) }
   claim never panics
 
   @rows.retain((tile, row) => tile.matches(row, board))
   if pressed is some(tile) { @settle(tile, board) }
 
   // No tile moves from here on, so this lasts.
-  prove if pressed is some(tile) { @prefer(tile, old self, board) }
+  prove if pressed is some(tile) { @has_preferred(tile, old self, board) }
   spec first = self
   for column in 0..board.width() {
-    invariant @extend(first, board)
+    invariant @is_extension_of(first, board)
 
     for place in 0..board.columns[column].listed.size {
       invariant every done: Tile {
@@ -128,7 +128,7 @@ pub fn Tiles.follow(edit self, board: Board, pressed: Tile? = none) {
 }
 
 // Whether these have the earlier tiles where they were, and all match their smudges.
-spec fn Tiles.extend(self, earlier: Tiles, board: Board) -> Bool {
+spec fn Tiles.is_extension_of(self, earlier: Tiles, board: Board) -> Bool {
   (every tile, row in earlier.rows { @rows.get(tile) == row })
     and every tile, row in @rows { tile.matches(row, board) }
 }

@@ -151,7 +151,7 @@ pub fn Worksheet.is_like(self, other: Worksheet) -> Bool {
   }
 }
 
-// Returns false for a move that can't be made. One that solves the puzzle keeps the trial.
+// Returns false for a move that can't be made. One that solves the puzzle ends any trial.
 pub fn Worksheet.play(edit self, move: Move) -> Bool {
   claim result == (old @board).allows(move)
   claim if result { @board.follows(old @board, move) } else { identical(self, old self) }

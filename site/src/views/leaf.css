@@ -11,7 +11,7 @@
   transition: filter 0.25s;
 }
 
-.leaf, .blank, .binding {
+.leaf, .smudge, .binding {
   scroll-margin-top: var(--notices);
 }
 
@@ -141,7 +141,7 @@
   pointer-events: none;
 }
 
-.blank {
+.smudge {
   position: relative;
   display: grid;
   place-items: center;
@@ -155,22 +155,22 @@
   cursor: pointer;
 }
 
-.blank:hover {
+.smudge:hover {
   background: #0000000f;
 }
 
-.blank:focus-visible {
+.smudge:focus-visible {
   outline: 2px solid var(--ink);
   outline-offset: -2px;
 }
 
-.blank[aria-pressed="true"] {
+.smudge[aria-pressed="true"] {
   background: var(--picked);
   box-shadow: inset 0 0 0 2px var(--picked-ring);
   scale: 0.9;
 }
 
-.blank.inviting {
+.smudge.inviting {
   outline: 2px dashed var(--picked-ring);
   outline-offset: -4px;
 }
@@ -193,12 +193,12 @@
 }
 
 /* Notes need all of their smudge, so its rings go outside. */
-.blank.noted {
+.smudge.noted {
   outline-offset: 0;
   scale: none;
 }
 
-.blank.noted[aria-pressed="true"] {
+.smudge.noted[aria-pressed="true"] {
   box-shadow: 0 0 0 2px var(--picked-ring);
 }
 
@@ -262,13 +262,13 @@
   width: calc(var(--cell) * 0.56);
 }
 
-.blank > .flag {
+.smudge > .flag {
   inset: auto 0 1px auto;
   width: calc(var(--cell) * 0.34);
   height: calc(var(--cell) * 0.34);
 }
 
-.blank:has(> .flag) > .pen {
+.smudge:has(> .flag) > .pen {
   translate: -0.16em -0.1em;
 }
 
@@ -317,7 +317,7 @@
   transition: min-width var(--slide), font-size var(--slide);
 }
 
-.apart .blank {
+.apart .smudge {
   --smudge-strength: 0;
   color: var(--ink);
   transition: color 0.6s;
@@ -352,7 +352,7 @@
 }
 
 @media (forced-colors: active) {
-  .blank, .binding {
+  .smudge, .binding {
     border: none;
   }
 }

@@ -76,7 +76,7 @@ view SmudgeButton(spot: Spot) {
 
   <button
     id="smudge-{spot.row}-{spot.column}"
-    class="plain blank"
+    class="plain smudge"
     class.written={@written is not none}
     class.noted={not @notes.is_empty()}
     class.inviting={hand.offered_column is some(column) and hand.can_put(column, spot)}

@@ -16,7 +16,7 @@ fn carry(tab: BrowserTab, to: Str) {
 test "a tile is dragged to a smudge of its column" {
   tab = open_tab("/")
   carry(tab, smudge(4, 3))
-  expect tab.texts(css(".carried")) == ["V"] and tab.count(css(".blank.inviting")) == 3
+  expect tab.texts(css(".carried")) == ["V"] and tab.count(css(".smudge.inviting")) == 3
   tab.pointer_up()
   expect headings(tab) == "WII EN LE WVE LE LN"
   expect tab.count(css(".carried, [aria-pressed=true]")) == 0

@@ -30,14 +30,17 @@ fn ring(seed: Int, radius: F64) -> List<(F64, F64)> {
 // A closed curve through the middles of a ring's sides.
 fn blot(seed: Int, radius: F64) -> Text {
   points = ring(seed, radius)
-  var path = "M {halfway(points[corners - 1], points[0])}"
+  var path = "M {coordinates(halfway(points[corners - 1], points[0]))}"
   for at, point in points {
-    path.add(" Q {halfway(point, point)} {halfway(point, points[(at + 1) % corners])}")
+    next = points[(at + 1) % corners]
+    path.add(" Q {coordinates(point)} {coordinates(halfway(point, next))}")
   }
 
   path
 }
 
-fn halfway(from: (F64, F64), to: (F64, F64)) -> Text {
-  "{((from.0 + to.0) / 2.0).to_fixed(1)} {((from.1 + to.1) / 2.0).to_fixed(1)}"
+fn halfway(from: (F64, F64), to: (F64, F64)) -> (F64, F64) {
+  ((from.0 + to.0) / 2.0, (from.1 + to.1) / 2.0)
 }
+
+fn coordinates(point: (F64, F64)) -> Text { "{point.0.to_fixed(1)} {point.1.to_fixed(1)}" }

@@ -46,8 +46,8 @@ proof fn depth_is_enough(upper: [u8], lower: [u8], shown_upper: [u8], shown_lowe
   claim (shown_upper >= shown_lower) == (upper >= lower)
 }
 
-// To leave a smudge blank can only make two headings look more in order than they are.
-proof fn blanks_leave_room(upper: [u8], lower: [u8], shown_upper: [u8], shown_lower: [u8]) {
+// To leave a smudge open can only make two headings look more in order than they are.
+proof fn open_smudges_leave_room(upper: [u8], lower: [u8], shown_upper: [u8], shown_lower: [u8]) {
   require upper.size == lower.size, shown_upper.size == upper.size, shown_lower.size == upper.size
   require every at in 0..upper.size {
     shown_upper[at] <= upper[at] and lower[at] <= shown_lower[at]
@@ -101,7 +101,7 @@ proof fn top_line_agrees(
       == (fit_of(board, spot, book, letter) == :too_early)
   } by {
     tried = span.with_letter(spot.column, letter).latest
-    blanks_leave_room(above, tried, earliest_in(top, letter), latest_in(middle, letter))
+    open_smudges_leave_room(above, tried, earliest_in(top, letter), latest_in(middle, letter))
     if fit_of(board, spot, book, letter) == :too_early {
       depth_is_enough(above, tried, earliest_in(top, letter), latest_in(middle, letter))
     }
@@ -150,7 +150,7 @@ proof fn bottom_line_agrees(
     }
   } by {
     tried = span.with_letter(spot.column, letter).earliest
-    blanks_leave_room(tried, below, earliest_in(middle, letter), latest_in(bottom, letter))
+    open_smudges_leave_room(tried, below, earliest_in(middle, letter), latest_in(bottom, letter))
     if fit_of(board, spot, book, letter) == :too_late {
       depth_is_enough(below, tried, latest_in(bottom, letter), earliest_in(middle, letter))
     }

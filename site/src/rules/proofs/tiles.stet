@@ -54,12 +54,12 @@ pub proof fn pressed_tile_is_used(
   tile: Tile,
   move: Move,
 ) {
-  require earlier.suit(was), earlier.row_using(tile) is none, tile.writes(move, was)
+  require earlier.is_true_of(was), earlier.row_using(tile) is none, tile.writes(move, was)
   require was.allows(move), not was.follows(was, move)
   require board.is_same_puzzle_as(was), board.follows(was, move)
-  require tiles.prefer(tile, earlier, board)
+  require tiles.has_preferred(tile, earlier, board)
   claim tiles.row_using(tile) == move.row()
 
   // No other row has room for it, since their letters had tiles before.
-  prove earlier.leave_room(tile, move.row(), board)
+  prove earlier.has_room_for(tile, move.row(), board)
 }
