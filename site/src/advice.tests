@@ -179,6 +179,17 @@ test "a hint points out a mistake, and offers to rub it out" {
   expect headings(tab) == "WII EN LE WE LE LN"
 }
 
+test "the first hints of Hamlet 1 make the deductions that README.md gives" {
+  tab = open_tab("/?puzzle=hamlet-1")
+  for (red, blue) in [("1", ""), ("1", "3"), ("1", "3 6"), ("1 4", "3 6"), ("1 4", "2 3 6")] {
+    follow_hints(tab, 1)
+    expect pages_in(tab, "red") == red and pages_in(tab, "blue") == blue
+  }
+
+  follow_hints(tab, 1)
+  expect headings(tab) == "WII LEN LE WE LE LN"
+}
+
 test "hints alone solve the puzzle" {
   tab = open_tab("/")
   follow_hints(tab, 17)
